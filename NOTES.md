@@ -1,0 +1,19 @@
+# Notes
+
+## Open questions about the spec
+- **What makes a zero acceptable?** The spec gives no numbers, so the setup does. A point's two zeros may differ by at most each channel's `drift`, and a channel may also have an `offset` that neither may exceed.
+- **May a bad zero be passed over for a good one further away?** Not here. Only the nearest zero on each side counts, since a bad one shows that the balance moved. A "zero" logged with the wind on isn't a zero at all, and is passed over.
+- **May a point's zeros be in different shifts?** Here they may, however far apart, if they agree and no other configuration was logged between them.
+- **Does a repeated request need a measurement of its own?** Not here. One good measurement satisfies every request that it's within tolerance of.
+- **Is idle time better than a detour?** Not here. If the shift has no time for the next configuration on the shortest route, but has for a later one, the plan goes there. It still builds each configuration only once.
+
+## Rules that must always hold
+1. A point is done only if it was measured within tolerance, between two acceptable zeros of the same configuration. If it was, I'm not asked to measure it again.
+2. Nothing measured while a part was wrongly fitted counts.
+3. Every point that I requested is exactly one of done, remaining and waived.
+4. The planned shift fits in its minutes, with every changeover and zero counted.
+5. The plan finishes a configuration before it changes the model, and never builds one twice.
+6. If I follow the plan and the readings are good, every point in it becomes done.
+7. A command that's refused or interrupted never leaves the campaign half changed, and two at once don't lose each other's work.
+
+## Other rules
