@@ -1,0 +1,60 @@
+// The command line. Each command reads its files, makes at most one change to the campaign, and
+// returns the text to print.
+import cli
+import io
+import system
+import ./problem { Problem, problem }
+import ./setup
+import ./store
+
+// Tracks a wind tunnel campaign's points, and plans the next shift.
+data Options {
+  campaign: cli.File?,  // the campaign's file, if it isn't campaign.json
+  command: Command,
+}
+
+type Command =
+  | setup(file: cli.File)  // start a campaign from a JSON setup, or replace its setup
+
+Options is cli.Cli { campaign as "-c --campaign FILE", command as "COMMAND" }
+
+// Reads an input file, and names it in any problem that `parse` finds.
+fn read_input<T: Owned>(file: cli.File, parse: fn([u8]) -> T fails Problem) -> T {
+  source = io.read(file.path())
+  parse(source) catch e { fail problem("{file.text()}: {e.message}") }
+}
+
+fn set_up(path: Path, file: cli.File) -> Text {
+  new_setup = read_input(file, setup.parse)
+  store.set_up(path, new_setup)
+  "Set up {new_setup.configurations.size.with_noun("configuration", "configurations")}.\n"
+}
+
+fn run(options: Options) -> Text {
+  path: Path = if options.campaign is some(file) { file.path() } else { "campaign.json" }
+  match options.command {
+    :setup(file) => set_up(path, file)
+  }
+}
+
+fn report_error(exit_code: u8, message: Str) -> u8 {
+  io.report(exit_code, "tunnel: {system.unquoted_line(message)}")
+}
+
+fn main() -> u8 {
+  options = cli.read<Options>("tunnel") catch e { return cli.report(e) }
+  output = run(options) catch failure {
+    return match failure {
+      Problem(refusal) => report_error(1, refusal.message)
+      io.Error(e) => report_error(2, e.unquoted())
+      store.Unusable(:missing) => report_error(2, "there's no campaign yet: run tunnel setup first")
+      store.Unusable(:damaged(why)) => report_error(2, "the campaign's file can't be read: {why}")
+    }
+  }
+
+  io.with_stdout(print => print(output)) catch e {
+    return report_error(3, "the command worked, but its output was lost: {e.text()}")
+  }
+
+  0
+}

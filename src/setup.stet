@@ -1,0 +1,86 @@
+// What the engineers decide about a campaign: its limits, how long each job takes, and the ways to
+// build the model.
+import json { Json }
+import ./problem { problem }
+import ./quantity { Label, Limit, Span }
+
+pub data Setup {
+  tolerance: Tolerance,
+  wind_off_speed: Limit,  // The highest speed at which a zero reading can be taken.
+  channels: Map<Label, Channel>,
+  minutes: Timing,
+  parts: Map<Label, Part>,
+  configurations: Map<Label, List<Label>>,  // The parts that each has on the model.
+}
+
+// How far a measurement may be from the requested point, either way.
+pub data Tolerance { speed: Limit, alpha: Limit, beta: Limit }
+
+// One of the balance's outputs, such as lift.
+pub data Channel {
+  drift: Limit,           // How far apart the zeros around a point may be.
+  offset: Limit? = none,  // How far from 0 each of them may be.
+}
+
+pub data Timing {
+  zero: Span,   // This includes stopping the wind.
+  speed: Span,  // To bring the wind to a new speed.
+  point: Span,
+  between_zeros: Span? = none,  // The longest that a plan keeps the wind on.
+}
+
+pub data Part { fit: Span, remove: Span }
+
+pub Setup is Json
+
+// A shift's log has these columns, and one more for each channel.
+const log_columns: List<Text> = ["time", "kind", "configuration", "speed", "alpha", "beta"]
+
+pub fn parse(source: [u8]) -> Setup {
+  setup = json.decode_strict<Setup>(source) catch e { fail problem("{e}") }
+  setup.check()
+  setup
+}
+
+// Fails if the setup contradicts itself.
+pub fn Setup.check(self) {
+  if @channels.is_empty() {
+    fail problem("there are no channels, so no zero could be judged")
+  }
+
+  for name, _ in @channels {
+    if log_columns.has(name) { fail problem("a channel can't be called {name}") }
+  }
+
+  if @minutes.between_zeros is some(longest) and longest < @minutes.speed + @minutes.point {
+    fail problem("between_zeros leaves no time to set a speed and measure a point")
+  }
+
+  for name, _ in @parts {
+    if name.contains(",") { fail problem("part {name} can't have a comma in its name") }
+  }
+
+  @check_configurations()
+}
+
+fn Setup.check_configurations(self) {
+  var names_by_parts = Map<List<Label>, Label>()
+  for name, parts in @configurations {
+    for part in parts {
+      if not @parts.has(part) {
+        fail problem("configuration {name} has an unknown part, {part}")
+      }
+
+      if parts.count(other => other == part) > 1 {
+        fail problem("configuration {name} lists {part} twice")
+      }
+    }
+
+    sorted = parts.sorted()
+    if names_by_parts.get(sorted) is some(twin) {
+      fail problem("configurations {twin} and {name} have the same parts")
+    }
+
+    names_by_parts[sorted] = name
+  }
+}

@@ -1,0 +1,31 @@
+import ./samples { sample_setup, setup_json_with }
+
+fn refusal(from: Str, to: Str) -> Text {
+  _ = parse(setup_json_with(from, to)) catch e { return e.message }
+  "accepted"
+}
+
+test "the sample is read exactly" {
+  setup = sample_setup()
+  expect setup.tolerance == Tolerance { speed: 0.5, alpha: 0.1, beta: 0.1 }
+  expect setup.channels.get("drag") == Channel { drift: 0.2, offset: none }
+  expect setup.minutes == Timing { zero: 5, speed: 3, point: 1.5, between_zeros: 45 }
+}
+
+test "a misspelled or negative limit is refused" {
+  expect refusal("offset", "ofset").contains("ofset")
+  expect refusal(`"drift": 0.2`, `"drift": -0.2`).contains("drift")
+  expect refusal(`"cruise"`, `"cru\nise"`).contains("one line")
+}
+
+test "a setup that contradicts itself is refused" {
+  expect refusal(`["flap-0"]`, `["slat"]`) == "configuration cruise has an unknown part, slat"
+  expect refusal(`["flap-0"]`, `["gear", "gear"]`) == "configuration cruise lists gear twice"
+  expect refusal(`["flap-0"]`, `["gear", "flap-20"]`)
+    == "configurations cruise and landing have the same parts"
+  expect refusal(`"drag"`, `"speed"`) == "a channel can't be called speed"
+  expect refusal(`"gear"`, `"a,b"`) == "part a,b can't have a comma in its name"
+  expect refusal("45", "4.4") == "between_zeros leaves no time to set a speed and measure a point"
+  expect refusal("45", "4.5") == "accepted"
+  expect Setup { ..sample_setup(), channels: Map() }.check() fails
+}
