@@ -17,3 +17,5 @@
 7. A command that's refused or interrupted never leaves the campaign half changed, and two at once don't lose each other's work.
 
 ## Other rules
+- A requested point can't be changed or removed. Waive it, and request another.
+- Numbers are exact to nine places, and a longer one in a CSV file is rounded. They're within a billion of 0, and a time is at most a million minutes, in tenths.

@@ -2,9 +2,11 @@
 // out from them each time, so that it can't go stale.
 import json { Json }
 import ./problem { problem }
+import ./quantity { Label }
+import ./request { Request }
 import ./setup { Setup }
 
-pub type Campaign { pub readonly setup: Setup }
+pub type Campaign { pub readonly setup: Setup, pub readonly requests: List<Request> = [] }
 
 Campaign is Json { is_saved = true }
 
@@ -19,6 +21,30 @@ pub fn Campaign.decode(saved: [u8]) -> Campaign {
 pub fn Campaign.encode(self) -> List<u8> { (json.encode(self) + "\n").into_bytes() }
 
 // Fails if the facts contradict each other.
-fn Campaign.check(self) { @setup.check() }
+pub fn Campaign.check(self) {
+  @setup.check()
+  var ids = Set<Label>()
+  for request in @requests {
+    if ids.has(request.id) { fail problem("point {request.id} is requested twice") }
+    ids.add(request.id)
+    @setup.check_has(request.configuration) catch e {
+      fail problem("point {request.id}: {e.message}")
+    }
+  }
+}
 
 pub fn Campaign.replace_setup(edit self, take setup: Setup) { @setup = setup }
+
+// Adds the points that are new, so a list that has grown can be given again.
+pub fn Campaign.add_requests(edit self, requests: [Request]) {
+  var known = Map.of(@requests, request => (request.id, request))
+  for request in requests {
+    if known.get(request.id) is some(earlier) {
+      if earlier == request { continue }
+      fail problem("there's already a different point called {request.id}")
+    }
+
+    known[request.id] = request
+    @requests.push(request)
+  }
+}

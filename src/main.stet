@@ -4,6 +4,7 @@ import cli
 import io
 import system
 import ./problem { Problem, problem }
+import ./request
 import ./setup
 import ./store
 
@@ -14,26 +15,37 @@ data Options {
 }
 
 type Command =
-  | setup(file: cli.File)  // start a campaign from a JSON setup, or replace its setup
+  | setup(file: cli.File)    // start a campaign from a JSON setup, or replace its setup
+  | request(file: cli.File)  // add the requested points in a CSV file
 
 Options is cli.Cli { campaign as "-c --campaign FILE", command as "COMMAND" }
 
-// Reads an input file, and names it in any problem that `parse` finds.
-fn read_input<T: Owned>(file: cli.File, parse: fn([u8]) -> T fails Problem) -> T {
-  source = io.read(file.path())
-  parse(source) catch e { fail problem("{file.text()}: {e.message}") }
+// Names the file in any problem that `parse` finds.
+fn in_file<T: Owned>(file: cli.File, parse: fn() -> T fails Problem) -> T {
+  parse() catch e { fail problem("{file.text()}: {e.message}") }
 }
 
 fn set_up(path: Path, file: cli.File) -> Text {
-  new_setup = read_input(file, setup.parse)
+  source = io.read(file.path())
+  new_setup = in_file(file, () => setup.parse(source))
   store.set_up(path, new_setup)
   "Set up {new_setup.configurations.size.with_noun("configuration", "configurations")}.\n"
+}
+
+fn add_requests(path: Path, file: cli.File) -> Text {
+  source = io.read(file.path())
+  store.change(path, (edit campaign) => {
+    count_before = campaign.requests.size
+    campaign.add_requests(in_file(file, () => request.parse(source, campaign.setup)))
+    "Added {(campaign.requests.size - count_before).with_noun("point", "points")}.\n"
+  })
 }
 
 fn run(options: Options) -> Text {
   path: Path = if options.campaign is some(file) { file.path() } else { "campaign.json" }
   match options.command {
     :setup(file) => set_up(path, file)
+    :request(file) => add_requests(path, file)
   }
 }
 

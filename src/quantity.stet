@@ -19,3 +19,8 @@ pub type Label = Text where is_label(it), "must be one line of text, and not bla
 fn is_label(text: Str) -> Bool {
   not text.is_blank() and not text.chars.any(c => c.is_unsafe_to_print() or c is '\n' | '\t')
 }
+
+// The wind's speed, and the model's angles of pitch and yaw.
+pub data Condition { speed: Value, alpha: Value, beta: Value }
+
+pub fn show(number: Number) -> Text { number.text().without_trailing_zeros() }

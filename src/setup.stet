@@ -84,3 +84,9 @@ fn Setup.check_configurations(self) {
     names_by_parts[sorted] = name
   }
 }
+
+pub fn Setup.check_has(self, configuration: Label) {
+  if not @configurations.has(configuration) {
+    fail problem("the setup has no configuration called {configuration}")
+  }
+}

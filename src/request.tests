@@ -1,0 +1,35 @@
+import ./samples { sample_setup }
+
+const header = "id,configuration,speed,alpha,beta\n"
+
+fn refusal(source: [u8]) -> Text {
+  _ = parse(source, sample_setup()) catch e { return e.message }
+  "accepted"
+}
+
+test "columns are found by name, however a spreadsheet wrote them" {
+  text = each(
+    header + "P1,cruise,40,-2.5,0\n",
+    "\u{feff}note, beta ,alpha,speed,configuration,id\r\n\"a, b\",0,-2.50,4e1, cruise ,P1\r\n,,,,,\r\n",
+    "id;configuration;speed;alpha;beta\nP1;cruise;40;-2,5;0",
+    header + "P1,cruise,40.00000000000001,-2.4999999999999996,1e-17\n",
+  )
+
+  condition = Condition { speed: 40, alpha: -2.5, beta: 0 }
+  expect parse(text, sample_setup()) == [Request { id: "P1", configuration: "cruise", condition }]
+}
+
+test "a bad row is refused by its line" {
+  expect refusal(header + "P1,cruise,40,0,0\nP2,cruse,40,0,0")
+    == "line 3: the setup has no configuration called cruse"
+  expect refusal(header + " ,cruise,40,0,0") == "line 2: id must be one line of text, and not blank"
+  expect refusal(header + "P1,cruise,40,0").contains("line 2")
+  expect refusal("id,configuration,speed,alpha\n") == "there's no column called beta"
+  expect refusal([0xff]) == "it isn't UTF-8 text"
+}
+
+test "only a number is taken for one" {
+  cell = each("", "fast", "NaN", "inf", "1e300", "1000000001")
+  expect refusal("{header}P1,cruise,{cell},0,0")
+    == "line 2: speed must be a number within a billion of 0, but is \"{cell}\""
+}
