@@ -3,10 +3,15 @@
 import json { Json }
 import ./problem { problem }
 import ./quantity { Label }
+import ./reading { Log }
 import ./request { Request }
 import ./setup { Setup }
 
-pub type Campaign { pub readonly setup: Setup, pub readonly requests: List<Request> = [] }
+pub type Campaign {
+  pub readonly setup: Setup,
+  pub readonly requests: List<Request> = [],
+  pub readonly log: Log = [],
+}
 
 Campaign is Json { is_saved = true }
 
@@ -31,9 +36,25 @@ pub fn Campaign.check(self) {
       fail problem("point {request.id}: {e.message}")
     }
   }
+
+  for entry in @log {
+    entry.check(@setup) catch e {
+      fail problem("shift {entry.shift}, {entry.time}: {e.message}")
+    }
+  }
 }
 
-pub fn Campaign.replace_setup(edit self, take setup: Setup) { @setup = setup }
+// A configuration that has readings has to keep its parts, or they'd count for a different model.
+pub fn Campaign.replace_setup(edit self, take setup: Setup) {
+  for name in Set.of(@log.map(entry => entry.configuration)) {
+    if setup.configurations.get(name) is some(parts)
+        and parts.sorted() != @setup.parts_of(name).sorted() {
+      fail problem("configuration {name} has readings, so its parts can't change")
+    }
+  }
+
+  @setup = setup
+}
 
 // Adds the points that are new, so a list that has grown can be given again.
 pub fn Campaign.add_requests(edit self, requests: [Request]) {
@@ -47,4 +68,14 @@ pub fn Campaign.add_requests(edit self, requests: [Request]) {
     known[request.id] = request
     @requests.push(request)
   }
+}
+
+// Adds a shift's readings. It changes nothing to load the same ones again.
+pub fn Campaign.load_shift(edit self, shift: Label, readings: Log, may_replace: Bool) {
+  earlier = @log.filter(entry => entry.shift == shift)
+  if not (earlier.is_empty() or earlier == readings or may_replace) {
+    fail problem("shift {shift} was loaded with other readings: use --replace to correct it")
+  }
+
+  @log = reading.in_order(@log.filter(entry => entry.shift != shift) + readings)
 }

@@ -4,6 +4,8 @@ import cli
 import io
 import system
 import ./problem { Problem, problem }
+import ./quantity { Label }
+import ./reading
 import ./request
 import ./setup
 import ./store
@@ -15,10 +17,16 @@ data Options {
 }
 
 type Command =
-  | setup(file: cli.File)    // start a campaign from a JSON setup, or replace its setup
+  | setup(file: cli.File)  // start a campaign from a JSON setup, or replace its setup
   | request(file: cli.File)  // add the requested points in a CSV file
+  | load(shift: Label, file: cli.File, Load)  // add a shift's readings from a CSV file
+
+data Load {
+  replace: Bool,  // correct a shift that's already loaded
+}
 
 Options is cli.Cli { campaign as "-c --campaign FILE", command as "COMMAND" }
+Load is cli.Cli
 
 // Names the file in any problem that `parse` finds.
 fn in_file<T: Owned>(file: cli.File, parse: fn() -> T fails Problem) -> T {
@@ -41,11 +49,21 @@ fn add_requests(path: Path, file: cli.File) -> Text {
   })
 }
 
+fn load_shift(path: Path, shift: Label, file: cli.File, may_replace: Bool) -> Text {
+  source = io.read(file.path())
+  store.change(path, (edit campaign) => {
+    readings = in_file(file, () => reading.parse_shift(source, shift, campaign.setup))
+    campaign.load_shift(shift, readings, may_replace)
+    "Shift {shift} has {readings.size.with_noun("reading", "readings")}.\n"
+  })
+}
+
 fn run(options: Options) -> Text {
   path: Path = if options.campaign is some(file) { file.path() } else { "campaign.json" }
   match options.command {
     :setup(file) => set_up(path, file)
     :request(file) => add_requests(path, file)
+    :load(shift, file, load) => load_shift(path, shift, file, load.replace)
   }
 }
 

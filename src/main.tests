@@ -1,13 +1,13 @@
 // These tests run the real main on a simulated machine.
 import server/scenarios { CommandResult, read_file, run_command, write_file }
-import ./samples { points_csv, setup_json, setup_json_with }
+import ./samples { monday_csv, points_csv, setup_json, setup_json_with }
 
 // Runs a test's commands on a machine that has the example's files.
 fn with_files(scene: fn()) {
   scenarios.run(
     main,
     autostart: false,
-    files: [("setup.json", setup_json), ("points.csv", points_csv)],
+    files: [("setup.json", setup_json), ("points.csv", points_csv), ("monday.csv", monday_csv)],
     scene,
   )
 }
@@ -17,6 +17,14 @@ fn with_campaign(scene: fn()) {
   with_files(() => {
     _ = output_of("setup setup.json")
     _ = output_of("request points.csv")
+    scene()
+  })
+}
+
+// The same, with Monday's shift loaded.
+fn after_monday(scene: fn()) {
+  with_campaign(() => {
+    _ = output_of("load monday monday.csv")
     scene()
   })
 }
@@ -72,5 +80,39 @@ test "a new setup has to keep the configurations that are requested" with scenar
   with_campaign(() => {
     write_file("new.json", setup_json_with("cruise", "clean"))
     expect_refusal("setup new.json", "point C1: the setup has no configuration called cruise")
+  })
+}
+
+test "a shift is never loaded twice, and is only replaced on purpose" with scenarios {
+  after_monday(() => {
+    saved = read_file("campaign.json")
+    expect output_of("load monday monday.csv").starts_with("Shift monday has 14 readings.\n")
+    expect read_file("campaign.json") == saved
+    expect_refusal(
+      "load tuesday monday.csv",
+      "two readings have the time 2025-03-03T08:00:00-05:00, in shifts monday and tuesday",
+    )
+
+    write_file("fixed.csv", monday_csv.replace("08:00:00", "08:01:00"))
+    expect_refusal(
+      "load monday fixed.csv",
+      "shift monday was loaded with other readings: use --replace to correct it",
+    )
+
+    _ = output_of("load monday fixed.csv --replace")
+    _ = output_of("load monday monday.csv --replace")
+    expect read_file("campaign.json") == saved
+  })
+}
+
+test "a new setup can't change what the readings were of" with scenarios {
+  after_monday(() => {
+    write_file("new.json", setup_json_with(`["flap-0"]`, `["gear"]`))
+    expect_refusal("setup new.json", "configuration cruise has readings, so its parts can't change")
+    write_file("new.json", setup_json_with("drag", "roll"))
+    expect_refusal(
+      "setup new.json",
+      "shift monday, 2025-03-03T08:00:00-05:00: the zero has no reading of roll",
+    )
   })
 }

@@ -3,6 +3,7 @@ import ./setup { Setup }
 
 pub const setup_json: [u8] = embed "../example/setup.json"
 pub const points_csv: [u8] = embed "../example/points.csv"
+pub const monday_csv: [u8] = embed "../example/monday.csv"
 
 pub fn sample_setup() -> Setup {
   setup.parse(setup_json) catch e { panic("{e.message}") }

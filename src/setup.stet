@@ -33,8 +33,12 @@ pub data Part { fit: Span, remove: Span }
 
 pub Setup is Json
 
-// A shift's log has these columns, and one more for each channel.
-const log_columns: List<Text> = ["time", "kind", "configuration", "speed", "alpha", "beta"]
+const fixed_columns: List<Text> = ["time", "kind", "configuration", "speed", "alpha", "beta"]
+
+// Returns the columns that a shift's log needs.
+pub fn Setup.log_columns(self) -> List<Text> {
+  fixed_columns + @channels.map((name, _) => Text(name))
+}
 
 pub fn parse(source: [u8]) -> Setup {
   setup = json.decode_strict<Setup>(source) catch e { fail problem("{e}") }
@@ -49,7 +53,7 @@ pub fn Setup.check(self) {
   }
 
   for name, _ in @channels {
-    if log_columns.has(name) { fail problem("a channel can't be called {name}") }
+    if fixed_columns.has(name) { fail problem("a channel can't be called {name}") }
   }
 
   if @minutes.between_zeros is some(longest) and longest < @minutes.speed + @minutes.point {
@@ -89,4 +93,8 @@ pub fn Setup.check_has(self, configuration: Label) {
   if not @configurations.has(configuration) {
     fail problem("the setup has no configuration called {configuration}")
   }
+}
+
+pub fn Setup.parts_of(self, configuration: Label) -> [Label] {
+  @configurations.get(configuration) else panic("a configuration is checked where it comes in")
 }

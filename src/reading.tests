@@ -1,0 +1,38 @@
+import ./samples { sample_setup }
+
+fn parse_rows(rows: [Str]) -> Log {
+  text = "time,kind,configuration,speed,alpha,beta,lift,drag\n" + rows.join("\n")
+  parse_shift(text, "night", sample_setup())
+}
+
+fn refusal(rows: [Str]) -> Text {
+  _ = parse_rows(rows) catch e { return e.message }
+  "accepted"
+}
+
+test "readings are put in order of time, even as the clocks go back" {
+  log = parse_rows([
+    "2025-11-02T01:10:00-05:00,point,cruise,40,2,0,,",
+    "2025-11-02T01:50:00-04:00,zero,cruise,0,,,0.1,-0.2",
+  ])
+
+  expect log.map(reading => "{reading.time}")
+    == ["2025-11-02T01:50:00-04:00", "2025-11-02T01:10:00-05:00"]
+  expect log[0].kind is :zero(zero) and zero.channels.get("drag") == -0.2
+  expect log[1].kind == :point(Condition { speed: 40, alpha: 2, beta: 0 })
+}
+
+test "two readings at one moment are refused, however it's written" {
+  expect refusal([
+    "2025-03-03T08:00:00-05:00,zero,cruise,0,,,0,0",
+    "2025-03-03T13:00:00Z,point,cruise,40,0,0,,",
+  ]).starts_with("two readings have the time")
+}
+
+test "a row has to have all that its kind needs" {
+  expect refusal(["2025-03-03T08:00:00,zero,cruise,0,,,0,0"]).starts_with("line 2: time must")
+  expect refusal(["2025-03-03T08:00:00Z,zero,cruise,0,,,0,"]).starts_with("line 2: drag must")
+  expect refusal(["2025-03-03T08:00:00Z,point,cruise,40,,0,,"]).starts_with("line 2: alpha must")
+  expect refusal(["2025-03-03T08:00:00Z,tare,cruise,0,,,0,0"])
+    == "line 2: kind must be point or zero"
+}
