@@ -1,4 +1,8 @@
 // What the tests share.
+import time
+import ./log_time { LogTime }
+import ./quantity { Condition, Label, Value }
+import ./reading { Kind, Log, Reading, Zero }
 import ./setup { Setup }
 
 pub const setup_json: [u8] = embed "../example/setup.json"
@@ -14,4 +18,39 @@ pub fn setup_json_with(from: Str, to: Str) -> List<u8> {
   require setup_json.contains(from)
 
   setup_json.replace(from, to)
+}
+
+// Returns the time that's this many minutes into a test's campaign.
+pub fn minute(count: Int) -> LogTime {
+  LogTime.parse(time.format(Moment.epoch() + 1m * count)) else panic("that's a time")
+}
+
+fn untimed(configuration: Label, take kind: Kind) -> Reading {
+  Reading { time: minute(0), shift: "day", configuration, kind }
+}
+
+pub fn point(
+  configuration: Label = "cruise",
+  speed: Value = 40,
+  alpha: Value = 0,
+  beta: Value = 0,
+) -> Reading {
+  untimed(configuration, :point(Condition { speed, alpha, beta }))
+}
+
+pub fn zero(
+  configuration: Label = "cruise",
+  speed: Value = 0,
+  lift: Value = 0,
+  drag: Value = 0,
+) -> Reading {
+  var channels = Map<Label, Value>()
+  channels["lift"] = lift
+  channels["drag"] = drag
+  untimed(configuration, :zero(Zero { speed, channels }))
+}
+
+// Returns a log in which the readings are ten minutes apart, from minute 0.
+pub fn log_of(readings: [Reading]) -> Log {
+  List.filled_by(readings.size, at => Reading { ..readings[at], time: minute(10 * at) })
 }

@@ -1,0 +1,78 @@
+// Decides which measurements can be trusted. The log is cut into runs at its zeros, and all the
+// points of a run stand or fall together.
+import ./quantity { Label, Number, show }
+import ./reading { Log, Reading, Zero }
+import ./setup { Setup }
+
+// A good run has the positions in the log of the zeros around it.
+pub type Verdict = good(opening: Size, closing: Size) | spoiled(Fault)
+
+pub type Fault =
+  | no_zero_before
+  | no_zero_after
+  | model_changed
+  | offset(channel: Label, value: Number)
+  | drift(channel: Label, amount: Number)
+
+pub fn Fault.describe(self) -> Text {
+  match self {
+    :no_zero_before => "no zero before it"
+    :no_zero_after => "no zero after it"
+    :model_changed => "the model changed between its zeros"
+    :offset(channel, value) => "the {channel} zero read {show(value)}"
+    :drift(channel, amount) => "the {channel} zero drifted by {show(amount)}"
+  }
+}
+
+// A reading that's logged as a zero is one only if the wind was off.
+pub fn is_zero(reading: Reading, setup: Setup) -> Bool {
+  reading.kind is :zero(zero) and zero.speed.abs() <= setup.wind_off_speed
+}
+
+// Returns, for each reading, the verdict on its run. A zero is part of the run that it closes.
+pub fn judge(log: Log, setup: Setup) -> List<Verdict> {
+  var verdicts = List<Verdict>(), last_zero: Size? = none
+  for at, reading in log {
+    if not is_zero(reading, setup) { continue }
+    verdict: Verdict = if last_zero is some(opening) {
+      judge_run(log, opening, at, setup)
+    } else {
+      :spoiled(:no_zero_before)
+    }
+
+    verdicts.grow_to(at + 1, verdict)
+    last_zero = at
+  }
+
+  verdicts.grow_to(
+    log.size,
+    :spoiled(if last_zero is none { :no_zero_before } else { :no_zero_after }),
+  )
+  verdicts
+}
+
+fn judge_run(log: Log, opening: Size, closing: Size, setup: Setup) -> Verdict {
+  require opening < closing < log.size
+
+  for at in opening..closing {
+    if log[at].configuration != log[closing].configuration { return :spoiled(:model_changed) }
+  }
+
+  (:zero(before), :zero(after)) =
+    (log[opening].kind, log[closing].kind) else panic("a run is between two zeros")
+  if balance_fault(before, after, setup) is some(fault) { return :spoiled(fault) }
+  :good(opening, closing)
+}
+
+fn balance_fault(before: Zero, after: Zero, setup: Setup) -> Fault? {
+  for name, channel in setup.channels {
+    first = before.channels.get(name) else panic("a zero has every channel")
+    second = after.channels.get(name) else panic("a zero has every channel")
+    if (second - first).abs() > channel.drift { return :drift(name, second - first) }
+    limit = channel.offset else continue
+    if first.abs() > limit { return :offset(name, first) }
+    if second.abs() > limit { return :offset(name, second) }
+  }
+
+  none
+}

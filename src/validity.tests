@@ -1,0 +1,49 @@
+import ./samples { log_of, point, sample_setup, zero }
+
+// Returns the verdict on each point, in words.
+fn verdicts(readings: [Reading]) -> List<Text> {
+  log = log_of(readings)
+  var words = List<Text>()
+  for at, verdict in judge(log, sample_setup()) {
+    if log[at].kind is not :point(_) { continue }
+    words.push(match verdict {
+      :good(opening, closing) => "{opening} to {closing}"
+      :spoiled(fault) => fault.describe()
+    })
+  }
+
+  words
+}
+
+test "a point needs a zero on each side" {
+  expect verdicts([]).is_empty()
+  expect verdicts([point()]) == ["no zero before it"]
+  expect verdicts([point(), zero(), point(), point(), zero(), point(), zero(), point()])
+    == ["no zero before it", "1 to 4", "1 to 4", "4 to 6", "no zero after it"]
+}
+
+test "a zero may be exactly on its limits" {
+  expect verdicts([zero(lift: 4.5), point(), zero(lift: 5)]) == ["0 to 2"]
+  expect verdicts([zero(lift: 0.3), point(), zero(lift: -0.200000001)])
+    == ["the lift zero drifted by -0.500000001"]
+  expect verdicts([zero(lift: -5.1), point(), zero(lift: -5)]) == ["the lift zero read -5.1"]
+  expect verdicts([zero(lift: 5), point(), zero(lift: 5.1)]) == ["the lift zero read 5.1"]
+  expect verdicts([zero(), point(), zero(drag: 0.3)]) == ["the drag zero drifted by 0.3"]
+}
+
+test "a drifted zero isn't passed over, and a settled one starts a good run" {
+  expect verdicts([zero(), point(), zero(lift: 1), zero()]) == ["the lift zero drifted by 1"]
+  expect verdicts([zero(), zero(lift: 1), point(), zero(lift: 1)]) == ["1 to 3"]
+}
+
+test "a zero with the wind on is passed over" {
+  expect verdicts([zero(), point(), zero(speed: 0.4)]) == ["no zero after it"]
+  expect verdicts([zero(speed: 0.3), point(), zero(speed: -2, lift: 9), zero()]) == ["0 to 3"]
+}
+
+test "zeros don't vouch across a model change, even one that's undone" {
+  changed = "the model changed between its zeros"
+  expect verdicts([zero("landing"), point(), zero()]) == [changed]
+  expect verdicts([zero(), point(), zero("landing"), zero()]) == [changed]
+  expect verdicts([zero(), point(), point("landing"), zero()]) == [changed, changed]
+}
