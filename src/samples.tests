@@ -3,6 +3,8 @@ import time
 import ./log_time { LogTime }
 import ./quantity { Condition, Label, Value }
 import ./reading { Kind, Log, Reading, Zero }
+import ./campaign { Campaign }
+import ./request { Request }
 import ./setup { Setup }
 
 pub const setup_json: [u8] = embed "../example/setup.json"
@@ -53,4 +55,21 @@ pub fn zero(
 // Returns a log in which the readings are ten minutes apart, from minute 0.
 pub fn log_of(readings: [Reading]) -> Log {
   List.filled_by(readings.size, at => Reading { ..readings[at], time: minute(10 * at) })
+}
+
+pub fn request(
+  id: Label,
+  configuration: Label = "cruise",
+  speed: Value = 40,
+  alpha: Value = 0,
+  beta: Value = 0,
+) -> Request {
+  Request { id, configuration, condition: Condition { speed, alpha, beta } }
+}
+
+pub fn campaign_of(requests: [Request], readings: [Reading]) -> Campaign {
+  var campaign = Campaign(sample_setup())
+  campaign.add_requests(requests)
+  campaign.load_shift("day", log_of(readings), false)
+  campaign
 }
