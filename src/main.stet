@@ -3,9 +3,12 @@
 import cli
 import io
 import system
+import ./campaign { Campaign }
+import ./progress { State }
 import ./problem { Problem, problem }
 import ./quantity { Label }
 import ./reading
+import ./report
 import ./request
 import ./setup
 import ./store
@@ -20,13 +23,20 @@ type Command =
   | setup(file: cli.File)  // start a campaign from a JSON setup, or replace its setup
   | request(file: cli.File)  // add the requested points in a CSV file
   | load(shift: Label, file: cli.File, Load)  // add a shift's readings from a CSV file
+  | status  // count each configuration's points
+  | list(Listing)  // list the points, and why each stands as it does
 
 data Load {
   replace: Bool,  // correct a shift that's already loaded
 }
 
+data Listing {
+  only: State?,  // list only the points in this state
+}
+
 Options is cli.Cli { campaign as "-c --campaign FILE", command as "COMMAND" }
 Load is cli.Cli
+Listing is cli.Cli { only as "--only" }
 
 // Names the file in any problem that `parse` finds.
 fn in_file<T: Owned>(file: cli.File, parse: fn() -> T fails Problem) -> T {
@@ -36,8 +46,10 @@ fn in_file<T: Owned>(file: cli.File, parse: fn() -> T fails Problem) -> T {
 fn set_up(path: Path, file: cli.File) -> Text {
   source = io.read(file.path())
   new_setup = in_file(file, () => setup.parse(source))
-  store.set_up(path, new_setup)
-  "Set up {new_setup.configurations.size.with_noun("configuration", "configurations")}.\n"
+  store.change(path, Campaign(new_setup), (edit campaign) => {
+    campaign.replace_setup(new_setup)
+    "Set up {new_setup.configurations.size.with_noun("configuration", "configurations")}.\n"
+  })
 }
 
 fn add_requests(path: Path, file: cli.File) -> Text {
@@ -54,7 +66,7 @@ fn load_shift(path: Path, shift: Label, file: cli.File, may_replace: Bool) -> Te
   store.change(path, (edit campaign) => {
     readings = in_file(file, () => reading.parse_shift(source, shift, campaign.setup))
     campaign.load_shift(shift, readings, may_replace)
-    "Shift {shift} has {readings.size.with_noun("reading", "readings")}.\n"
+    report.shift(campaign, shift)
   })
 }
 
@@ -64,6 +76,8 @@ fn run(options: Options) -> Text {
     :setup(file) => set_up(path, file)
     :request(file) => add_requests(path, file)
     :load(shift, file, load) => load_shift(path, shift, file, load.replace)
+    :status => report.status(store.read(path))
+    :list(listing) => report.list(store.read(path), listing.only)
   }
 }
 

@@ -45,7 +45,8 @@ fn expect_refusal(arguments: Str, message: Str, exit_code: u8 = 1) {
 
 test "setup starts a campaign in the file that's named" with scenarios {
   with_files(() => {
-    expect output_of("setup setup.json -c wing.json") == "Set up 4 configurations.\n"
+    expect output_of("setup setup.json -c wing.json")
+      == "Set up 4 configurations.\nPoints: 0 done, 0 remaining.\n"
     expect read_file("wing.json") is not none and read_file("campaign.json") is none
     expect_refusal("setup nothing.json", "nothing.json: no such file or folder", exit_code: 2)
   })
@@ -114,5 +115,68 @@ test "a new setup can't change what the readings were of" with scenarios {
       "setup new.json",
       "shift monday, 2025-03-03T08:00:00-05:00: the zero has no reading of roll",
     )
+  })
+}
+
+test "loading a shift says what didn't count" with scenarios {
+  with_campaign(() => {
+    expect output_of("load monday monday.csv") == """
+      Shift monday has 14 readings.
+      time                       configuration  speed  alpha  beta  not counted because
+      2025-03-03T08:18:00-05:00  cruise          60.1    4.3     0  no requested point is within tolerance
+      2025-03-03T10:15:00-05:00  landing         39.9   0.03     0  the lift zero drifted by 0.9
+      2025-03-03T10:17:00-05:00  landing           40   8.01     0  the lift zero drifted by 0.9
+      Points: 5 done, 6 remaining.
+
+      """
+  })
+}
+
+test "status and list show where the points stand" with scenarios {
+  after_monday(() => {
+    expect output_of("status") == """
+      configuration  requested  done  remaining
+      cruise                 4     3          1
+      takeoff                2     2          0
+      landing                3     0          3
+      gear-down              2     0          2
+      total                 11     5          6
+
+      """
+
+    expect output_of("list").lines().size == 12
+    expect output_of("list --only done").lines()[1]
+      == "C1  cruise            40      0     0  done   measured 2025-03-03T08:09:00-05:00 in monday"
+    expect output_of("list --only remaining")
+      .contains("in monday, but the lift zero drifted by 0.9")
+  })
+}
+
+test "a drifted zero that's loaded late reopens the points around it" with scenarios {
+  after_monday(() => {
+    write_file(
+      "late.csv",
+      """
+        time,kind,configuration,speed,alpha,beta,lift,drag
+        2025-03-03T09:40:00-05:00,zero,takeoff,0,,,0.35,0
+        2025-03-03T09:42:00-05:00,zero,takeoff,7,,,9,9
+        """,
+    )
+
+    expect output_of("load late late.csv") == """
+      Shift late has 2 readings.
+      The zero at 2025-03-03T09:42:00-05:00 is ignored, since the wind was on.
+      Reopened T1: measured 2025-03-03T09:39:00-05:00 in monday, but the lift zero drifted by 0.55.
+      Points: 4 done, 7 remaining.
+
+      """
+  })
+}
+
+test "a tighter limit reopens the points that no longer meet it" with scenarios {
+  after_monday(() => {
+    write_file("new.json", setup_json_with(`"drift": 0.5`, `"drift": 0.1`))
+    output = output_of("setup new.json")
+    expect output.count("Reopened C") == 3 and output.ends_with("Points: 2 done, 9 remaining.\n")
   })
 }

@@ -2,7 +2,8 @@
 import io
 import ./campaign { Campaign }
 import ./problem { Problem }
-import ./setup { Setup }
+import ./progress
+import ./report
 
 pub type Unusable = missing | damaged(Text)
 
@@ -10,30 +11,31 @@ fn decode(saved: [u8]) -> Campaign {
   Campaign.decode(saved) catch e { fail Unusable.damaged(e.message) }
 }
 
-// Every save goes through here, so a change that would leave the file unreadable is refused.
-fn encode(campaign: Campaign) -> List<u8> {
-  campaign.check()
-  campaign.encode()
+pub fn read(path: Path) -> Campaign {
+  decode(io.read(path) catch io.Error { reason: :missing, .. } { fail Unusable.missing })
 }
 
-// Starts a campaign with this setup, or gives it to the one that's there.
-pub fn set_up(path: Path, setup: Setup) {
+// Saves what `apply` makes of the campaign, or of `if_missing` if there's none yet. Returns what
+// `apply` has to say, and then what became of the points.
+pub fn change(
+  path: Path,
+  if_missing: Campaign? = none,
+  apply: readonly fn(edit Campaign) -> Text fails Problem,
+) -> Text {
+  var output = ""
   io.update(path, contents => {
-    saved = contents else return encode(Campaign(setup))
-    var campaign = decode(saved)
-    campaign.replace_setup(setup)
-    encode(campaign)
-  })
-}
+    var campaign = if contents is some(saved) {
+      decode(saved)
+    } else {
+      if_missing else fail Unusable.missing
+    }
 
-// Saves what `apply` makes of the campaign, and returns its report.
-pub fn change(path: Path, apply: readonly fn(edit Campaign) -> Text fails Problem) -> Text {
-  var report = ""
-  io.update(path, contents => {
-    var campaign = decode(contents else fail Unusable.missing)
-    report = apply(edit campaign)
-    encode(campaign)
+    before = progress.statuses(campaign)
+    output = apply(edit campaign)
+    campaign.check()  // A change that would leave the file unreadable is refused.
+    output += report.change(campaign, before)
+    campaign.encode()
   })
 
-  report
+  output
 }

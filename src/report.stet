@@ -1,0 +1,104 @@
+// The reports on a campaign's progress.
+import unicode
+import ./campaign { Campaign }
+import ./progress { Measurement, State, Status }
+import ./quantity { Condition, Label, show }
+import ./validity
+
+// Counts the points of each configuration.
+pub fn status(campaign: Campaign) -> Text {
+  var states = Map<Label, List<State>>()
+  for name, _ in campaign.setup.configurations { states[name] = [] }
+  statuses = progress.statuses(campaign)
+  for at, request in campaign.requests {
+    states.get_or_insert(request.configuration, []).push(statuses[at].state())
+  }
+
+  heading: List<Text> = ["configuration", "requested"]
+  var rows: List<List<Text>> = [heading + State.all.map(state => Text(state.name))]
+  for name, own_states in states { rows.push(count_row(name, own_states)) }
+  rows.push(count_row("total", statuses.map(each => each.state())))
+  unicode.format_table(rows, [:left, :right, :right, :right, :right])
+}
+
+fn count_row(name: Str, states: [State]) -> List<Text> {
+  start: List<Text> = [name, "{states.size}"]
+  start + State.all.map(state => "{states.count(each => each == state)}")
+}
+
+// Lists the points, or only those in one state.
+pub fn list(campaign: Campaign, only: State?) -> Text {
+  var rows: List<List<Text>> = [["id", "configuration", "speed", "alpha", "beta", "state", "note"]]
+  for at, standing in progress.statuses(campaign) {
+    if only is some(state) and standing.state() != state { continue }
+    request = campaign.requests[at]
+    var row: List<Text> = [request.id, request.configuration]
+    row += cells(request.condition)
+    row.push(standing.state().name)
+    row.push(note(campaign, standing))
+    rows.push(row)
+  }
+
+  unicode.format_table(rows, [:left, :left, :right, :right, :right])
+}
+
+fn cells(condition: Condition) -> List<Text> {
+  [show(condition.speed), show(condition.alpha), show(condition.beta)]
+}
+
+fn note(campaign: Campaign, standing: Status) -> Text {
+  match standing {
+    :done(measured) | :remaining(some(measured)) => describe(campaign, measured)
+    :remaining(none) => "not measured within tolerance"
+  }
+}
+
+fn describe(campaign: Campaign, measured: Measurement) -> Text {
+  reading = campaign.log[measured.at]
+  when = "measured {reading.time} in {reading.shift}"
+  if measured.verdict is :spoiled(fault) { "{when}, but {fault.describe()}" } else { when }
+}
+
+// Says which of a shift's readings were of no use, and why.
+pub fn shift(campaign: Campaign, name: Label) -> Text {
+  readings = campaign.log.filter(reading => reading.shift == name)
+  var text = "Shift {name} has {readings.size.with_noun("reading", "readings")}.\n"
+  for reading in readings {
+    if reading.kind is :zero(_) and not validity.is_zero(reading, campaign.setup) {
+      text += "The zero at {reading.time} is ignored, since the wind was on.\n"
+    }
+  }
+
+  wasted = progress.wasted(campaign, name)
+  if wasted.is_empty() { return text }
+  var rows: List<List<Text>> = [
+    ["time", "configuration", "speed", "alpha", "beta", "not counted because"],
+  ]
+  for measured in wasted {
+    var row: List<Text> = ["{campaign.log[measured.at].time}", measured.configuration]
+    row += cells(measured.condition)
+    row.push(match measured.verdict {
+      :spoiled(fault) => fault.describe()
+      :good(_, _) => "no requested point is within tolerance"
+    })
+
+    rows.push(row)
+  }
+
+  text + unicode.format_table(rows, [:left, :left, :right, :right, :right])
+}
+
+// Says which points a change has reopened, and how they all stand now. `before` has the statuses
+// from before the change, which may have added requests after them.
+pub fn change(campaign: Campaign, before: [Status]) -> Text {
+  after = progress.statuses(campaign)
+  var text = ""
+  for at, earlier in before {
+    if earlier.state() != :remaining and after[at].state() == :remaining {
+      text += "Reopened {campaign.requests[at].id}: {note(campaign, after[at])}.\n"
+    }
+  }
+
+  counts = State.all.map(state => "{after.count(each => each.state() == state)} {state.name}")
+  text + "Points: {counts.join(", ")}.\n"
+}
