@@ -21,3 +21,4 @@
 - Numbers are exact to nine places, and a longer one in a CSV file is rounded. They're within a billion of 0, and a time is at most a million minutes, in tenths.
 - Readings are ordered by their times, whatever order the rows or shifts come in. Two with the same time are refused.
 - A new setup is refused if it drops a configuration that's in use, changes the parts of one that has readings, or adds a channel that a loaded zero lacks.
+- A misfit includes both of its ends, and spoils a point if it touches any time from the zero before the point to the zero after it. It also applies to readings that are loaded later.

@@ -1,6 +1,7 @@
 // All that's remembered about a campaign. It holds only facts, and which points are done is worked
 // out from them each time, so that it can't go stale.
 import json { Json }
+import ./misfit { Misfit }
 import ./problem { problem }
 import ./quantity { Label }
 import ./reading { Log }
@@ -11,6 +12,7 @@ pub type Campaign {
   pub readonly setup: Setup,
   pub readonly requests: List<Request> = [],
   pub readonly log: Log = [],
+  pub readonly misfits: List<Misfit> = [],  // Users know these by their positions, from 1.
 }
 
 Campaign is Json { is_saved = true }
@@ -41,6 +43,10 @@ pub fn Campaign.check(self) {
     entry.check(@setup) catch e {
       fail problem("shift {entry.shift}, {entry.time}: {e.message}")
     }
+  }
+
+  for recorded in @misfits {
+    if recorded.part is some(part) and not recorded.is_withdrawn { @setup.check_has_part(part) }
   }
 }
 
@@ -78,4 +84,17 @@ pub fn Campaign.load_shift(edit self, shift: Label, readings: Log, may_replace: 
   }
 
   @log = reading.in_order(@log.filter(entry => entry.shift != shift) + readings)
+}
+
+// Returns the misfit's number, which is the old one if it's already recorded.
+pub fn Campaign.record_misfit(edit self, misfit: Misfit) -> Int {
+  if misfit.part is some(part) { @setup.check_has_part(part) }
+  if @misfits.find(misfit) is some(at) { return at + 1 }
+  @misfits.push(misfit)
+  @misfits.size
+}
+
+pub fn Campaign.withdraw_misfit(edit self, number: Int) {
+  if not 1 <= number <= @misfits.size { fail problem("there's no misfit {number}") }
+  @misfits[number - 1].is_withdrawn = true
 }

@@ -4,6 +4,8 @@ import cli
 import io
 import system
 import ./campaign { Campaign }
+import ./log_time { LogTime }
+import ./misfit { Misfit }
 import ./progress { State }
 import ./problem { Problem, problem }
 import ./quantity { Label }
@@ -23,6 +25,8 @@ type Command =
   | setup(file: cli.File)  // start a campaign from a JSON setup, or replace its setup
   | request(file: cli.File)  // add the requested points in a CSV file
   | load(shift: Label, file: cli.File, Load)  // add a shift's readings from a CSV file
+  | misfit(Period)  // reopen the points that were measured with a part wrongly fitted
+  | withdraw(misfit: Int)  // take back a misfit, by its number
   | status  // count each configuration's points
   | list(Listing)  // list the points, and why each stands as it does
 
@@ -30,12 +34,20 @@ data Load {
   replace: Bool,  // correct a shift that's already loaded
 }
 
+data Period {
+  from: LogTime,  // when the model became wrong, such as 2025-03-03T08:15:00-05:00
+  to: LogTime,    // when it was put right
+  part: Label?,   // spare the configurations that don't have this part
+  reason: Label,  // what was wrong
+} where from.at <= to.at, "--to is before --from"
+
 data Listing {
   only: State?,  // list only the points in this state
 }
 
 Options is cli.Cli { campaign as "-c --campaign FILE", command as "COMMAND" }
 Load is cli.Cli
+Period is cli.Cli { from as "--from TIME", to as "--to TIME" }
 Listing is cli.Cli { only as "--only" }
 
 // Names the file in any problem that `parse` finds.
@@ -70,12 +82,29 @@ fn load_shift(path: Path, shift: Label, file: cli.File, may_replace: Bool) -> Te
   })
 }
 
+fn record_misfit(path: Path, period: Period) -> Text {
+  Period { from, to, part, reason } = period
+  store.change(path, (edit campaign) => {
+    number = campaign.record_misfit(Misfit { from, to, part, reason })
+    report.misfit(campaign, number)
+  })
+}
+
+fn withdraw_misfit(path: Path, number: Int) -> Text {
+  store.change(path, (edit campaign) => {
+    campaign.withdraw_misfit(number)
+    "Misfit {number} is withdrawn.\n"
+  })
+}
+
 fn run(options: Options) -> Text {
   path: Path = if options.campaign is some(file) { file.path() } else { "campaign.json" }
   match options.command {
     :setup(file) => set_up(path, file)
     :request(file) => add_requests(path, file)
     :load(shift, file, load) => load_shift(path, shift, file, load.replace)
+    :misfit(period) => record_misfit(path, period)
+    :withdraw(number) => withdraw_misfit(path, number)
     :status => report.status(store.read(path))
     :list(listing) => report.list(store.read(path), listing.only)
   }

@@ -180,3 +180,44 @@ test "a tighter limit reopens the points that no longer meet it" with scenarios 
     expect output.count("Reopened C") == 3 and output.ends_with("Points: 2 done, 9 remaining.\n")
   })
 }
+
+const all_monday = "--from 2025-03-03T00:00:00-05:00 --to 2025-03-03T23:00:00-05:00"
+
+test "a misfit reopens points until it's withdrawn" with scenarios {
+  after_monday(() => {
+    status = output_of("status")
+    line =
+      "Misfit 1: flap-20 was wrong from 2025-03-03T00:00:00-05:00 to 2025-03-03T23:00:00-05:00, "
+        + "for 8 readings (upside down).\n"
+    expect output_of("misfit {all_monday} --part flap-20 --reason 'upside down'") == line + """
+      Reopened T1: measured 2025-03-03T09:39:00-05:00 in monday, but a part was wrongly fitted (upside down).
+      Reopened T2: measured 2025-03-03T09:41:00-05:00 in monday, but a part was wrongly fitted (upside down).
+      Points: 3 done, 8 remaining.
+
+      """
+    expect output_of("status").ends_with(line)
+    expect output_of("withdraw 1").starts_with("Misfit 1 is withdrawn.\n")
+    expect output_of("status") == status
+  })
+}
+
+test "a misfit also spoils readings that are loaded after it" with scenarios {
+  with_campaign(() => {
+    expect output_of("misfit {all_monday} --reason loose").contains("for 0 readings")
+    expect output_of("load monday monday.csv").contains("Points: 0 done")
+  })
+}
+
+test "a misfit has to make sense" with scenarios {
+  after_monday(() => {
+    expect_refusal(
+      "misfit {all_monday} --part flap --reason x",
+      "the setup has no part called flap",
+    )
+    expect_refusal("withdraw 1", "there's no misfit 1")
+    expect_refusal("withdraw 0", "there's no misfit 0")
+    backwards =
+      run_command("misfit --from 2025-03-04T00:00:00Z --to 2025-03-03T00:00:00Z --reason x")
+    expect backwards.exit_code == 2 and backwards.stderr.contains("--to is before --from")
+  })
+}

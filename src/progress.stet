@@ -41,7 +41,7 @@ pub fn wasted(campaign: Campaign, shift: Label) -> List<Measurement> {
 }
 
 fn measurements(campaign: Campaign) -> List<Measurement> {
-  verdicts = validity.judge(campaign.log, campaign.setup)
+  verdicts = validity.judge(campaign.log, campaign.setup, campaign.misfits)
   var all = List<Measurement>()
   for at, reading in campaign.log {
     :point(condition) = reading.kind else continue

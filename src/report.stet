@@ -5,7 +5,7 @@ import ./progress { Measurement, State, Status }
 import ./quantity { Condition, Label, show }
 import ./validity
 
-// Counts the points of each configuration.
+// Counts the points of each configuration, and lists the misfits.
 pub fn status(campaign: Campaign) -> Text {
   var states = Map<Label, List<State>>()
   for name, _ in campaign.setup.configurations { states[name] = [] }
@@ -18,7 +18,24 @@ pub fn status(campaign: Campaign) -> Text {
   var rows: List<List<Text>> = [heading + State.all.map(state => Text(state.name))]
   for name, own_states in states { rows.push(count_row(name, own_states)) }
   rows.push(count_row("total", statuses.map(each => each.state())))
-  unicode.format_table(rows, [:left, :right, :right, :right, :right])
+  var text = unicode.format_table(rows, [:left, :right, :right, :right, :right])
+  for at, recorded in campaign.misfits {
+    if not recorded.is_withdrawn { text += misfit(campaign, at + 1) }
+  }
+
+  text
+}
+
+// The count of readings helps to show a mistake in the times or the part.
+pub fn misfit(campaign: Campaign, number: Int) -> Text {
+  recorded = campaign.misfits[number - 1]
+  count = campaign.log.count(reading => {
+    recorded.touches(reading.configuration, reading.time.at, reading.time.at, campaign.setup)
+  })
+
+  subject = if recorded.part is some(part) { Text(part) } else { "the model" }
+  period = "from {recorded.from} to {recorded.to}, for {count.with_noun("reading", "readings")}"
+  "Misfit {number}: {subject} was wrong {period} ({recorded.reason}).\n"
 }
 
 fn count_row(name: Str, states: [State]) -> List<Text> {

@@ -98,3 +98,7 @@ pub fn Setup.check_has(self, configuration: Label) {
 pub fn Setup.parts_of(self, configuration: Label) -> [Label] {
   @configurations.get(configuration) else panic("a configuration is checked where it comes in")
 }
+
+pub fn Setup.check_has_part(self, part: Label) {
+  if not @parts.has(part) { fail problem("the setup has no part called {part}") }
+}

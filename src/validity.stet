@@ -1,5 +1,6 @@
 // Decides which measurements can be trusted. The log is cut into runs at its zeros, and all the
 // points of a run stand or fall together.
+import ./misfit { Misfit }
 import ./quantity { Label, Number, show }
 import ./reading { Log, Reading, Zero }
 import ./setup { Setup }
@@ -11,6 +12,7 @@ pub type Fault =
   | no_zero_before
   | no_zero_after
   | model_changed
+  | misfit(reason: Label)
   | offset(channel: Label, value: Number)
   | drift(channel: Label, amount: Number)
 
@@ -19,6 +21,7 @@ pub fn Fault.describe(self) -> Text {
     :no_zero_before => "no zero before it"
     :no_zero_after => "no zero after it"
     :model_changed => "the model changed between its zeros"
+    :misfit(reason) => "a part was wrongly fitted ({reason})"
     :offset(channel, value) => "the {channel} zero read {show(value)}"
     :drift(channel, amount) => "the {channel} zero drifted by {show(amount)}"
   }
@@ -30,12 +33,12 @@ pub fn is_zero(reading: Reading, setup: Setup) -> Bool {
 }
 
 // Returns, for each reading, the verdict on its run. A zero is part of the run that it closes.
-pub fn judge(log: Log, setup: Setup) -> List<Verdict> {
+pub fn judge(log: Log, setup: Setup, misfits: [Misfit]) -> List<Verdict> {
   var verdicts = List<Verdict>(), last_zero: Size? = none
   for at, reading in log {
     if not is_zero(reading, setup) { continue }
     verdict: Verdict = if last_zero is some(opening) {
-      judge_run(log, opening, at, setup)
+      judge_run(log, opening, at, setup, misfits)
     } else {
       :spoiled(:no_zero_before)
     }
@@ -51,11 +54,19 @@ pub fn judge(log: Log, setup: Setup) -> List<Verdict> {
   verdicts
 }
 
-fn judge_run(log: Log, opening: Size, closing: Size, setup: Setup) -> Verdict {
+fn judge_run(log: Log, opening: Size, closing: Size, setup: Setup, misfits: [Misfit]) -> Verdict {
   require opening < closing < log.size
 
+  configuration = log[closing].configuration
   for at in opening..closing {
-    if log[at].configuration != log[closing].configuration { return :spoiled(:model_changed) }
+    if log[at].configuration != configuration { return :spoiled(:model_changed) }
+  }
+
+  // Even a misfit that misses the points means that the model changed between their zeros.
+  for misfit in misfits {
+    if misfit.touches(configuration, log[opening].time.at, log[closing].time.at, setup) {
+      return :spoiled(:misfit(misfit.reason))
+    }
   }
 
   (:zero(before), :zero(after)) =

@@ -1,10 +1,10 @@
-import ./samples { log_of, point, sample_setup, zero }
+import ./samples { log_of, minute, point, sample_setup, zero }
 
 // Returns the verdict on each point, in words.
-fn verdicts(readings: [Reading]) -> List<Text> {
+fn verdicts(readings: [Reading], misfits: [Misfit] = []) -> List<Text> {
   log = log_of(readings)
   var words = List<Text>()
-  for at, verdict in judge(log, sample_setup()) {
+  for at, verdict in judge(log, sample_setup(), misfits) {
     if log[at].kind is not :point(_) { continue }
     words.push(match verdict {
       :good(opening, closing) => "{opening} to {closing}"
@@ -46,4 +46,25 @@ test "zeros don't vouch across a model change, even one that's undone" {
   expect verdicts([zero("landing"), point(), zero()]) == [changed]
   expect verdicts([zero(), point(), zero("landing"), zero()]) == [changed]
   expect verdicts([zero(), point(), point("landing"), zero()]) == [changed, changed]
+}
+
+fn loose(from: Int, to: Int, part: Label? = none) -> Misfit {
+  Misfit { from: minute(from), to: minute(to), part, reason: "loose" }
+}
+
+const misfitted = "a part was wrongly fitted (loose)"
+
+test "a misfit spoils every run that it touches" {
+  runs = [zero(), point(), zero(), point(), zero()]
+  expect verdicts(runs, [loose(-9, -1), loose(41, 99)]) == ["0 to 2", "2 to 4"]
+  expect verdicts(runs, [loose(-9, 0)]) == [misfitted, "2 to 4"]
+  expect verdicts(runs, [loose(20, 20)]) == [misfitted, misfitted]
+  expect verdicts(runs, [loose(32, 33)]) == ["0 to 2", misfitted]
+  expect verdicts(runs, [Misfit { ..loose(0, 40), is_withdrawn: true }]) == ["0 to 2", "2 to 4"]
+}
+
+test "a misfit of one part spares the configurations without it" {
+  runs = [zero(), point(), zero(), zero("landing"), point("landing"), zero("landing")]
+  expect verdicts(runs, [loose(0, 50, "gear")]) == ["0 to 2", misfitted]
+  expect verdicts(runs, [loose(0, 50)]) == [misfitted, misfitted]
 }
