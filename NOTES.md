@@ -22,3 +22,4 @@
 - Readings are ordered by their times, whatever order the rows or shifts come in. Two with the same time are refused.
 - A new setup is refused if it drops a configuration that's in use, changes the parts of one that has readings, or adds a channel that a loaded zero lacks.
 - A misfit includes both of its ends, and spoils a point if it touches any time from the zero before the point to the zero after it. It also applies to readings that are loaded later.
+- A waived point that has a good measurement is done. If that's later spoiled, it's waived again.

@@ -12,7 +12,8 @@ pub type Campaign {
   pub readonly setup: Setup,
   pub readonly requests: List<Request> = [],
   pub readonly log: Log = [],
-  pub readonly misfits: List<Misfit> = [],  // Users know these by their positions, from 1.
+  pub readonly misfits: List<Misfit> = [],          // Users know these by their positions, from 1.
+  pub readonly waivers: Map<Label, Label> = Map(),  // The reason for each, by the point's id.
 }
 
 Campaign is Json { is_saved = true }
@@ -97,4 +98,18 @@ pub fn Campaign.record_misfit(edit self, misfit: Misfit) -> Int {
 pub fn Campaign.withdraw_misfit(edit self, number: Int) {
   if not 1 <= number <= @misfits.size { fail problem("there's no misfit {number}") }
   @misfits[number - 1].is_withdrawn = true
+}
+
+pub fn Campaign.waive(edit self, ids: [Label], reason: Label) {
+  requested = Set.of(@requests.map(request => request.id))
+  for id in ids {
+    if not requested.has(id) { fail problem("there's no point called {id}") }
+    @waivers[id] = reason
+  }
+}
+
+pub fn Campaign.unwaive(edit self, ids: [Label]) {
+  for id in Set.of(ids) {
+    if @waivers.swap_remove(id) is none { fail problem("there's no waiver for {id}") }
+  }
 }

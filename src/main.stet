@@ -27,6 +27,8 @@ type Command =
   | load(shift: Label, file: cli.File, Load)  // add a shift's readings from a CSV file
   | misfit(Period)  // reopen the points that were measured with a part wrongly fitted
   | withdraw(misfit: Int)  // take back a misfit, by its number
+  | waive(points: Ids, Waiver)  // give up points, so that they aren't planned
+  | unwaive(points: Ids)  // ask for waived points again
   | status  // count each configuration's points
   | list(Listing)  // list the points, and why each stands as it does
 
@@ -41,6 +43,12 @@ data Period {
   reason: Label,  // what was wrong
 } where from.at <= to.at, "--to is before --from"
 
+type Ids = List<Label> where it.size > 0
+
+data Waiver {
+  reason: Label,  // why they aren't needed
+}
+
 data Listing {
   only: State?,  // list only the points in this state
 }
@@ -48,6 +56,7 @@ data Listing {
 Options is cli.Cli { campaign as "-c --campaign FILE", command as "COMMAND" }
 Load is cli.Cli
 Period is cli.Cli { from as "--from TIME", to as "--to TIME" }
+Waiver is cli.Cli
 Listing is cli.Cli { only as "--only" }
 
 // Names the file in any problem that `parse` finds.
@@ -97,6 +106,20 @@ fn withdraw_misfit(path: Path, number: Int) -> Text {
   })
 }
 
+fn waive(path: Path, ids: [Label], reason: Label) -> Text {
+  store.change(path, (edit campaign) => {
+    campaign.waive(ids, reason)
+    ""
+  })
+}
+
+fn unwaive(path: Path, ids: [Label]) -> Text {
+  store.change(path, (edit campaign) => {
+    campaign.unwaive(ids)
+    ""
+  })
+}
+
 fn run(options: Options) -> Text {
   path: Path = if options.campaign is some(file) { file.path() } else { "campaign.json" }
   match options.command {
@@ -105,6 +128,8 @@ fn run(options: Options) -> Text {
     :load(shift, file, load) => load_shift(path, shift, file, load.replace)
     :misfit(period) => record_misfit(path, period)
     :withdraw(number) => withdraw_misfit(path, number)
+    :waive(ids, waiver) => waive(path, ids, waiver.reason)
+    :unwaive(ids) => unwaive(path, ids)
     :status => report.status(store.read(path))
     :list(listing) => report.list(store.read(path), listing.only)
   }

@@ -46,7 +46,7 @@ fn expect_refusal(arguments: Str, message: Str, exit_code: u8 = 1) {
 test "setup starts a campaign in the file that's named" with scenarios {
   with_files(() => {
     expect output_of("setup setup.json -c wing.json")
-      == "Set up 4 configurations.\nPoints: 0 done, 0 remaining.\n"
+      == "Set up 4 configurations.\nPoints: 0 done, 0 remaining, 0 waived.\n"
     expect read_file("wing.json") is not none and read_file("campaign.json") is none
     expect_refusal("setup nothing.json", "nothing.json: no such file or folder", exit_code: 2)
   })
@@ -126,7 +126,7 @@ test "loading a shift says what didn't count" with scenarios {
       2025-03-03T08:18:00-05:00  cruise          60.1    4.3     0  no requested point is within tolerance
       2025-03-03T10:15:00-05:00  landing         39.9   0.03     0  the lift zero drifted by 0.9
       2025-03-03T10:17:00-05:00  landing           40   8.01     0  the lift zero drifted by 0.9
-      Points: 5 done, 6 remaining.
+      Points: 5 done, 6 remaining, 0 waived.
 
       """
   })
@@ -135,12 +135,12 @@ test "loading a shift says what didn't count" with scenarios {
 test "status and list show where the points stand" with scenarios {
   after_monday(() => {
     expect output_of("status") == """
-      configuration  requested  done  remaining
-      cruise                 4     3          1
-      takeoff                2     2          0
-      landing                3     0          3
-      gear-down              2     0          2
-      total                 11     5          6
+      configuration  requested  done  remaining  waived
+      cruise                 4     3          1       0
+      takeoff                2     2          0       0
+      landing                3     0          3       0
+      gear-down              2     0          2       0
+      total                 11     5          6       0
 
       """
 
@@ -167,7 +167,7 @@ test "a drifted zero that's loaded late reopens the points around it" with scena
       Shift late has 2 readings.
       The zero at 2025-03-03T09:42:00-05:00 is ignored, since the wind was on.
       Reopened T1: measured 2025-03-03T09:39:00-05:00 in monday, but the lift zero drifted by 0.55.
-      Points: 4 done, 7 remaining.
+      Points: 4 done, 7 remaining, 0 waived.
 
       """
   })
@@ -177,7 +177,8 @@ test "a tighter limit reopens the points that no longer meet it" with scenarios 
   after_monday(() => {
     write_file("new.json", setup_json_with(`"drift": 0.5`, `"drift": 0.1`))
     output = output_of("setup new.json")
-    expect output.count("Reopened C") == 3 and output.ends_with("Points: 2 done, 9 remaining.\n")
+    expect output.count("Reopened C") == 3
+      and output.ends_with("Points: 2 done, 9 remaining, 0 waived.\n")
   })
 }
 
@@ -192,7 +193,7 @@ test "a misfit reopens points until it's withdrawn" with scenarios {
     expect output_of("misfit {all_monday} --part flap-20 --reason 'upside down'") == line + """
       Reopened T1: measured 2025-03-03T09:39:00-05:00 in monday, but a part was wrongly fitted (upside down).
       Reopened T2: measured 2025-03-03T09:41:00-05:00 in monday, but a part was wrongly fitted (upside down).
-      Points: 3 done, 8 remaining.
+      Points: 3 done, 8 remaining, 0 waived.
 
       """
     expect output_of("status").ends_with(line)
@@ -219,5 +220,25 @@ test "a misfit has to make sense" with scenarios {
     backwards =
       run_command("misfit --from 2025-03-04T00:00:00Z --to 2025-03-03T00:00:00Z --reason x")
     expect backwards.exit_code == 2 and backwards.stderr.contains("--to is before --from")
+  })
+}
+
+test "a waived point keeps its reason until it's asked for again" with scenarios {
+  after_monday(() => {
+    expect output_of("waive L3 G2 --reason 'model buffets'")
+      == "Points: 5 done, 4 remaining, 2 waived.\n"
+    expect output_of("list --only waived").count("waived  model buffets\n") == 2
+    expect output_of("unwaive L3 L3")
+      == "Reopened L3: not measured within tolerance.\nPoints: 5 done, 5 remaining, 1 waived.\n"
+    expect_refusal("waive L1 L9 --reason x", "there's no point called L9")
+    expect_refusal("unwaive G2 L1", "there's no waiver for L1")
+  })
+}
+
+test "a good measurement outranks a waiver, which applies again if it's spoiled" with scenarios {
+  after_monday(() => {
+    expect output_of("waive T1 --reason optional") == "Points: 5 done, 6 remaining, 0 waived.\n"
+    expect output_of("misfit {all_monday} --reason loose")
+      .contains("T1 is no longer done, but is waived.\n")
   })
 }

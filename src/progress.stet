@@ -9,21 +9,30 @@ import ./validity { Verdict }
 pub data Measurement { at: Size, configuration: Label, condition: Condition, verdict: Verdict }
 
 // A point that remains has its latest measurement within tolerance, to say what spoiled it.
-pub type Status = done(Measurement) | remaining(Measurement?)
+pub type Status = done(Measurement) | remaining(Measurement?) | waived(reason: Label)
 
-pub type State = done | remaining
+pub type State = done | remaining | waived
 
 pub fn Status.state(self) -> State {
   match self {
     :done(_) => :done
     :remaining(_) => :remaining
+    :waived(_) => :waived
   }
 }
 
-// Returns the status of each of the campaign's requests, in their order.
+// Returns the status of each of the campaign's requests, in their order. A good measurement
+// outranks a waiver.
 pub fn statuses(campaign: Campaign) -> List<Status> {
   by_alpha = measurements(campaign).sorted_by(measured => measured.condition.alpha)
-  campaign.requests.map(request => status_of(request, by_alpha, campaign.setup.tolerance))
+  campaign.requests.map(request => {
+    status = status_of(request, by_alpha, campaign.setup.tolerance)
+    if status is :remaining(_) and campaign.waivers.get(request.id) is some(reason) {
+      return :waived(reason)
+    }
+
+    status
+  })
 }
 
 // Returns the measurements of a shift that satisfy no request, in order of time.

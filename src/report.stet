@@ -67,6 +67,7 @@ fn note(campaign: Campaign, standing: Status) -> Text {
   match standing {
     :done(measured) | :remaining(some(measured)) => describe(campaign, measured)
     :remaining(none) => "not measured within tolerance"
+    :waived(reason) => reason
   }
 }
 
@@ -111,8 +112,11 @@ pub fn change(campaign: Campaign, before: [Status]) -> Text {
   after = progress.statuses(campaign)
   var text = ""
   for at, earlier in before {
-    if earlier.state() != :remaining and after[at].state() == :remaining {
-      text += "Reopened {campaign.requests[at].id}: {note(campaign, after[at])}.\n"
+    id = campaign.requests[at].id
+    match (earlier.state(), after[at].state()) {
+      (:done | :waived, :remaining) => text += "Reopened {id}: {note(campaign, after[at])}.\n"
+      (:done, :waived) => text += "{id} is no longer done, but is waived.\n"
+      else => {}
     }
   }
 
