@@ -1,0 +1,97 @@
+// Orders a set of stops so that little time goes into getting from each to the next.
+import ./quantity { Minutes }
+
+// The exact search doubles in time and memory with each stop.
+const max_exact_stops = 16
+
+// The minutes from each place to each stop. Stops count from 0, and the start comes after them.
+pub type Costs { stop_count: Size, minutes: List<List<Minutes>> }
+
+pub fn Costs.new(stop_count: Size, cost: fn(Size, Size) -> Minutes) -> Costs {
+  minutes = List.filled_by(stop_count + 1, from => List.filled_by(stop_count, to => cost(from, to)))
+  Costs { stop_count, minutes }
+}
+
+fn Costs.start(self) -> Size { @stop_count }
+
+// Returns every stop once. The order is the quickest there is, unless there are very many stops.
+pub fn Costs.route(self) -> List<Size> {
+  if @stop_count <= max_exact_stops { @exact_route() } else { @good_route() }
+}
+
+// This is the Held-Karp algorithm. A set of stops is a number, with a bit for each.
+fn Costs.exact_route(self) -> List<Size> {
+  places = @stop_count + 1
+  set_count = 1 << @stop_count
+
+  // For each set that's left and each place, the least time to finish, and the stop to go to next.
+  var best = List.filled(set_count * places, (Minutes(0), Size(0)))
+  for left in 1..set_count {
+    for from in 0..places {
+      var choice: (Minutes, Size)? = none
+      for to in 0..@stop_count {
+        if (left & (1 << to)) == 0 { continue }
+        total = @minutes[from][to] + best[(left ^ (1 << to)) * places + to].0
+        if choice is not some((least, _)) or total < least { choice = (total, to) }
+      }
+
+      best[left * places + from] = choice else panic("the set isn't empty")
+    }
+  }
+
+  var route = List<Size>(), unvisited = set_count - 1
+  while unvisited != 0 {
+    next = best[unvisited * places + (route.last() else @start())].1
+    route.push(next)
+    unvisited ^= 1 << next
+  }
+
+  route
+}
+
+// Goes to the nearest stop each time, and then moves short stretches for as long as that helps.
+fn Costs.good_route(self) -> List<Size> {
+  var path: List<Size> = [@start()]
+  var unvisited = List.filled_by(@stop_count, stop => Size(stop))
+  while unvisited.find_min_by(stop => @minutes[path[path.size - 1]][stop]) is some(nearest) {
+    path.push(unvisited.remove(nearest))
+  }
+
+  while @improve(edit path) {}
+  copy path[1..]
+}
+
+// Tries each stretch of up to three stops in every other place. Returns whether any was moved.
+fn Costs.improve(self, edit path: List<Size>) -> Bool {
+  var has_moved = false
+  for length in 1..=3 {
+    for first in 1..=path.size - length {
+      end = first + length
+      after = @better_place(path, first, end) else continue
+      stretch = copy path[first..end]
+      path.remove_range(first, end)
+      at = if after < first { after + 1 } else { after + 1 - length }
+      for offset, stop in stretch { path.insert(at + offset, stop) }
+      has_moved = true
+    }
+  }
+
+  has_moved
+}
+
+// Returns a position after which `path[first..end]` would take less time than where it is.
+fn Costs.better_place(self, path: [Size], first: Int, end: Int) -> Int? {
+  saved = @leg(path, first - 1, first) + @leg(path, end - 1, end) - @leg(path, first - 1, end)
+  for after in 0..path.size {
+    if first - 1 <= after < end { continue }
+    added = @leg(path, after, first) + @leg(path, end - 1, after + 1) - @leg(path, after, after + 1)
+    if added < saved { return after }
+  }
+
+  none
+}
+
+// The time between two positions on a path. A path doesn't return, so its end is free.
+fn Costs.leg(self, path: [Size], from: Int, to: Int) -> Minutes {
+  if to == path.size { 0 } else { @minutes[path[from]][path[to]] }
+}

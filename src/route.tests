@@ -1,0 +1,63 @@
+import random
+
+fn random_costs(stop_count: Size, seed: u64) -> Costs {
+  var rng = random.new(seed)
+  Costs(stop_count, (_, _) => Minutes(rng.below(9)))
+}
+
+// Each stop is a set of parts, as bits, and the model starts bare.
+fn part_costs(stops: [u8]) -> Costs {
+  Costs(stops.size, (from, to) => {
+    before = stops.get(from) else 0
+    Minutes(all_stops(8)
+      .sum(bit => if (((before ^ stops[to]) >> bit) & 1) == 1 { 10 + 7 * bit } else { 0 }))
+  })
+}
+
+fn total(costs: Costs, route: [Size]) -> Minutes {
+  var sum: Minutes = 0, from = costs.start()
+  for to in route {
+    sum += costs.minutes[from][to]
+    from = to
+  }
+
+  sum
+}
+
+fn least_by_trying_all(costs: Costs, from: Size, left: [Size]) -> Minutes {
+  totals = left.map(to => {
+    costs.minutes[from][to] + least_by_trying_all(costs, to, left.filter(stop => stop != to))
+  })
+
+  totals.min() else 0
+}
+
+fn all_stops(count: Size) -> List<Size> { List.filled_by(count, stop => Size(stop)) }
+
+test "no order is quicker than the route" (seed: u64) {
+  count = Size(each(0..7))
+  costs = random_costs(count, seed)
+  expect costs.route().sorted() == all_stops(count)
+  expect total(costs, costs.route()) == least_by_trying_all(costs, costs.start(), all_stops(count))
+}
+
+test "a long route has every stop once" (seed: u64) {
+  count = Size(each(17, 40))
+  expect random_costs(count, seed).route().sorted() == all_stops(count)
+}
+
+test "ties keep the stops in their order" {
+  count = Size(each(5, 20))
+  expect Costs(count, (_, _) => 1).route() == all_stops(count)
+}
+
+test "over many campaigns, the quick search is within 5% of the best" {
+  var rng = random.new(1), good: Minutes = 0, best: Minutes = 0
+  for _ in 0..40 {
+    costs = part_costs(List.filled_by(10, _ => u8(rng.below(256))))
+    good += total(costs, costs.good_route())
+    best += total(costs, costs.exact_route())
+  }
+
+  expect best <= good and good * 100 <= best * 105
+}
