@@ -2,7 +2,7 @@
 // build the model.
 import json { Json }
 import ./problem { problem }
-import ./quantity { Label, Limit, Span }
+import ./quantity { Label, Limit, Minutes, Span }
 
 pub data Setup {
   tolerance: Tolerance,
@@ -101,4 +101,14 @@ pub fn Setup.parts_of(self, configuration: Label) -> [Label] {
 
 pub fn Setup.check_has_part(self, part: Label) {
   if not @parts.has(part) { fail problem("the setup has no part called {part}") }
+}
+
+// Returns the time to rebuild the model from one set of parts to another.
+pub fn Setup.changeover(self, from: [Label], to: [Label]) -> Minutes {
+  from.sum(name => if to.has(name) { Minutes(0) } else { @part(name).remove })
+    + to.sum(name => if from.has(name) { Minutes(0) } else { @part(name).fit })
+}
+
+fn Setup.part(self, name: Label) -> Part {
+  @parts.get(name) else panic("a part is checked where it comes in")
 }
