@@ -24,3 +24,4 @@
 - A misfit includes both of its ends, and spoils a point if it touches any time from the zero before the point to the zero after it. It also applies to readings that are loaded later.
 - A waived point that has a good measurement is done. If that's later spoiled, it's waived again.
 - The order of configurations takes the least changeover time for the whole rest of the campaign, if at most 16 others have points remaining. With more, it's a good order that may not be the best. Ties go by the setup's order.
+- A plan makes no changeover unless there's time for a point after it. It takes a configuration's points in rising order of speed, beta and alpha, and sets the speed again after each zero.

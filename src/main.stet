@@ -8,10 +8,11 @@ import ./log_time { LogTime }
 import ./misfit { Misfit }
 import ./progress { State }
 import ./problem { Problem, problem }
-import ./quantity { Label }
+import ./quantity { Label, Span }
 import ./reading
 import ./report
 import ./request
+import ./run_sheet { Start }
 import ./setup
 import ./store
 
@@ -31,6 +32,7 @@ type Command =
   | unwaive(points: Ids)  // ask for waived points again
   | status  // count each configuration's points
   | list(Listing)  // list the points, and why each stands as it does
+  | plan(Shift)  // print the next shift's sequence
 
 data Load {
   replace: Bool,  // correct a shift that's already loaded
@@ -53,11 +55,21 @@ data Listing {
   only: State?,  // list only the points in this state
 }
 
+data Shift {
+  minutes: Span,   // how long the shift is
+  fitted: Label?,  // the configuration on the model, if it isn't that of the last reading
+  parts: Text?,    // or the parts on the model, with commas between them
+} where fitted is none or parts is none, "--fitted and --parts can't be used together"
+
 Options is cli.Cli { campaign as "-c --campaign FILE", command as "COMMAND" }
 Load is cli.Cli
 Period is cli.Cli { from as "--from TIME", to as "--to TIME" }
 Waiver is cli.Cli
 Listing is cli.Cli { only as "--only" }
+
+Shift is cli.Cli {
+  minutes as "--minutes N", fitted as "--fitted NAME", parts as "--parts LIST"
+}
 
 // Names the file in any problem that `parse` finds.
 fn in_file<T: Owned>(file: cli.File, parse: fn() -> T fails Problem) -> T {
@@ -120,6 +132,16 @@ fn unwaive(path: Path, ids: [Label]) -> Text {
   })
 }
 
+fn plan_shift(campaign: Campaign, shift: Shift) -> Text {
+  start = match (shift.fitted, shift.parts) {
+    (some(name), _) => Start.of_configuration(name, campaign.setup)
+    (none, some(list)) => Start.of_parts(list, campaign.setup)
+    (none, none) => Start.of_last_reading(campaign)
+  }
+
+  run_sheet.write(campaign, start, shift.minutes)
+}
+
 fn run(options: Options) -> Text {
   path: Path = if options.campaign is some(file) { file.path() } else { "campaign.json" }
   match options.command {
@@ -132,6 +154,7 @@ fn run(options: Options) -> Text {
     :unwaive(ids) => unwaive(path, ids)
     :status => report.status(store.read(path))
     :list(listing) => report.list(store.read(path), listing.only)
+    :plan(shift) => plan_shift(store.read(path), shift)
   }
 }
 

@@ -35,6 +35,15 @@ pub fn statuses(campaign: Campaign) -> List<Status> {
   })
 }
 
+pub fn remaining(campaign: Campaign) -> List<Request> {
+  var points = List<Request>()
+  for at, status in statuses(campaign) {
+    if status is :remaining(_) { points.push(campaign.requests[at]) }
+  }
+
+  points
+}
+
 // Returns the measurements of a shift that satisfy no request, in order of time.
 pub fn wasted(campaign: Campaign, shift: Label) -> List<Measurement> {
   tolerance = campaign.setup.tolerance

@@ -1,0 +1,110 @@
+// The sheet that the next shift works from.
+import unicode
+import ./campaign { Campaign }
+import ./plan { Visit }
+import ./problem { problem }
+import ./progress
+import ./quantity { Label, Minutes, Span, show }
+import ./setup { Setup }
+
+// What's on the model as the shift starts, and the words for it.
+pub data Start { parts: List<Label>, description: Text }
+
+pub fn Start.of_configuration(name: Label, setup: Setup) -> Start {
+  setup.check_has(name)
+  Start { parts: copy setup.parts_of(name), description: name }
+}
+
+pub fn Start.of_parts(list: Str, setup: Setup) -> Start {
+  var parts = List<Label>()
+  for word in list.split(',') {
+    if word.is_blank() { continue }
+    part = Label.of(word.trim()) else fail problem("a part's name must be one line of text")
+    setup.check_has_part(part)
+    parts.push_unique(part)
+  }
+
+  Start { parts, description: if parts.is_empty() { "no parts" } else { parts.join(", ") } }
+}
+
+// A wrong guess would leave a changeover out of the plan, so this fails if there's any doubt.
+pub fn Start.of_last_reading(campaign: Campaign) -> Start {
+  advice = "so say what's on the model with --fitted or --parts"
+  last = campaign.log.last() else fail problem("there are no readings yet, {advice}")
+  for misfit in campaign.misfits {
+    if misfit.touches(
+      last.configuration,
+      last.time.at,
+      max(last.time.at, misfit.to.at),
+      campaign.setup,
+    ) {
+      fail problem("there's no reading since a part was wrongly fitted, {advice}")
+    }
+  }
+
+  start = Start.of_configuration(last.configuration, campaign.setup)
+  Start { ..start, description: "{last.configuration}, as it was at {last.time}" }
+}
+
+pub fn write(campaign: Campaign, start: Start, available: Span) -> Text {
+  remaining = progress.remaining(campaign)
+  if remaining.is_empty() { return "No points remain.\n" }
+
+  setup = campaign.setup
+  visits = plan.next_shift(remaining, start.parts, available, setup)
+  heading = "The model starts with {start.description}.\n"
+  if visits.is_empty() {
+    changeover = remaining
+        .map(point => setup.changeover(start.parts, setup.parts_of(point.configuration)))
+        .min()
+      else panic("some point remains")
+    needed = changeover + plan.shortest_visit(setup.minutes)
+    return heading
+      + "No point fits in {available} minutes. The shortest useful shift is {needed}.\n"
+  }
+
+  used = visits.sum(visit => visit.minutes(setup.minutes))
+  changing = visits.sum(visit => visit.changeover)
+  planned = visits.sum(visit => plan.point_count(visit.steps))
+  heading
+    + timetable(visits, start.parts, setup)
+    + "This takes {used} of {available} minutes, with {changing} in changeovers.\n"
+    + "Points: {planned} planned, {remaining.size - planned} left for later shifts.\n"
+}
+
+fn timetable(visits: [Visit], fitted: [Label], setup: Setup) -> Text {
+  var rows: List<List<Text>> = [["start", "minutes", "configuration", "step"]]
+  var clock: Minutes = 0, on_model = copy fitted
+  for visit in visits {
+    parts = setup.parts_of(visit.configuration)
+    jobs = rebuilding(on_model, parts)
+    if not jobs.is_empty() {
+      rows.push(["{clock}", "{visit.changeover}", visit.configuration, "change: {jobs.join(", ")}"])
+    }
+
+    clock += visit.changeover
+    on_model = copy parts
+    for step in visit.steps {
+      minutes = step.minutes(setup.minutes)
+      rows.push(["{clock}", "{minutes}", visit.configuration, instruction(step)])
+      clock += minutes
+    }
+  }
+
+  unicode.format_table(rows, [:right, :right])
+}
+
+fn rebuilding(from: [Label], to: [Label]) -> List<Text> {
+  from.filter(part => not to.has(part)).map(part => "remove {part}")
+    + to.filter(part => not from.has(part)).map(part => "fit {part}")
+}
+
+fn instruction(step: plan.Step) -> Text {
+  match step {
+    :zero => "zero, wind off"
+    :speed(speed) => "set speed {show(speed)}"
+    :measure(point) => {
+      "measure {point.id}: alpha {show(point.condition.alpha)}, beta {show(point.condition.beta)}"
+    }
+  }
+}
