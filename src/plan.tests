@@ -1,5 +1,7 @@
-import ./quantity { show }
-import ./samples { request, sample_setup }
+import ./quantity { Number, show }
+import ./progress
+import ./reading { Reading }
+import ./samples { campaign_of, point, request, sample_setup, zero }
 
 // Writes a plan as "configuration+changeover", and then Z for a zero, @speed or a point's id.
 fn outline(
@@ -76,4 +78,84 @@ test "a shift that's too short for the route's next stop takes a later one" {
   points = [request("t", "takeoff"), request("g", "gear-down")]
   expect outline(points, "cruise", 480, setup).starts_with("takeoff+60")
   expect outline(points, "cruise", 60, setup) == "gear-down+15 Z @40 g Z"
+}
+
+type Choice = Int where 0 <= it <= 3
+type Short = Int where 0 <= it <= 60
+data Wanted { configuration: Choice, speed: Choice, alpha: Choice }
+
+const names: List<Label> = ["cruise", "takeoff", "landing", "gear-down"]
+
+// The sample setup's times, written out again.
+fn rebuild_minutes(from: Str, to: Str) -> Minutes {
+  has_gear = (from is "landing" | "gear-down", to is "landing" | "gear-down")
+  flap = if (from is "takeoff" | "landing") == (to is "takeoff" | "landing") { 0 } else { 60 }
+  Minutes(
+    flap + match has_gear {
+      (false, true) => 15
+      (true, false) => 10
+      else => 0
+    }
+  )
+}
+
+test "following each plan finishes the campaign, in time and with nothing built twice" (
+  wanted: List<Wanted>,
+  start: Choice,
+  spare: Short,
+  zero_gap: Short,
+) {
+  var setup = sample_setup()
+  setup.minutes.between_zeros = Minutes(zero_gap) + 4.5
+  available = Minutes(spare) + 89.5  // Enough for the longest changeover and one point.
+  requests = List.filled_by(min(wanted.size, 30), at => {
+    request(
+      "P{at}",
+      names[wanted[at].configuration],
+      Number(wanted[at].speed),
+      Number(wanted[at].alpha),
+    )
+  })
+
+  var readings = List<Reading>(), built: List<Label> = [names[start]]
+  loop {
+    remaining = progress.remaining(campaign_of(requests, readings))
+    if remaining.is_empty() { break }
+    var clock: Minutes = 0, planned = List<Label>()
+    for visit in next_shift(remaining, setup.parts_of(built[built.size - 1]), available, setup) {
+      name = visit.configuration
+      if name != built[built.size - 1] {
+        expect not built.has(name)
+        clock += rebuild_minutes(built[built.size - 1], name)
+        built.push(name)
+      }
+
+      var wind: Value? = none, zeroed_at = clock
+      for step in visit.steps {
+        match step {
+          :zero => {
+            expect clock - zeroed_at <= Minutes(zero_gap) + 4.5
+            readings.push(zero(name))
+            wind = none
+            clock += 5
+            zeroed_at = clock
+          }
+          :speed(speed) => {
+            wind = speed
+            clock += 3
+          }
+          :measure(target) => {
+            readings.push(point(name, wind else panic("the wind is off"), target.condition.alpha))
+            planned.push(target.id)
+            clock += 1.5
+          }
+        }
+      }
+    }
+
+    expect clock <= available and not planned.is_empty()
+    expect planned.size == Set.of(planned).size
+      and planned.all(id => remaining.any(each => each.id == id))
+    expect progress.remaining(campaign_of(requests, readings)).all(each => not planned.has(each.id))
+  }
 }

@@ -1,6 +1,7 @@
 import ./quantity { Number }
 import ./reading { Reading }
-import ./samples { campaign_of, point, request, zero }
+import ./misfit { Misfit }
+import ./samples { campaign_of, minute, point, request, zero }
 
 fn state_after(readings: [Reading]) -> State {
   statuses(campaign_of([request("P")], readings))[0].state()
@@ -39,4 +40,114 @@ test "one good measurement is enough, before or after a spoiled one" {
 test "a point that remains has its latest attempt" {
   campaign = campaign_of([request("P")], [point(alpha: 0.1), zero(), point(alpha: -0.1)])
   expect statuses(campaign) is [:remaining(some(attempt))] and attempt.at == 2
+}
+
+// The generated campaigns have so few values that readings often meet, on and around each limit.
+type Level = Int where 0 <= it <= 2
+
+type Event =
+  | measure(has_gear: Bool, speed: Level, alpha: Level)
+  | take_zero(has_gear: Bool, lift: Level)
+  | early_zero(has_gear: Bool)
+
+type Moments = Int where 0 <= it <= 40
+data Wrong { from: Moments, length: Level, is_gear: Bool }
+
+fn name_for(has_gear: Bool) -> Label {
+  if has_gear { "gear-down" } else { "cruise" }
+}
+
+// Counts in tenths, and takes its limits from the sample setup.
+fn model_is_done(events: [Event], wrongs: [Wrong], gear: Bool, speed: Int, alpha: Int) -> Bool {
+  for first, opening in events {
+    :take_zero(opening_gear, before) = opening else continue
+    if opening_gear != gear { continue }
+    var is_measured = false
+    for last in first + 1..events.size {
+      match events[last] {
+        :early_zero(has_gear) => if has_gear != gear { break }
+        :measure(has_gear, actual_speed, actual_alpha) => {
+          if has_gear != gear { break }
+          if (5 * actual_speed - 5 * speed).abs() <= 5 and (actual_alpha - alpha).abs() <= 1 {
+            is_measured = true
+          }
+        }
+        :take_zero(has_gear, after) => {
+          is_steady =
+            (lifts[before] - lifts[after]).abs() <= 5 and max(lifts[before], lifts[after]) <= 50
+          is_wrong = wrongs.any(wrong => {
+            (gear or not wrong.is_gear)
+              and wrong.from <= 2 * last
+              and 2 * first <= wrong.from + wrong.length
+          })
+
+          if is_measured and has_gear == gear and is_steady and not is_wrong { return true }
+          break
+        }
+      }
+    }
+  }
+
+  false
+}
+
+const lifts = [45, 50, 51]
+
+fn tenths(count: Int) -> Number { Number(0.1) * count }
+
+fn reading_for(event: Event) -> Reading {
+  match event {
+    :measure(has_gear, speed, alpha) => point(name_for(has_gear), tenths(5 * speed), tenths(alpha))
+    :take_zero(has_gear, lift) => zero(name_for(has_gear), lift: tenths(lifts[lift]))
+    :early_zero(has_gear) => zero(name_for(has_gear), speed: 1)
+  }
+}
+
+fn compare_with_model(events: [Event], wrongs: [Wrong]) {
+  var requests = List<Request>(), expected = List<State>()
+  for gear in [false, true] {
+    for speed in 0..3 {
+      for alpha in 0..3 {
+        requests.push(request("P{requests.size}", name_for(gear), tenths(5 * speed), tenths(alpha)))
+        expected.push(
+          if model_is_done(events, wrongs, gear, speed, alpha) { :done } else { :remaining }
+        )
+      }
+    }
+  }
+
+  var campaign = campaign_of(requests, events.map(reading_for))
+  for wrong in wrongs {
+    _ = campaign.record_misfit(Misfit {
+      from: minute(5 * wrong.from),
+      to: minute(5 * (wrong.from + wrong.length)),
+      part: if wrong.is_gear { "gear" } else { none },
+      reason: "loose",
+    })
+  }
+
+  expect statuses(campaign).map(status => status.state()) == expected
+}
+
+test "the points that are done match a slow model" (events: List<Event>, wrongs: List<Wrong>) {
+  compare_with_model(events, wrongs.first_items(2))
+}
+
+// Generated readings seldom make a good run, so this starts from two and disturbs them.
+test "the model agrees on good runs with readings slipped in" (
+  extras: List<(Moments, Event)>,
+  wrong: Wrong?,
+) {
+  var events = List<Event>()
+  for gear in [false, true] {
+    events.extend([
+      :take_zero(gear, 0),
+      :measure(gear, 0, 1),
+      :measure(gear, 2, 2),
+      :take_zero(gear, 1),
+    ])
+  }
+
+  for (at, event) in extras.first_items(3) { events.insert(at % (events.size + 1), event) }
+  compare_with_model(events, if wrong is some(only) { [only] } else { [] })
 }
