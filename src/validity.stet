@@ -3,6 +3,7 @@
 import ./misfit { Misfit }
 import ./quantity { Label, Number, show }
 import ./reading { Log, Reading, Zero }
+import ./rules { are_acceptable, is_good_run, is_wind_off_zero }
 import ./setup { Setup }
 
 // A good run has the positions in the log of the zeros around it.
@@ -29,13 +30,47 @@ pub fn Fault.describe(self) -> Text {
 
 // A reading that's logged as a zero is one only if the wind was off.
 pub fn is_zero(reading: Reading, setup: Setup) -> Bool {
+  claim result == is_wind_off_zero(reading, setup)
+
   reading.kind is :zero(zero) and zero.speed.abs() <= setup.wind_off_speed
+}
+
+// A verdict is good just if its reading is in a good run, and then it names that run.
+pub spec fn is_right(
+  verdict: Verdict,
+  at: Int,
+  log: [Reading],
+  setup: Setup,
+  misfits: [Misfit],
+) -> Bool {
+  match verdict {
+    :good(opening, closing) =>
+      opening < at <= closing and is_good_run(log, opening, closing, setup, misfits)
+    :spoiled(_) => every opening in 0..at {
+      every closing in at..log.size { not is_good_run(log, opening, closing, setup, misfits) }
+    }
+  }
+}
+
+spec fn are_right(verdicts: [Verdict], log: [Reading], setup: Setup, misfits: [Misfit]) -> Bool {
+  every at, verdict in verdicts { is_right(verdict, at, log, setup, misfits) }
 }
 
 // Returns, for each reading, the verdict on its run. A zero is part of the run that it closes.
 pub fn judge(log: Log, setup: Setup, misfits: [Misfit]) -> List<Verdict> {
+  claim are_right(result, log, setup, misfits) and result.size == log.size
+
   var verdicts = List<Verdict>(), last_zero: Size? = none
   for at, reading in log {
+    invariant verdicts.size <= at
+    invariant match last_zero {
+      some(zero) => verdicts.size == zero + 1 and is_wind_off_zero(log[zero], setup)
+      none => verdicts.size == 0
+    }
+
+    invariant every later in verdicts.size..at { not is_wind_off_zero(log[later], setup) }
+    invariant are_right(verdicts, log, setup, misfits)
+
     if not is_zero(reading, setup) { continue }
     verdict: Verdict = if last_zero is some(opening) {
       judge_run(log, opening, at, setup, misfits)
@@ -56,6 +91,13 @@ pub fn judge(log: Log, setup: Setup, misfits: [Misfit]) -> List<Verdict> {
 
 fn judge_run(log: Log, opening: Size, closing: Size, setup: Setup, misfits: [Misfit]) -> Verdict {
   require opening < closing < log.size
+  proved require is_wind_off_zero(log[opening], setup) and is_wind_off_zero(log[closing], setup)
+  proved require every at in opening + 1..closing { not is_wind_off_zero(log[at], setup) }
+  claim if is_good_run(log, opening, closing, setup, misfits) {
+    result == :good(opening, closing)
+  } else {
+    result is :spoiled(_)
+  }
 
   configuration = log[closing].configuration
   for at in opening..closing {
@@ -76,6 +118,8 @@ fn judge_run(log: Log, opening: Size, closing: Size, setup: Setup, misfits: [Mis
 }
 
 fn balance_fault(before: Zero, after: Zero, setup: Setup) -> Fault? {
+  claim (result is none) == are_acceptable(before, after, setup)
+
   for name, channel in setup.channels {
     first = before.channels.get(name) else panic("a zero has every channel")
     second = after.channels.get(name) else panic("a zero has every channel")
