@@ -15,6 +15,11 @@ pub type Campaign {
   pub readonly misfits: List<Misfit> = [],          // Users know these by their positions, from 1.
   pub readonly waivers: Map<Label, Label> = Map(),  // The reason for each, by the point's id.
 }
+  // No change loses or alters a requested point.
+  claim every method {
+    @requests.size >= (old @requests).size
+      and every at, request in old @requests { @requests[at] == request }
+  }
 
 Campaign is Json { is_saved = true }
 

@@ -1,9 +1,11 @@
 // When a measurement counts, said plainly for the claims. None of this runs, and it calls none of
 // the code that it judges.
+import ./campaign { Campaign }
 import ./misfit { Misfit }
-import ./quantity { Label, Number }
+import ./quantity { Condition, Label, Number }
 import ./reading { Reading, Zero }
-import ./setup { Channel, Setup }
+import ./request { Request }
+import ./setup { Channel, Setup, Tolerance }
 
 pub spec fn is_within(a: Number, b: Number, limit: Number) -> Bool {
   -limit.units <= a.units - b.units <= limit.units
@@ -55,4 +57,56 @@ pub spec fn is_good_run(
         misfit.to.at < log[opening].time.at or log[closing].time.at < misfit.from.at
       }
     }
+}
+
+pub spec fn is_in_good_run(campaign: Campaign, at: Int) -> Bool {
+  any opening in 0..at {
+    any closing in at..campaign.log.size {
+      is_good_run(campaign.log, opening, closing, campaign.setup, campaign.misfits)
+    }
+  }
+}
+
+pub spec fn is_close(actual: Condition, wanted: Condition, tolerance: Tolerance) -> Bool {
+  is_within(actual.speed, wanted.speed, tolerance.speed)
+    and is_within(actual.alpha, wanted.alpha, tolerance.alpha)
+    and is_within(actual.beta, wanted.beta, tolerance.beta)
+}
+
+// The reading at this position in the log is a measurement of the request that counts.
+pub spec fn satisfies(campaign: Campaign, at: Int, request: Request) -> Bool {
+  0 <= at < campaign.log.size
+    and campaign.log[at].configuration == request.configuration
+    and campaign.log[at].kind is :point(actual)
+    and is_close(actual, request.condition, campaign.setup.tolerance)
+    and is_in_good_run(campaign, at)
+}
+
+pub spec fn is_done(campaign: Campaign, request: Request) -> Bool {
+  any at in 0..campaign.log.size { satisfies(campaign, at, request) }
+}
+
+// Whatever the rules above say of positions, a measurement that counts has a zero earlier and later
+// by the clock, and wasn't made while a part was wrongly fitted.
+pub proof fn bad_data_never_counts(campaign: Campaign, at: Int, request: Request) {
+  require satisfies(campaign, at, request)
+
+  spec when = campaign.log[at].time.at
+  claim any zero in campaign.log {
+    is_zero_of(zero, request.configuration) and zero.time.at < when
+  }
+
+  claim any zero in campaign.log {
+    is_zero_of(zero, request.configuration) and zero.time.at > when
+  }
+
+  claim every misfit in campaign.misfits {
+    if applies_to(misfit, request.configuration, campaign.setup) {
+      not misfit.from.at <= when <= misfit.to.at
+    }
+  }
+}
+
+spec fn is_zero_of(reading: Reading, configuration: Label) -> Bool {
+  reading.kind is :zero(_) and reading.configuration == configuration
 }
