@@ -18,6 +18,8 @@ pub fn Step.minutes(self, timing: Timing) -> Minutes {
 }
 
 pub fn Visit.minutes(self, timing: Timing) -> Minutes {
+  claim result.units == @changeover.units + work_time(@steps, timing)
+
   @changeover + @steps.sum(step => step.minutes(timing))
 }
 
@@ -28,6 +30,48 @@ pub fn shortest_visit(timing: Timing) -> Minutes {
   timing.zero + timing.speed + timing.point + timing.zero
 }
 
+// The steps start and end with a zero, and measure some of these points and no others.
+spec fn is_sweep_of(steps: [Step], points: [Request]) -> Bool {
+  steps.size >= 2
+    and steps[0] is :zero
+    and steps[steps.size - 1] is :zero
+    and steps.count(step => step is :measure(_)) > 0
+    and measures_only(steps, points)
+}
+
+spec fn measures_only(steps: [Step], points: [Request]) -> Bool {
+  every step in steps {
+    if step is :measure(point) { points.has(point) }
+  }
+}
+
+spec fn measures_all(steps: [Step], points: [Request]) -> Bool {
+  every point in points { steps.has(:measure(point)) }
+}
+
+spec fn points_of(visit: Visit, remaining: [Request]) -> [Request] {
+  remaining.filter(request => request.configuration == visit.configuration)
+}
+
+// Times in claims are in tenths of a minute.
+spec fn work_time(steps: [Step], timing: Timing) -> Int {
+  steps.sum(step => match step {
+    :zero => timing.zero.units
+    :speed(_) => timing.speed.units
+    :measure(_) => timing.point.units
+  })
+}
+
+spec fn total_time(visits: [Visit], timing: Timing) -> Int {
+  visits.sum(visit => visit.changeover.units + work_time(visit.steps, timing))
+}
+
+spec fn builds_none_twice(visits: [Visit]) -> Bool {
+  every at, visit in visits {
+    every earlier in 0..at { visits[earlier].configuration != visit.configuration }
+  }
+}
+
 // `fitted` is the parts that are on the model as the shift starts.
 pub fn next_shift(
   remaining: [Request],
@@ -35,31 +79,84 @@ pub fn next_shift(
   available: Span,
   setup: Setup,
 ) -> List<Visit> {
+  // The work and the changeovers fit in the shift, and no changeover is left out.
+  claim total_time(result, setup.minutes) <= available.units
+  claim every at, visit in result {
+    visit.changeover == setup.changeover(
+      if at == 0 { fitted } else { setup.parts_of(result[at - 1].configuration) },
+      setup.parts_of(visit.configuration),
+    )
+  }
+
+  // Each point that's planned is one that remains, between zeros of its own configuration.
+  claim every visit in result { is_sweep_of(visit.steps, points_of(visit, remaining)) }
+
+  // A configuration is finished before the model changes, and isn't built again.
+  claim every at in 0..result.size - 1 {
+    measures_all(result[at].steps, points_of(result[at], remaining))
+  }
+
+  claim builds_none_twice(result)
+
   var visits = List<Visit>(), minutes_left: Minutes = available
   var waiting = configurations_in_order(remaining, fitted, setup)
   loop {
+    invariant 0 <= minutes_left.units == available.units - total_time(visits, setup.minutes)
+    invariant every name in waiting { is_needed(name, remaining) }
+    invariant every visit in visits { not waiting.has(visit.configuration) }
+    invariant builds_none_twice(visits)
+    invariant every visit in visits { is_sweep_of(visit.steps, points_of(visit, remaining)) }
+    invariant every visit in visits { measures_all(visit.steps, points_of(visit, remaining)) }
+
     on_model = if visits.last() is some(last) { setup.parts_of(last.configuration) } else { fitted }
 
     // A changeover is only worth making if there's time for a point after it.
-    next = waiting.find_where(name => {
+    configuration = copy (waiting.first_where(name => {
       setup.changeover(on_model, setup.parts_of(name)) + shortest_visit(setup.minutes)
         <= minutes_left
-    }) else break
+    }) else break)
 
-    configuration = waiting.remove(next)
+    waiting.retain(name => name != configuration)
     changeover = setup.changeover(on_model, setup.parts_of(configuration))
-    points = remaining.filter(request => request.configuration == configuration)
-    steps = sweep(in_sweep_order(points), minutes_left - changeover, setup.minutes)
-    visit = Visit { configuration, changeover, steps }
+    (visit, is_finished) =
+      plan_visit(configuration, changeover, remaining, minutes_left, setup.minutes)
     minutes_left -= visit.minutes(setup.minutes)
     visits.push(visit)
-    if point_count(steps) < points.size { break }
+    if not is_finished { break }
   }
 
   visits
 }
 
+spec fn is_needed(configuration: Label, remaining: [Request]) -> Bool {
+  any request in remaining { request.configuration == configuration }
+}
+
+// Returns as much of a configuration's work as there's time for, and whether that's all of it.
+fn plan_visit(
+  configuration: Label,
+  changeover: Minutes,
+  remaining: [Request],
+  available: Minutes,
+  timing: Timing,
+) -> (Visit, Bool) {
+  proved require is_needed(configuration, remaining)
+  proved require changeover.units + shortest_visit(timing).units <= available.units
+  claim result.0.configuration == configuration and result.0.changeover == changeover
+  claim changeover.units + work_time(result.0.steps, timing) <= available.units
+  claim is_sweep_of(result.0.steps, points_of(result.0, remaining))
+  claim if result.1 { measures_all(result.0.steps, points_of(result.0, remaining)) }
+
+  points = in_sweep_order(remaining.filter(request => request.configuration == configuration))
+  steps = sweep(points, available - changeover, timing)
+  (Visit { configuration, changeover, steps }, point_count(steps) == points.size)
+}
+
 fn configurations_in_order(remaining: [Request], fitted: [Label], setup: Setup) -> List<Label> {
+  claim every name in result {
+    any request in remaining { request.configuration == name }
+  }
+
   needed = Set.of(remaining.map(request => request.configuration))
   var order = List<Label>(), others = List<Label>()
   for name, parts in setup.configurations {
@@ -82,12 +179,23 @@ fn in_sweep_order(points: [Request]) -> List<Request> {
 
 // Measures the points in order, between zeros, for as long as there's time.
 fn sweep(points: [Request], available: Minutes, timing: Timing) -> List<Step> {
+  proved require points.size > 0 and shortest_visit(timing) <= available
+  claim work_time(result, timing) <= available.units
+  claim is_sweep_of(result, points)
+  claim if point_count(result) == points.size { measures_all(result, points) }
+
   var steps: List<Step> = [:zero], used: Minutes = timing.zero
   var wind: Value? = none, since_zero: Minutes = 0
-  for point in points {
+  for at, point in points {
+    invariant used.units == work_time(steps, timing) <= available.units - timing.zero.units
+    invariant point_count(steps) == at and steps.size > 0 and steps[0] is :zero
+    invariant measures_only(steps, points) and measures_all(steps, points[..at])
+    invariant if at == 0 { wind is none and used == timing.zero }
+
     speed = point.condition.speed
     running = if wind == speed { Minutes(timing.point) } else { timing.speed + timing.point }
-    is_zero_due = timing.between_zeros is some(longest) and since_zero + running > longest
+    is_zero_due =
+      wind is not none and timing.between_zeros is some(longest) and since_zero + running > longest
     needed = if is_zero_due { timing.zero + timing.speed + timing.point } else { running }
     if used + needed + timing.zero > available { break }
 
