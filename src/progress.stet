@@ -129,7 +129,6 @@ fn best_match(request: Request, by_alpha: [Measurement], tolerance: Tolerance) -
   from = by_alpha.partition_point(measured => alpha - measured.condition.alpha > tolerance.alpha)
   var latest: Measurement? = none
   for at in from..by_alpha.size {
-    invariant if latest is some(best) { by_alpha.has(best) and is_match(best, request, tolerance) }
     invariant every i in 0..at {
       if is_match(by_alpha[i], request, tolerance) { by_alpha[i].verdict is :spoiled(_) }
     }

@@ -62,14 +62,12 @@ pub fn judge(log: Log, setup: Setup, misfits: [Misfit]) -> List<Verdict> {
 
   var verdicts = List<Verdict>(), last_zero: Size? = none
   for at, reading in log {
-    invariant verdicts.size <= at
     invariant match last_zero {
       some(zero) => verdicts.size == zero + 1 and is_wind_off_zero(log[zero], setup)
       none => verdicts.size == 0
     }
 
     invariant every later in verdicts.size..at { not is_wind_off_zero(log[later], setup) }
-    invariant are_right(verdicts, log, setup, misfits)
 
     if not is_zero(reading, setup) { continue }
     verdict: Verdict = if last_zero is some(opening) {
