@@ -1,3 +1,79 @@
 # tunnel
 
-Tracks a wind tunnel campaign's valid measurements across shifts, and plans the next shift.
+Tracks a wind tunnel campaign's valid measurements across shifts. It remembers which requested points are done, reopens those spoiled by drifting zeros or a wrongly fitted part, and prints the next shift's sequence with as little rebuilding of the model as it can find.
+
+Build it with `stet release -o out/tunnel`, and put out/ on your PATH. Then, from this folder:
+
+    tunnel setup example/setup.json
+    tunnel request example/points.csv
+    tunnel load monday example/monday.csv
+    tunnel misfit --part flap-20 --from 2025-03-03T09:00:00-05:00 --to 2025-03-03T09:50:00-05:00 --reason "bracket upside down"
+    tunnel waive L3 --reason "model buffets"
+    tunnel status
+    tunnel list --only remaining
+    tunnel plan --minutes 50
+
+The last one prints:
+
+    The model starts with landing, as it was at 2025-03-03T10:22:00-05:00.
+    start  minutes  configuration  step
+      0.0      5.0  landing        zero, wind off
+      5.0      3.0  landing        set speed 40
+      8.0      1.5  landing        measure L1: alpha 0, beta 0
+      9.5      1.5  landing        measure L2: alpha 8, beta 0
+     11.0      5.0  landing        zero, wind off
+     16.0     10.0  takeoff        change: remove gear
+     26.0      5.0  takeoff        zero, wind off
+     31.0      3.0  takeoff        set speed 40
+     34.0      1.5  takeoff        measure T1: alpha 0, beta 0
+     35.5      1.5  takeoff        measure T2: alpha 8, beta 0
+     37.0      5.0  takeoff        zero, wind off
+    This takes 42.0 of 50.0 minutes, with 10.0 in changeovers.
+    Points: 4 planned, 3 left for later shifts.
+
+The campaign is kept in campaign.json, or the file that `--campaign` names. Every change says which points it reopened, and `load` also says which measurements didn't count, and why.
+
+| To | Run |
+|-|-|
+| Change a limit or a time, and judge every reading again | `setup FILE` again |
+| Add points | `request FILE` again |
+| Correct a shift, or empty it with a file that has only a header | `load SHIFT FILE --replace` |
+| Spoil all that was measured in a period | `misfit` without `--part`. Do this for a part that was left on, too |
+| Take back a misfit or a waiver | `withdraw NUMBER` or `unwaive ID...` |
+| Plan when the model isn't as it was at the last reading | `plan` with `--fitted CONFIGURATION`, or `--parts flap-0,gear` |
+
+`plan` needs one of those two options before the first reading, and when there's been no reading since a misfit. It changes nothing. The exit code is 1 if a command is refused, 2 for a bad command line or a file that can't be used, and 3 if the command worked but its output was lost.
+
+## The files
+**The setup** is JSON, as in [example/setup.json](example/setup.json). Use any units, as long as every file uses the same ones.
+
+| Field | Meaning |
+|-|-|
+| `tolerance` | How far a measurement's `speed`, `alpha` (pitch) and `beta` (yaw) may be from the request |
+| `wind_off_speed` | The highest speed at which a zero can be taken |
+| `channels` | For each balance channel, how far the zeros around a point may `drift` apart, and optionally how far each may be from 0 (`offset`) |
+| `minutes` | The time to stop the wind and take a `zero`, to set a `speed` and to measure a `point`. With `between_zeros`, a plan adds a zero before the wind has been on for longer than that |
+| `parts` | The minutes to `fit` and to `remove` each part. A changeover is the sum for the parts that differ |
+| `configurations` | The parts that each has on the model |
+
+**Requested points** are CSV, with the columns `id`, `configuration`, `speed`, `alpha` and `beta`.
+
+**A shift's log** is CSV, with `time`, `kind`, `configuration`, `speed`, `alpha`, `beta` and a column for each channel. `kind` is `point` or `zero`. A zero needs no angles, and a point needs no channels. A time has seconds and an offset, as in `2025-03-03T08:15:00-05:00`.
+
+Both are UTF-8, and may have other columns. A file that's separated by semicolons may use decimal commas.
+
+## What's proved
+- A point is done if and only if a reading in its configuration is within tolerance, and the nearest wind-off zeros on both sides of it are within their limits, with no other configuration logged and no misfit from one to the other. So nothing that was measured during a misfit counts. [src/rules.stet](src/rules.stet) has the exact words.
+- Every other requested point is waived if it has a waiver, and otherwise remains. No change to a campaign drops or alters a requested point.
+- A plan's changeovers, zeros, speed changes and points add up to no more than the shift's minutes, and each change of configuration is charged its changeover. Adding up a changeover from its parts is only tested.
+- A plan measures only points that remain. Each configuration in it has at least one, and starts and ends with a zero.
+- A plan finishes a configuration before it changes the model, and never comes back to one.
+
+## What's only tested
+- That a plan isn't empty when there's work that fits, starts with the fitted configuration, sets the right speeds and keeps to `between_zeros`, and that following the plans finishes the campaign.
+- That the order of configurations needs the least rebuilding. Beyond 16 configurations, it's only a good order.
+- Reading the files, passing the remaining points and the fitted parts to the planner, and the text of the reports and the plan.
+- That a crash or a failing disk leaves the old campaign or the new one, and that two commands at once lose nothing.
+- Size: each command takes under a second on 51,200 points in 256 configurations.
+
+That the readings have distinct times, and that the setup has every configuration and channel that they need, is checked each time a campaign is read or saved.
