@@ -6,6 +6,7 @@
 - **May a point's zeros be in different shifts?** Here they may, however far apart, if they agree and no other configuration was logged between them.
 - **Does a repeated request need a measurement of its own?** Not here. One good measurement satisfies every request that it's within tolerance of.
 - **Is idle time better than a detour?** Not here. If the shift has no time for the next configuration on the shortest route, but has for a later one, the plan goes there. It still builds each configuration only once.
+- **Does a misfit show that the model was changed after the last reading?** Here it does if it starts after that reading, whatever its part, so `plan` asks what's on the model. If it had already started, and the last reading's configuration doesn't have its part, `plan` trusts the reading.
 
 ## Rules that must always hold
 1. A point is done only if it was measured within tolerance, between two acceptable zeros of the same configuration. If it was, I'm not asked to measure it again.

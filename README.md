@@ -42,7 +42,7 @@ The campaign is kept in campaign.json, or the file that `--campaign` names. Ever
 | Take back a misfit or a waiver | `withdraw NUMBER` or `unwaive ID...` |
 | Plan when the model isn't as it was at the last reading | `plan` with `--fitted CONFIGURATION`, or `--parts flap-0,gear` |
 
-`plan` needs one of those two options before the first reading, and when there's been no reading since a misfit. It changes nothing. The exit code is 1 if a command is refused, 2 for a bad command line or a file that can't be used, and 3 if the command worked but its output was lost.
+`plan` needs one of those two options before the first reading, and when there's been no reading since a misfit, unless the last reading was taken during it in a configuration without its part. It changes nothing. The exit code is 1 if a command is refused, 2 for a bad command line or a file that can't be used, and 3 if the command worked but its output was lost.
 
 ## The files
 **The setup** is JSON, as in [example/setup.json](example/setup.json). Use any units, as long as every file uses the same ones.

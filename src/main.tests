@@ -287,6 +287,22 @@ test "the plan doesn't guess what's on the model" with scenarios {
   })
 }
 
+test "a later misfit of another part shows that the model was changed" with scenarios {
+  after_monday(() => {
+    _ = output_of(
+      "misfit --from 2025-03-04T00:00:00Z --to 2025-03-05T00:00:00Z --part flap-0 --reason bent"
+    )
+    expect_refusal(
+      "plan --minutes 480",
+      "there's no reading since a part was wrongly fitted, "
+        + "so say what's on the model with --fitted or --parts",
+    )
+
+    _ = output_of("withdraw 1")
+    expect output_of("plan --minutes 480").starts_with("The model starts with landing,")
+  })
+}
+
 test "the plan can start from any configuration or parts" with scenarios {
   with_campaign(() => {
     expect output_of("plan --minutes 20 --fitted takeoff").contains("measure T1")

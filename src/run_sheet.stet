@@ -32,12 +32,9 @@ pub fn Start.of_last_reading(campaign: Campaign) -> Start {
   advice = "so say what's on the model with --fitted or --parts"
   last = campaign.log.last() else fail problem("there are no readings yet, {advice}")
   for misfit in campaign.misfits {
-    if misfit.touches(
-      last.configuration,
-      last.time.at,
-      max(last.time.at, misfit.to.at),
-      campaign.setup,
-    ) {
+    // A later misfit of any part shows that the model has been worked on since.
+    is_later = not misfit.is_withdrawn and misfit.from.at > last.time.at
+    if is_later or misfit.touches(last.configuration, last.time.at, last.time.at, campaign.setup) {
       fail problem("there's no reading since a part was wrongly fitted, {advice}")
     }
   }
