@@ -1,7 +1,6 @@
 // A crew works from the printed sheet alone, in a tunnel whose parts, times and points are drawn.
 // It knows a build of the model as a number with a bit for each part, and counts time in tenths.
 import ./quantity { Condition, Number, Value }
-import ./reading { Reading }
 import ./request { Request }
 import ./samples { log_of, point, sample_setup, zero }
 import ./setup { Part, Timing }
