@@ -1,5 +1,9 @@
 // Plans a shift. It finishes the configuration that's on the model, and then takes the others in
 // the order that needs the least rebuilding, until the time runs out.
+import ./plan_rules {
+  builds_none_twice, is_needed, is_sweep_of, measures_all, measures_only, points_of, total_time,
+  work_time,
+}
 import ./quantity { Label, Minutes, Span, Value }
 import ./request { Request }
 import ./route { Costs }
@@ -28,48 +32,6 @@ pub fn point_count(steps: [Step]) -> Int { steps.count(step => step is :measure(
 // Returns the time for one point and its zeros, without a changeover.
 pub fn shortest_visit(timing: Timing) -> Minutes {
   timing.zero + timing.speed + timing.point + timing.zero
-}
-
-// The steps start and end with a zero, and measure some of these points and no others.
-spec fn is_sweep_of(steps: [Step], points: [Request]) -> Bool {
-  steps.size >= 2
-    and steps[0] is :zero
-    and steps[steps.size - 1] is :zero
-    and steps.count(step => step is :measure(_)) > 0
-    and measures_only(steps, points)
-}
-
-spec fn measures_only(steps: [Step], points: [Request]) -> Bool {
-  every step in steps {
-    if step is :measure(point) { points.has(point) }
-  }
-}
-
-spec fn measures_all(steps: [Step], points: [Request]) -> Bool {
-  every point in points { steps.has(:measure(point)) }
-}
-
-spec fn points_of(visit: Visit, remaining: [Request]) -> [Request] {
-  remaining.filter(request => request.configuration == visit.configuration)
-}
-
-// Times in claims are in tenths of a minute.
-spec fn work_time(steps: [Step], timing: Timing) -> Int {
-  steps.sum(step => match step {
-    :zero => timing.zero.units
-    :speed(_) => timing.speed.units
-    :measure(_) => timing.point.units
-  })
-}
-
-spec fn total_time(visits: [Visit], timing: Timing) -> Int {
-  visits.sum(visit => visit.changeover.units + work_time(visit.steps, timing))
-}
-
-spec fn builds_none_twice(visits: [Visit]) -> Bool {
-  every at, visit in visits {
-    every earlier in 0..at { visits[earlier].configuration != visit.configuration }
-  }
 }
 
 // `fitted` is the parts that are on the model as the shift starts.
@@ -126,10 +88,6 @@ pub fn next_shift(
   }
 
   visits
-}
-
-spec fn is_needed(configuration: Label, remaining: [Request]) -> Bool {
-  any request in remaining { request.configuration == configuration }
 }
 
 // Returns as much of a configuration's work as there's time for, and whether that's all of it.
