@@ -1,8 +1,8 @@
 // Plans a shift. It finishes the configuration that's on the model, and then takes the others in
 // the order that needs the least rebuilding, until the time runs out.
 import ./plan_rules {
-  builds_none_twice, is_needed, is_sweep_of, measures_all, measures_only, points_of, total_time,
-  work_time,
+  builds_none_twice, is_needed, is_sweep_of, measures_all, measures_only, model_after, points_of,
+  rebuild_time, total_time, work_time,
 }
 import ./quantity { Label, Minutes, Span, Value }
 import ./request { Request }
@@ -44,10 +44,9 @@ pub fn next_shift(
   // The work and the changeovers fit in the shift, and no changeover is left out.
   claim total_time(result, setup.minutes) <= available.units
   claim every at, visit in result {
-    visit.changeover == setup.changeover(
-      if at == 0 { fitted } else { setup.parts_of(result[at - 1].configuration) },
-      setup.parts_of(visit.configuration),
-    )
+    setup.configurations.get(visit.configuration) is some(parts)
+      and visit.changeover.units
+        == rebuild_time(model_after(result[..at], fitted, setup), parts, setup)
   }
 
   // Each point that's planned is one that remains, between zeros of its own configuration.

@@ -3,7 +3,7 @@
 import ./plan { Step, Visit }
 import ./quantity { Label }
 import ./request { Request }
-import ./setup { Timing }
+import ./setup { Setup, Timing }
 
 // The steps start and end with a zero, and measure some of these points and no others.
 pub spec fn is_sweep_of(steps: [Step], points: [Request]) -> Bool {
@@ -49,4 +49,23 @@ pub spec fn builds_none_twice(visits: [Visit]) -> Bool {
 
 pub spec fn is_needed(configuration: Label, remaining: [Request]) -> Bool {
   any request in remaining { request.configuration == configuration }
+}
+
+pub spec fn parts_in(configuration: Label, setup: Setup) -> [Label] {
+  setup.configurations.get(configuration) else []
+}
+
+// The parts that are on the model after these visits.
+pub spec fn model_after(visits: [Visit], fitted: [Label], setup: Setup) -> [Label] {
+  if visits.size == 0 { fitted } else { parts_in(visits[visits.size - 1].configuration, setup) }
+}
+
+// Each part that has to come off is removed, and each that's missing is fitted.
+pub spec fn rebuild_time(from: [Label], to: [Label], setup: Setup) -> Int {
+  jobs_time(from.filter(part => not to.has(part)), to.filter(part => not from.has(part)), setup)
+}
+
+pub spec fn jobs_time(to_remove: [Label], to_fit: [Label], setup: Setup) -> Int {
+  to_remove.sum(name => if setup.parts.get(name) is some(part) { part.remove.units } else { 0 })
+    + to_fit.sum(name => if setup.parts.get(name) is some(part) { part.fit.units } else { 0 })
 }

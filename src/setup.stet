@@ -1,6 +1,7 @@
 // What the engineers decide about a campaign: its limits, how long each job takes, and the ways to
 // build the model.
 import json { Json }
+import ./plan_rules { rebuild_time }
 import ./problem { problem }
 import ./quantity { Label, Limit, Minutes, Span }
 
@@ -105,6 +106,14 @@ pub fn Setup.check_has_part(self, part: Label) {
 
 // Returns the time to rebuild the model from one set of parts to another.
 pub fn Setup.changeover(self, from: [Label], to: [Label]) -> Minutes {
+  claim result.units == rebuild_time(from, to, self)
+
+  // However the total is worked out, there's time for the work on each part that differs.
+  claim every name, part in @parts {
+    (if from.has(name) and not to.has(name) { result >= part.remove })
+      and (if to.has(name) and not from.has(name) { result >= part.fit })
+  }
+
   from.sum(name => if to.has(name) { Minutes(0) } else { @part(name).remove })
     + to.sum(name => if from.has(name) { Minutes(0) } else { @part(name).fit })
 }
