@@ -1,8 +1,9 @@
 // Plans a shift. It finishes the configuration that's on the model, and then takes the others in
 // the order that needs the least rebuilding, until the time runs out.
 import ./plan_rules {
-  builds_none_twice, is_needed, is_sweep_of, measures_all, measures_only, model_after, points_of,
-  rebuild_time, total_time, work_time,
+  builds_none_twice, has_right_speeds, has_zeros_in_time, time_since_zero, wind_after, is_needed,
+  is_sweep_of, measures_all, measures_only, model_after, points_of, rebuild_time, total_time,
+  work_time,
 }
 import ./quantity { Label, Minutes, Span, Value }
 import ./request { Request }
@@ -51,6 +52,10 @@ pub fn next_shift(
 
   // Each point that's planned is one that remains, between zeros of its own configuration.
   claim every visit in result { is_sweep_of(visit.steps, points_of(visit, remaining)) }
+
+  // It's measured with the wind at its own speed, and the wind is never on for too long.
+  claim every visit in result { has_right_speeds(visit.steps) }
+  claim every visit in result { has_zeros_in_time(visit.steps, setup.minutes) }
 
   // A configuration is finished before the model changes, and isn't built again.
   claim every at in 0..result.size - 1 {
@@ -102,6 +107,7 @@ fn plan_visit(
   claim result.0.configuration == configuration and result.0.changeover == changeover
   claim changeover.units + work_time(result.0.steps, timing) <= available.units
   claim is_sweep_of(result.0.steps, points_of(result.0, remaining))
+  claim has_right_speeds(result.0.steps) and has_zeros_in_time(result.0.steps, timing)
   claim if result.1 { measures_all(result.0.steps, points_of(result.0, remaining)) }
 
   points = in_sweep_order(remaining.filter(request => request.configuration == configuration))
@@ -139,6 +145,7 @@ fn sweep(points: [Request], available: Minutes, timing: Timing) -> List<Step> {
   proved require points.size > 0 and shortest_visit(timing) <= available
   claim work_time(result, timing) <= available.units
   claim is_sweep_of(result, points)
+  claim has_right_speeds(result) and has_zeros_in_time(result, timing)
   claim if point_count(result) == points.size { measures_all(result, points) }
 
   var steps: List<Step> = [:zero], used: Minutes = timing.zero
@@ -147,6 +154,10 @@ fn sweep(points: [Request], available: Minutes, timing: Timing) -> List<Step> {
     invariant used.units == work_time(steps, timing) <= available.units - timing.zero.units
     invariant point_count(steps) == at and steps.size > 0 and steps[0] is :zero
     invariant measures_only(steps, points) and measures_all(steps, points[..at])
+    invariant wind == wind_after(steps) and has_right_speeds(steps)
+    invariant since_zero.units == time_since_zero(steps, timing)
+      and has_zeros_in_time(steps, timing)
+    invariant if wind is none { since_zero == 0 }
     invariant if at == 0 { wind is none and used == timing.zero }
 
     speed = point.condition.speed

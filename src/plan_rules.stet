@@ -1,7 +1,7 @@
 // What a plan has to be, said plainly for the claims. None of this runs, and it calls none of the
 // code that it judges.
 import ./plan { Step, Visit }
-import ./quantity { Label }
+import ./quantity { Label, Value }
 import ./request { Request }
 import ./setup { Setup, Timing }
 
@@ -35,6 +35,38 @@ pub spec fn work_time(steps: [Step], timing: Timing) -> Int {
     :speed(_) => timing.speed.units
     :measure(_) => timing.point.units
   })
+}
+
+// The speed that the wind has after these steps. A zero stops it.
+pub spec fn wind_after(steps: [Step]) -> Value? {
+  match try steps.last() {
+    :zero => none
+    :speed(speed) => speed
+    :measure(_) => wind_after(steps[..steps.size - 1])
+  }
+}
+
+pub spec fn has_right_speeds(steps: [Step]) -> Bool {
+  every at, step in steps {
+    if step is :measure(point) { wind_after(steps[..at]) == point.condition.speed }
+  }
+}
+
+pub spec fn time_since_zero(steps: [Step], timing: Timing) -> Int {
+  last = steps.last() else return 0
+  match last {
+    :zero => 0
+    :speed(_) => time_since_zero(steps[..steps.size - 1], timing) + timing.speed.units
+    :measure(_) => time_since_zero(steps[..steps.size - 1], timing) + timing.point.units
+  }
+}
+
+// A setup whose limit leaves no time for even one point is refused.
+pub spec fn has_zeros_in_time(steps: [Step], timing: Timing) -> Bool {
+  if timing.between_zeros is some(longest)
+      and timing.speed.units + timing.point.units <= longest.units {
+    every end in 0..=steps.size { time_since_zero(steps[..end], timing) <= longest.units }
+  }
 }
 
 pub spec fn total_time(visits: [Visit], timing: Timing) -> Int {
