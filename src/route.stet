@@ -5,9 +5,11 @@ import ./quantity { Minutes }
 const max_exact_stops = 16
 
 // The minutes from each place to each stop. Stops count from 0, and the start comes after them.
-pub type Costs { stop_count: Size, minutes: List<List<Minutes>> }
+pub type Costs { pub readonly stop_count: Size, minutes: List<List<Minutes>> }
 
 pub fn Costs.new(stop_count: Size, cost: fn(Size, Size) -> Minutes) -> Costs {
+  claim result.stop_count == stop_count
+
   minutes = List.filled_by(stop_count + 1, from => List.filled_by(stop_count, to => cost(from, to)))
   Costs { stop_count, minutes }
 }
@@ -16,11 +18,16 @@ fn Costs.start(self) -> Size { @stop_count }
 
 // Returns every stop once. The order is the quickest there is, unless there are very many stops.
 pub fn Costs.route(self) -> List<Size> {
+  claim every stop in 0..@stop_count { result.has(stop) }
+
   if @stop_count <= max_exact_stops { @exact_route() } else { @good_route() }
 }
 
 // This is the Held-Karp algorithm. A set of stops is a number, with a bit for each.
 fn Costs.exact_route(self) -> List<Size> {
+  proved require @stop_count <= max_exact_stops
+  claim every stop in 0..@stop_count { result.has(stop) }
+
   places = @stop_count + 1
   set_count = 1 << @stop_count
 
@@ -41,6 +48,9 @@ fn Costs.exact_route(self) -> List<Size> {
 
   var route = List<Size>(), unvisited = set_count - 1
   while unvisited != 0 {
+    invariant unvisited >= 0
+    invariant every stop in 0..@stop_count { route.has(stop) or ((unvisited >> stop) & 1) == 1 }
+
     next = best[unvisited * places + (route.last() else @start())].1
     route.push(next)
     unvisited ^= 1 << next
@@ -51,27 +61,49 @@ fn Costs.exact_route(self) -> List<Size> {
 
 // Goes to the nearest stop each time, and then moves short stretches for as long as that helps.
 fn Costs.good_route(self) -> List<Size> {
+  claim every stop in 0..@stop_count { result.has(stop) }
+
   var path: List<Size> = [@start()]
   var unvisited = List.filled_by(@stop_count, stop => Size(stop))
   while unvisited.find_min_by(stop => @minutes[path[path.size - 1]][stop]) is some(nearest) {
+    invariant path.size > 0 and path[0] == @stop_count
+    invariant every stop in 0..@stop_count { path.has(stop) or unvisited.has(stop) }
+
     path.push(unvisited.remove(nearest))
   }
 
-  while @improve(edit path) {}
+  while @improve(edit path) {
+    invariant path.size > 0 and path[0] == @stop_count
+    invariant every stop in 0..@stop_count { path.has(stop) }
+  }
+
   copy path[1..]
+}
+
+// The path still begins at the start, and has every stop that it had.
+spec fn loses_no_stop(path: [Size], earlier: [Size]) -> Bool {
+  path.get(0) == earlier.get(0) and every stop in earlier { path.has(stop) }
 }
 
 // Tries each stretch of up to three stops in every other place. Returns whether any was moved.
 fn Costs.improve(self, edit path: List<Size>) -> Bool {
+  claim loses_no_stop(path, old path)
+
   var has_moved = false
   for length in 1..=3 {
+    invariant loses_no_stop(path, old path)
+
     for first in 1..=path.size - length {
+      invariant loses_no_stop(path, old path)
+
       end = first + length
       after = @better_place(path, first, end) else continue
-      stretch = copy path[first..end]
-      path.remove_range(first, end)
-      at = if after < first { after + 1 } else { after + 1 - length }
-      for offset, stop in stretch { path.insert(at + offset, stop) }
+      move_stretch(
+        edit path,
+        first,
+        end,
+        if after < first { after + 1 } else { after + 1 - length },
+      )
       has_moved = true
     }
   }
@@ -79,8 +111,25 @@ fn Costs.improve(self, edit path: List<Size>) -> Bool {
   has_moved
 }
 
+// Takes out `path[first..end]`, and puts it back at position `at` of what's left.
+fn move_stretch(edit path: List<Size>, first: Int, end: Int, at: Int) {
+  proved require 1 <= first <= end <= path.size and at >= 1
+  claim loses_no_stop(path, old path)
+
+  stretch = copy path[first..end]
+  path.remove_range(first, end)
+  for offset, stop in stretch {
+    invariant path.size > 0 and path[0] == (old path)[0]
+    invariant every earlier in old path { path.has(earlier) or stretch[offset..].has(earlier) }
+
+    path.insert(at + offset, stop)
+  }
+}
+
 // Returns a position after which `path[first..end]` would take less time than where it is.
 fn Costs.better_place(self, path: [Size], first: Int, end: Int) -> Int? {
+  claim if result is some(after) { after >= 0 and not first - 1 <= after < end }
+
   saved = @leg(path, first - 1, first) + @leg(path, end - 1, end) - @leg(path, first - 1, end)
   for after in 0..path.size {
     if first - 1 <= after < end { continue }
