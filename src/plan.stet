@@ -1,9 +1,9 @@
 // Plans a shift. It finishes the configuration that's on the model, and then takes the others in
 // the order that needs the least rebuilding, until the time runs out.
 import ./plan_rules {
-  builds_none_twice, has_right_speeds, has_zeros_in_time, time_since_zero, wind_after, is_needed,
-  is_sweep_of, measures_all, measures_only, model_after, points_of, rebuild_time, total_time,
-  work_time,
+  are_same_parts, has_work_as_built, is_built, builds_none_twice, has_right_speeds,
+  has_zeros_in_time, time_since_zero, wind_after, is_needed, is_sweep_of, measures_all,
+  measures_only, model_after, points_of, rebuild_time, total_time, work_time,
 }
 import ./quantity { Label, Minutes, Span, Value }
 import ./request { Request }
@@ -57,7 +57,12 @@ pub fn next_shift(
   claim every visit in result { has_right_speeds(visit.steps) }
   claim every visit in result { has_zeros_in_time(visit.steps, setup.minutes) }
 
-  // A configuration is finished before the model changes, and isn't built again.
+  // A configuration is finished before the model changes, even the one that the shift starts with,
+  // and isn't built again.
+  claim if result.size > 0 and has_work_as_built(remaining, fitted, setup) {
+    is_built(result[0].configuration, fitted, setup)
+  }
+
   claim every at in 0..result.size - 1 {
     measures_all(result[at].steps, points_of(result[at], remaining))
   }
@@ -71,6 +76,14 @@ pub fn next_shift(
     invariant every name in waiting { is_needed(name, remaining) }
     invariant every visit in visits { not waiting.has(visit.configuration) }
     invariant builds_none_twice(visits)
+    invariant if has_work_as_built(remaining, fitted, setup) {
+      if visits.size > 0 {
+        is_built(visits[0].configuration, fitted, setup)
+      } else {
+        waiting.size > 0 and is_built(waiting[0], fitted, setup)
+      }
+    }
+
     invariant every visit in visits { is_sweep_of(visit.steps, points_of(visit, remaining)) }
     invariant every visit in visits { measures_all(visit.steps, points_of(visit, remaining)) }
 
@@ -81,6 +94,10 @@ pub fn next_shift(
       setup.changeover(on_model, setup.parts_of(name)) + shortest_visit(setup.minutes)
         <= minutes_left
     }) else break)
+
+    prove if visits.size == 0 and has_work_as_built(remaining, fitted, setup) {
+      configuration == waiting[0]
+    }
 
     waiting.retain(name => name != configuration)
     changeover = setup.changeover(on_model, setup.parts_of(configuration))
@@ -120,11 +137,22 @@ fn configurations_in_order(remaining: [Request], fitted: [Label], setup: Setup) 
     any request in remaining { request.configuration == name }
   }
 
+  claim if has_work_as_built(remaining, fitted, setup) {
+    result.size > 0 and is_built(result[0], fitted, setup)
+  }
+
   needed = Set.of(remaining.map(request => request.configuration))
   var order = List<Label>(), others = List<Label>()
   for name, parts in setup.configurations {
+    invariant every first in order { is_built(first, fitted, setup) }
+    invariant every request in remaining {
+      if is_built(request.configuration, fitted, setup) {
+        _rest.has(request.configuration) or order.has(request.configuration)
+      }
+    }
+
     if not needed.has(name) { continue }
-    if parts.sorted() == fitted.sorted() { order.push(name) } else { others.push(name) }
+    if has_same_parts(parts, fitted) { order.push(name) } else { others.push(name) }
   }
 
   costs = Costs(others.size, (from, to) => {
@@ -133,6 +161,12 @@ fn configurations_in_order(remaining: [Request], fitted: [Label], setup: Setup) 
   })
 
   order + costs.route().map(stop => others[stop])
+}
+
+fn has_same_parts(a: [Label], b: [Label]) -> Bool {
+  claim result == are_same_parts(a, b)
+
+  a.all(part => b.has(part)) and b.all(part => a.has(part))
 }
 
 // Each speed is set only once, and alpha is swept upward at each beta.

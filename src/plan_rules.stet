@@ -101,3 +101,17 @@ pub spec fn jobs_time(to_remove: [Label], to_fit: [Label], setup: Setup) -> Int 
   to_remove.sum(name => if setup.parts.get(name) is some(part) { part.remove.units } else { 0 })
     + to_fit.sum(name => if setup.parts.get(name) is some(part) { part.fit.units } else { 0 })
 }
+
+pub spec fn are_same_parts(a: [Label], b: [Label]) -> Bool {
+  opaque
+  (every part in a { b.has(part) }) and (every part in b { a.has(part) })
+}
+
+// The configuration has just these parts.
+pub spec fn is_built(configuration: Label, on_model: [Label], setup: Setup) -> Bool {
+  setup.configurations.get(configuration) is some(parts) and are_same_parts(parts, on_model)
+}
+
+pub spec fn has_work_as_built(remaining: [Request], on_model: [Label], setup: Setup) -> Bool {
+  any request in remaining { is_built(request.configuration, on_model, setup) }
+}

@@ -1,7 +1,7 @@
 // What the engineers decide about a campaign: its limits, how long each job takes, and the ways to
 // build the model.
 import json { Json }
-import ./plan_rules { rebuild_time }
+import ./plan_rules { are_same_parts, rebuild_time }
 import ./problem { problem }
 import ./quantity { Label, Limit, Minutes, Span }
 
@@ -107,6 +107,7 @@ pub fn Setup.check_has_part(self, part: Label) {
 // Returns the time to rebuild the model from one set of parts to another.
 pub fn Setup.changeover(self, from: [Label], to: [Label]) -> Minutes {
   claim result.units == rebuild_time(from, to, self)
+  claim result >= 0 and if are_same_parts(to, from) { result == 0 }
 
   // However the total is worked out, there's time for the work on each part that differs.
   claim every name, part in @parts {
