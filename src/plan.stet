@@ -1,9 +1,9 @@
 // Plans a shift. It finishes the configuration that's on the model, and then takes the others in
 // the order that needs the least rebuilding, until the time runs out.
 import ./plan_rules {
-  are_same_parts, has_work_as_built, is_built, builds_none_twice, has_right_speeds,
-  has_zeros_in_time, time_since_zero, wind_after, is_needed, is_sweep_of, measures_all,
-  measures_only, model_after, points_of, rebuild_time, total_time, work_time,
+  are_same_parts, fresh_point_time, is_out_of_reach, has_work_as_built, is_built, builds_none_twice,
+  has_right_speeds, has_zeros_in_time, time_since_zero, wind_after, is_needed, is_sweep_of,
+  measures_all, measures_only, model_after, points_of, rebuild_time, total_time, work_time,
 }
 import ./quantity { Label, Minutes, Span, Value }
 import ./request { Request }
@@ -69,12 +69,30 @@ pub fn next_shift(
 
   claim builds_none_twice(result)
 
+  // Work is left out only for lack of time, so the plan isn't empty if any point fits.
+  spec spare = available.units - total_time(result, setup.minutes)
+  claim every request in remaining {
+    (any visit in result { visit.configuration == request.configuration })
+      or is_out_of_reach(request.configuration, model_after(result, fitted, setup), spare, setup)
+  }
+
+  claim every visit in result {
+    measures_all(visit.steps, points_of(visit, remaining))
+      or spare < fresh_point_time(setup.minutes)
+  }
+
   var visits = List<Visit>(), minutes_left: Minutes = available
   var waiting = configurations_in_order(remaining, fitted, setup)
   loop {
     invariant 0 <= minutes_left.units == available.units - total_time(visits, setup.minutes)
     invariant every name in waiting { is_needed(name, remaining) }
     invariant every visit in visits { not waiting.has(visit.configuration) }
+    invariant every request in remaining {
+      not setup.configurations.has(request.configuration)
+        or waiting.has(request.configuration)
+        or any visit in visits { visit.configuration == request.configuration }
+    }
+
     invariant builds_none_twice(visits)
     invariant if has_work_as_built(remaining, fitted, setup) {
       if visits.size > 0 {
@@ -125,7 +143,12 @@ fn plan_visit(
   claim changeover.units + work_time(result.0.steps, timing) <= available.units
   claim is_sweep_of(result.0.steps, points_of(result.0, remaining))
   claim has_right_speeds(result.0.steps) and has_zeros_in_time(result.0.steps, timing)
-  claim if result.1 { measures_all(result.0.steps, points_of(result.0, remaining)) }
+  claim if result.1 {
+    measures_all(result.0.steps, points_of(result.0, remaining))
+  } else {
+    available.units - changeover.units - work_time(result.0.steps, timing)
+      < fresh_point_time(timing)
+  }
 
   points = in_sweep_order(remaining.filter(request => request.configuration == configuration))
   steps = sweep(points, available - changeover, timing)
@@ -135,6 +158,10 @@ fn plan_visit(
 fn configurations_in_order(remaining: [Request], fitted: [Label], setup: Setup) -> List<Label> {
   claim every name in result {
     any request in remaining { request.configuration == name }
+  }
+
+  claim every request in remaining {
+    if setup.configurations.has(request.configuration) { result.has(request.configuration) }
   }
 
   claim if has_work_as_built(remaining, fitted, setup) {
@@ -148,6 +175,12 @@ fn configurations_in_order(remaining: [Request], fitted: [Label], setup: Setup) 
     invariant every request in remaining {
       if is_built(request.configuration, fitted, setup) {
         _rest.has(request.configuration) or order.has(request.configuration)
+      }
+    }
+
+    invariant every request in remaining {
+      if setup.configurations.has(request.configuration) and not _rest.has(request.configuration) {
+        order.has(request.configuration) or others.has(request.configuration)
       }
     }
 
@@ -180,7 +213,11 @@ fn sweep(points: [Request], available: Minutes, timing: Timing) -> List<Step> {
   claim work_time(result, timing) <= available.units
   claim is_sweep_of(result, points)
   claim has_right_speeds(result) and has_zeros_in_time(result, timing)
-  claim if point_count(result) == points.size { measures_all(result, points) }
+  claim if point_count(result) == points.size {
+    measures_all(result, points)
+  } else {
+    available.units - work_time(result, timing) < fresh_point_time(timing)
+  }
 
   var steps: List<Step> = [:zero], used: Minutes = timing.zero
   var wind: Value? = none, since_zero: Minutes = 0

@@ -115,3 +115,23 @@ pub spec fn is_built(configuration: Label, on_model: [Label], setup: Setup) -> B
 pub spec fn has_work_as_built(remaining: [Request], on_model: [Label], setup: Setup) -> Bool {
   any request in remaining { is_built(request.configuration, on_model, setup) }
 }
+
+// There's no time to build this configuration, and measure one point between two zeros.
+pub spec fn is_out_of_reach(
+  configuration: Label,
+  on_model: [Label],
+  spare: Int,
+  setup: Setup,
+) -> Bool {
+  if setup.configurations.get(configuration) is some(parts) {
+    spare
+      < rebuild_time(on_model, parts, setup)
+        + setup.minutes.zero.units
+        + fresh_point_time(setup.minutes)
+  }
+}
+
+// The most that one more point can add to a configuration's work.
+pub spec fn fresh_point_time(timing: Timing) -> Int {
+  timing.zero.units + timing.speed.units + timing.point.units
+}
