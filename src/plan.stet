@@ -1,9 +1,10 @@
 // Plans a shift. It finishes the configuration that's on the model, and then takes the others in
 // the order that needs the least rebuilding, until the time runs out.
 import ./plan_rules {
-  are_same_parts, fresh_point_time, is_out_of_reach, has_work_as_built, is_built, builds_none_twice,
-  has_right_speeds, has_zeros_in_time, time_since_zero, wind_after, is_needed, is_sweep_of,
-  measures_all, measures_only, model_after, points_of, rebuild_time, total_time, work_time,
+  are_same_parts, repeats_none, fresh_point_time, is_out_of_reach, has_work_as_built, is_built,
+  builds_none_twice, has_right_speeds, has_zeros_in_time, time_since_zero, wind_after, is_needed,
+  is_sweep_of, measures_all, measures_only, model_after, points_of, rebuild_time, total_time,
+  work_time,
 }
 import ./quantity { Label, Minutes, Span, Value }
 import ./request { Request }
@@ -50,8 +51,10 @@ pub fn next_shift(
         == rebuild_time(model_after(result[..at], fitted, setup), parts, setup)
   }
 
-  // Each point that's planned is one that remains, between zeros of its own configuration.
+  // Each point that's planned is one that remains, between zeros of its own configuration, and is
+  // planned only once.
   claim every visit in result { is_sweep_of(visit.steps, points_of(visit, remaining)) }
+  claim every visit in result { repeats_none(visit.steps, remaining) }
 
   // It's measured with the wind at its own speed, and the wind is never on for too long.
   claim every visit in result { has_right_speeds(visit.steps) }
@@ -142,6 +145,7 @@ fn plan_visit(
   claim result.0.configuration == configuration and result.0.changeover == changeover
   claim changeover.units + work_time(result.0.steps, timing) <= available.units
   claim is_sweep_of(result.0.steps, points_of(result.0, remaining))
+  claim repeats_none(result.0.steps, remaining)
   claim has_right_speeds(result.0.steps) and has_zeros_in_time(result.0.steps, timing)
   claim if result.1 {
     measures_all(result.0.steps, points_of(result.0, remaining))
@@ -211,7 +215,7 @@ fn in_sweep_order(points: [Request]) -> List<Request> {
 fn sweep(points: [Request], available: Minutes, timing: Timing) -> List<Step> {
   proved require points.size > 0 and shortest_visit(timing) <= available
   claim work_time(result, timing) <= available.units
-  claim is_sweep_of(result, points)
+  claim is_sweep_of(result, points) and repeats_none(result, points)
   claim has_right_speeds(result) and has_zeros_in_time(result, timing)
   claim if point_count(result) == points.size {
     measures_all(result, points)
@@ -225,6 +229,7 @@ fn sweep(points: [Request], available: Minutes, timing: Timing) -> List<Step> {
     invariant used.units == work_time(steps, timing) <= available.units - timing.zero.units
     invariant point_count(steps) == at and steps.size > 0 and steps[0] is :zero
     invariant measures_only(steps, points) and measures_all(steps, points[..at])
+    invariant repeats_none(steps, points[..at])
     invariant wind == wind_after(steps) and has_right_speeds(steps)
     invariant since_zero.units == time_since_zero(steps, timing)
       and has_zeros_in_time(steps, timing)

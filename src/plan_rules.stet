@@ -24,6 +24,10 @@ pub spec fn measures_all(steps: [Step], points: [Request]) -> Bool {
   every point in points { steps.has(:measure(point)) }
 }
 
+pub spec fn repeats_none(steps: [Step], points: [Request]) -> Bool {
+  every point: Request { steps.count_of(:measure(point)) <= points.count_of(point) }
+}
+
 pub spec fn points_of(visit: Visit, remaining: [Request]) -> [Request] {
   remaining.filter(request => request.configuration == visit.configuration)
 }
