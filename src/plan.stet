@@ -1,10 +1,10 @@
 // Plans a shift. It finishes the configuration that's on the model, and then takes the others in
 // the order that needs the least rebuilding, until the time runs out.
 import ./plan_rules {
-  are_same_parts, repeats_none, fresh_point_time, is_out_of_reach, has_work_as_built, is_built,
-  builds_none_twice, has_right_speeds, has_zeros_in_time, time_since_zero, wind_after, is_needed,
-  is_sweep_of, measures_all, measures_only, model_after, points_of, rebuild_time, total_time,
-  work_time,
+  are_charged, are_same_parts, repeats_none, fresh_point_time, is_out_of_reach, has_work_as_built,
+  is_built, builds_none_twice, has_right_speeds, has_zeros_in_time, time_since_zero, wind_after,
+  is_needed, is_sweep_of, measures_all, measures_only, model_after, points_of, rebuild_time,
+  total_time, work_time,
 }
 import ./quantity { Label, Minutes, Span, Value }
 import ./request { Request }
@@ -45,11 +45,7 @@ pub fn next_shift(
 ) -> List<Visit> {
   // The work and the changeovers fit in the shift, and no changeover is left out.
   claim total_time(result, setup.minutes) <= available.units
-  claim every at, visit in result {
-    setup.configurations.get(visit.configuration) is some(parts)
-      and visit.changeover.units
-        == rebuild_time(model_after(result[..at], fitted, setup), parts, setup)
-  }
+  claim are_charged(result, fitted, setup)
 
   // Each point that's planned is one that remains, between zeros of its own configuration, and is
   // planned only once.

@@ -106,6 +106,14 @@ pub spec fn jobs_time(to_remove: [Label], to_fit: [Label], setup: Setup) -> Int 
     + to_fit.sum(name => if setup.parts.get(name) is some(part) { part.fit.units } else { 0 })
 }
 
+pub spec fn are_charged(visits: [Visit], fitted: [Label], setup: Setup) -> Bool {
+  every at, visit in visits {
+    setup.configurations.get(visit.configuration) is some(parts)
+      and visit.changeover.units
+        == rebuild_time(model_after(visits[..at], fitted, setup), parts, setup)
+  }
+}
+
 pub spec fn are_same_parts(a: [Label], b: [Label]) -> Bool {
   opaque
   (every part in a { b.has(part) }) and (every part in b { a.has(part) })

@@ -1,13 +1,14 @@
 // The sheet that the next shift works from.
 import unicode
 import ./campaign { Campaign }
-import ./plan { Visit }
+import ./plan
 import ./problem { problem }
 import ./progress
 import ./quantity { Label, Minutes, Span, show }
 import ./reading { Reading }
 import ./rules
 import ./setup { Setup }
+import ./timetable { Job, Line }
 
 // What's on the model as the shift starts, and the words for it.
 pub data Start { parts: List<Label>, description: Text }
@@ -100,43 +101,30 @@ pub fn write(campaign: Campaign, start: Start, available: Span) -> Text {
   changing = visits.sum(visit => visit.changeover)
   planned = visits.sum(visit => plan.point_count(visit.steps))
   heading
-    + timetable(visits, start.parts, setup)
+    + table_of(timetable.lay_out(visits, start.parts, setup))
     + "This takes {used} of {available} minutes, with {changing} in changeovers.\n"
     + "Points: {planned} planned, {remaining.size - planned} left for later shifts.\n"
 }
 
-fn timetable(visits: [Visit], fitted: [Label], setup: Setup) -> Text {
+fn table_of(lines: [Line]) -> Text {
   var rows: List<List<Text>> = [["start", "minutes", "configuration", "step"]]
-  var clock: Minutes = 0, on_model = copy fitted
-  for visit in visits {
-    parts = setup.parts_of(visit.configuration)
-    jobs = rebuilding(on_model, parts)
-    if not jobs.is_empty() {
-      rows.push(["{clock}", "{visit.changeover}", visit.configuration, "change: {jobs.join(", ")}"])
-    }
-
-    clock += visit.changeover
-    on_model = copy parts
-    for step in visit.steps {
-      minutes = step.minutes(setup.minutes)
-      rows.push(["{clock}", "{minutes}", visit.configuration, instruction(step)])
-      clock += minutes
-    }
+  for line in lines {
+    rows.push(["{line.start}", "{line.minutes}", line.configuration, instruction(line.job)])
   }
 
   unicode.format_table(rows, [:right, :right])
 }
 
-fn rebuilding(from: [Label], to: [Label]) -> List<Text> {
-  from.filter(part => not to.has(part)).map(part => "remove {part}")
-    + to.filter(part => not from.has(part)).map(part => "fit {part}")
-}
-
-fn instruction(step: plan.Step) -> Text {
-  match step {
-    :zero => "zero, wind off"
-    :speed(speed) => "set speed {show(speed)}"
-    :measure(point) => {
+fn instruction(job: Job) -> Text {
+  match job {
+    :change(change) => {
+      orders =
+        change.to_remove.map(part => "remove {part}") + change.to_fit.map(part => "fit {part}")
+      "change: {orders.join(", ")}"
+    }
+    :step(:zero) => "zero, wind off"
+    :step(:speed(speed)) => "set speed {show(speed)}"
+    :step(:measure(point)) => {
       "measure {point.id}: alpha {show(point.condition.alpha)}, beta {show(point.condition.beta)}"
     }
   }
