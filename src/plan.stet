@@ -23,13 +23,13 @@ pub fn Step.minutes(self, timing: Timing) -> Minutes {
   }
 }
 
-pub fn Visit.minutes(self, timing: Timing) -> Minutes {
+fn Visit.minutes(self, timing: Timing) -> Minutes {
   claim result.units == @changeover.units + work_time(@steps, timing)
 
   @changeover + @steps.sum(step => step.minutes(timing))
 }
 
-pub fn point_count(steps: [Step]) -> Int { steps.count(step => step is :measure(_)) }
+fn point_count(steps: [Step]) -> Int { steps.count(step => step is :measure(_)) }
 
 // Returns the time for one point and its zeros, without a changeover.
 pub fn shortest_visit(timing: Timing) -> Minutes {

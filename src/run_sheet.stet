@@ -9,6 +9,7 @@ import ./reading { Reading }
 import ./rules
 import ./setup { Setup }
 import ./timetable { Job, Line }
+import ./timetable_rules { are_timed, can_be_followed, planned_work, time_of, work_in }
 
 // What's on the model as the shift starts, and the words for it.
 pub data Start { parts: List<Label>, description: Text }
@@ -81,6 +82,25 @@ pub fn Start.of_last_reading(campaign: Campaign) -> Start {
 }
 
 pub fn write(campaign: Campaign, start: Start, available: Span) -> Text {
+  // The planner is given just the points that remain, and this shift's model and minutes.
+  claim before plan.next_shift(points, fitted, minutes, given_setup) {
+    points == campaign.requests.filter(
+      request => not rules.is_done(campaign, request) and not campaign.waivers.has(request.id)
+    )
+      and fitted == start.parts
+      and minutes == available
+      and identical(given_setup, campaign.setup)
+  }
+
+  // The lines that are printed are that plan's.
+  claim before table_of(printed) {
+    last plan.next_shift returned planned
+      and work_in(printed) == planned_work(planned)
+      and are_timed(printed, campaign.setup)
+      and can_be_followed(printed, start.parts, campaign.setup)
+      and time_of(printed) <= available.units
+  }
+
   remaining = progress.remaining(campaign)
   if remaining.is_empty() { return "No points remain.\n" }
 
@@ -97,13 +117,17 @@ pub fn write(campaign: Campaign, start: Start, available: Span) -> Text {
       + "No point fits in {available} minutes. The shortest useful shift is {needed}.\n"
   }
 
-  used = visits.sum(visit => visit.minutes(setup.minutes))
-  changing = visits.sum(visit => visit.changeover)
-  planned = visits.sum(visit => plan.point_count(visit.steps))
-  heading
-    + table_of(timetable.lay_out(visits, start.parts, setup))
-    + "This takes {used} of {available} minutes, with {changing} in changeovers.\n"
-    + "Points: {planned} planned, {remaining.size - planned} left for later shifts.\n"
+  lines = timetable.lay_out(visits, start.parts, setup)
+  heading + table_of(lines) + totals(lines, timetable.end_of(lines), available, remaining.size)
+}
+
+fn totals(lines: [Line], used: Minutes, available: Span, remaining_count: Int) -> Text {
+  proved require used.units == time_of(lines) <= available.units
+
+  changing = lines.filter(line => line.job is :change(_)).sum(line => line.minutes)
+  planned = lines.count(line => line.job is :step(:measure(_)))
+  "This takes {used} of {available} minutes, with {changing} in changeovers.\n"
+    + "Points: {planned} planned, {remaining_count - planned} left for later shifts.\n"
 }
 
 fn table_of(lines: [Line]) -> Text {
