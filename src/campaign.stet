@@ -6,7 +6,8 @@ import ./problem { problem }
 import ./quantity { Label }
 import ./reading { Log }
 import ./request { Request }
-import ./setup { Setup }
+import ./rules { are_same_parts, parts_in }
+import ./setup { Setup, has_same_parts }
 
 pub type Campaign {
   pub readonly setup: Setup,
@@ -20,6 +21,11 @@ pub type Campaign {
     @requests.size >= (old @requests).size
       and every at, request in old @requests { @requests[at] == request }
   }
+
+  // Each other kind of fact changes only by its own commands.
+  claim every method except [load_shift] { identical(@log, old @log) }
+  claim every method except [withdraw_misfit] { (old @misfits).is_prefix_of(@misfits) }
+  claim every method except [waive, unwaive] { identical(@waivers, old @waivers) }
 
 Campaign is Json { is_saved = true }
 
@@ -58,9 +64,16 @@ pub fn Campaign.check(self) {
 
 // A configuration that has readings has to keep its parts, or they'd count for a different model.
 pub fn Campaign.replace_setup(edit self, take setup: Setup) {
+  claim if succeeds { identical(@setup, old setup) }
+  claim every entry in @log {
+    if @setup.configurations.get(entry.configuration) is some(parts) {
+      are_same_parts(parts, parts_in(entry.configuration, old @setup))
+    }
+  }
+
   for name in Set.of(@log.map(entry => entry.configuration)) {
     if setup.configurations.get(name) is some(parts)
-        and parts.sorted() != @setup.parts_of(name).sorted() {
+        and not has_same_parts(parts, @setup.parts_of(name)) {
       fail problem("configuration {name} has readings, so its parts can't change")
     }
   }
@@ -70,6 +83,12 @@ pub fn Campaign.replace_setup(edit self, take setup: Setup) {
 
 // Adds the points that are new, so a list that has grown can be given again.
 pub fn Campaign.add_requests(edit self, requests: [Request]) {
+  claim if succeeds {
+    every request in requests { @requests.has(request) }
+  }
+
+  claim every request in @requests { (old @requests).has(request) or requests.has(request) }
+
   var known = Map.of(@requests, request => (request.id, request))
   for request in requests {
     if known.get(request.id) is some(earlier) {
@@ -84,16 +103,43 @@ pub fn Campaign.add_requests(edit self, requests: [Request]) {
 
 // Adds a shift's readings. It changes nothing to load the same ones again.
 pub fn Campaign.load_shift(edit self, shift: Label, readings: Log, may_replace: Bool) {
+  // No reading is made up, and none is lost unless its own shift is being replaced.
+  claim if succeeds {
+    is_permutation(@log, (old @log).filter(entry => entry.shift != shift) + readings)
+  }
+
+  claim may_replace or every entry in old @log {
+    any kept in @log { entry == kept }
+  }
+
   earlier = @log.filter(entry => entry.shift == shift)
   if not (earlier.is_empty() or earlier == readings or may_replace) {
     fail problem("shift {shift} was loaded with other readings: use --replace to correct it")
   }
 
+  prove may_replace or every entry in earlier {
+    any given in readings { entry == given }
+  }
+
   @log = reading.in_order(@log.filter(entry => entry.shift != shift) + readings)
+  prove every given in readings {
+    any kept in @log { identical(given, kept) }
+  }
+
+  prove may_replace or every entry in earlier {
+    any kept in @log { entry == kept }
+  }
+
+  prove every entry in old @log {
+    entry.shift == shift or any kept in @log { identical(entry, kept) }
+  }
 }
 
 // Returns the misfit's number, which is the old one if it's already recorded.
 pub fn Campaign.record_misfit(edit self, misfit: Misfit) -> Int {
+  claim if succeeds { @misfits.get(result - 1) == misfit }
+  claim @misfits == old @misfits or @misfits == old @misfits + [misfit]
+
   if misfit.part is some(part) { @setup.check_has_part(part) }
   if @misfits.find(misfit) is some(at) { return at + 1 }
   @misfits.push(misfit)
@@ -101,11 +147,20 @@ pub fn Campaign.record_misfit(edit self, misfit: Misfit) -> Int {
 }
 
 pub fn Campaign.withdraw_misfit(edit self, number: Int) {
+  claim succeeds == (1 <= number <= @misfits.size) and @misfits.size == (old @misfits).size
+  claim every at, misfit in old @misfits {
+    @misfits[at] == Misfit { ..misfit, is_withdrawn: misfit.is_withdrawn or at == number - 1 }
+  }
+
   if not 1 <= number <= @misfits.size { fail problem("there's no misfit {number}") }
   @misfits[number - 1].is_withdrawn = true
 }
 
 pub fn Campaign.waive(edit self, ids: [Label], reason: Label) {
+  claim if succeeds {
+    every id: Label { @waivers.has(id) == ((old @waivers).has(id) or ids.has(id)) }
+  }
+
   requested = Set.of(@requests.map(request => request.id))
   for id in ids {
     if not requested.has(id) { fail problem("there's no point called {id}") }
@@ -114,6 +169,12 @@ pub fn Campaign.waive(edit self, ids: [Label], reason: Label) {
 }
 
 pub fn Campaign.unwaive(edit self, ids: [Label]) {
+  claim if succeeds {
+    every id: Label {
+      @waivers.has(id) == ((old @waivers).has(id) and not ids.has(id))
+    }
+  }
+
   for id in Set.of(ids) {
     if @waivers.swap_remove(id) is none { fail problem("there's no waiver for {id}") }
   }

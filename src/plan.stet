@@ -1,15 +1,15 @@
 // Plans a shift. It finishes the configuration that's on the model, and then takes the others in
 // the order that needs the least rebuilding, until the time runs out.
 import ./plan_rules {
-  are_charged, are_same_parts, repeats_none, fresh_point_time, is_out_of_reach, has_work_as_built,
-  is_built, builds_none_twice, has_right_speeds, has_zeros_in_time, time_since_zero, wind_after,
-  is_needed, is_sweep_of, measures_all, measures_only, model_after, points_of, rebuild_time,
-  total_time, work_time,
+  are_charged, repeats_none, fresh_point_time, is_out_of_reach, has_work_as_built, is_built,
+  builds_none_twice, has_right_speeds, has_zeros_in_time, time_since_zero, wind_after, is_needed,
+  is_sweep_of, measures_all, measures_only, model_after, points_of, rebuild_time, total_time,
+  work_time,
 }
 import ./quantity { Label, Minutes, Span, Value }
 import ./request { Request }
 import ./route { Costs }
-import ./setup { Setup, Timing }
+import ./setup { Setup, Timing, has_same_parts }
 
 // A changeover, and all the work that's done before the next one.
 pub data Visit { configuration: Label, changeover: Minutes, steps: List<Step> }
@@ -194,12 +194,6 @@ fn configurations_in_order(remaining: [Request], fitted: [Label], setup: Setup) 
   })
 
   order + costs.route().map(stop => others[stop])
-}
-
-fn has_same_parts(a: [Label], b: [Label]) -> Bool {
-  claim result == are_same_parts(a, b)
-
-  a.all(part => b.has(part)) and b.all(part => a.has(part))
 }
 
 // Each speed is set only once, and alpha is swept upward at each beta.

@@ -3,6 +3,7 @@
 import ./plan { Step, Visit }
 import ./quantity { Label, Value }
 import ./request { Request }
+import ./rules { are_same_parts, parts_in }
 import ./setup { Setup, Timing }
 
 // The steps start and end with a zero, and measure some of these points and no others.
@@ -87,10 +88,6 @@ pub spec fn is_needed(configuration: Label, remaining: [Request]) -> Bool {
   any request in remaining { request.configuration == configuration }
 }
 
-pub spec fn parts_in(configuration: Label, setup: Setup) -> [Label] {
-  setup.configurations.get(configuration) else []
-}
-
 // The parts that are on the model after these visits.
 pub spec fn model_after(visits: [Visit], fitted: [Label], setup: Setup) -> [Label] {
   if visits.size == 0 { fitted } else { parts_in(visits[visits.size - 1].configuration, setup) }
@@ -112,11 +109,6 @@ pub spec fn are_charged(visits: [Visit], fitted: [Label], setup: Setup) -> Bool 
       and visit.changeover.units
         == rebuild_time(model_after(visits[..at], fitted, setup), parts, setup)
   }
-}
-
-pub spec fn are_same_parts(a: [Label], b: [Label]) -> Bool {
-  opaque
-  (every part in a { b.has(part) }) and (every part in b { a.has(part) })
 }
 
 // The configuration has just these parts.

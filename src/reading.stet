@@ -13,6 +13,8 @@ pub data Zero { speed: Value, channels: Map<Label, Value> }
 pub type Log = List<Reading> where every i in 1..it.size { it[i - 1].time.at < it[i].time.at }
 
 pub fn in_order(take readings: List<Reading>) -> Log {
+  claim if succeeds { is_permutation(result, old readings) }
+
   readings.sort_by(reading => reading.time.at)
   for i in 1..readings.size {
     earlier = readings[i - 1]

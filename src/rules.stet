@@ -28,6 +28,15 @@ pub spec fn are_acceptable(before: Zero, after: Zero, setup: Setup) -> Bool {
   every name, channel in setup.channels { is_steady(before, after, name, channel) }
 }
 
+pub spec fn parts_in(configuration: Label, setup: Setup) -> [Label] {
+  setup.configurations.get(configuration) else []
+}
+
+pub spec fn are_same_parts(a: [Label], b: [Label]) -> Bool {
+  opaque
+  (every part in a { b.has(part) }) and (every part in b { a.has(part) })
+}
+
 pub spec fn applies_to(misfit: Misfit, configuration: Label, setup: Setup) -> Bool {
   not misfit.is_withdrawn
     and if misfit.part is some(part) {

@@ -1,9 +1,10 @@
 // What the engineers decide about a campaign: its limits, how long each job takes, and the ways to
 // build the model.
 import json { Json }
-import ./plan_rules { are_same_parts, rebuild_time }
+import ./plan_rules { rebuild_time }
 import ./problem { problem }
 import ./quantity { Label, Limit, Minutes, Span }
+import ./rules { are_same_parts }
 
 pub data Setup {
   tolerance: Tolerance,
@@ -102,6 +103,12 @@ pub fn Setup.parts_of(self, configuration: Label) -> [Label] {
 
 pub fn Setup.check_has_part(self, part: Label) {
   if not @parts.has(part) { fail problem("the setup has no part called {part}") }
+}
+
+pub fn has_same_parts(a: [Label], b: [Label]) -> Bool {
+  claim result == are_same_parts(a, b)
+
+  a.all(part => b.has(part)) and b.all(part => a.has(part))
 }
 
 // Returns the time to rebuild the model from one set of parts to another.

@@ -1,7 +1,8 @@
 // Lays a plan out as the lines of the crew's sheet.
 import ./plan { Step, Visit }
-import ./plan_rules { are_charged, total_time }
+import ./plan_rules { are_charged, model_after, total_time, work_time }
 import ./quantity { Label, Minutes }
+import ./rules { are_same_parts }
 import ./setup { Setup }
 import ./timetable_rules { are_timed, can_be_followed, parts_after, planned_work, time_of, work_in }
 
@@ -18,8 +19,8 @@ pub fn lay_out(visits: [Visit], fitted: [Label], setup: Setup) -> List<Line> {
 
   var lines = List<Line>(), on_model = copy fitted
   for at, visit in visits {
-    invariant on_model == plan_rules.model_after(visits[..at], fitted, setup)
-    invariant plan_rules.are_same_parts(parts_after(lines, fitted), on_model)
+    invariant on_model == model_after(visits[..at], fitted, setup)
+    invariant are_same_parts(parts_after(lines, fitted), on_model)
     invariant work_in(lines) == planned_work(visits[..at])
     invariant are_timed(lines, setup) and time_of(lines) == total_time(visits[..at], setup.minutes)
     invariant can_be_followed(lines, fitted, setup)
@@ -31,15 +32,14 @@ pub fn lay_out(visits: [Visit], fitted: [Label], setup: Setup) -> List<Line> {
     }
 
     on_model = copy parts
-    prove plan_rules.are_same_parts(parts_after(lines, fitted), on_model)
+    prove are_same_parts(parts_after(lines, fitted), on_model)
     spec before = lines
     for done, step in visit.steps {
       invariant parts_after(lines, fitted) == parts_after(before, fitted)
       invariant work_in(lines)
         == work_in(before) + visit.steps[..done].map(each => (visit.configuration, each))
       invariant are_timed(lines, setup)
-        and time_of(lines)
-          == time_of(before) + plan_rules.work_time(visit.steps[..done], setup.minutes)
+        and time_of(lines) == time_of(before) + work_time(visit.steps[..done], setup.minutes)
       invariant can_be_followed(lines, fitted, setup)
 
       add_line(edit lines, step.minutes(setup.minutes), visit.configuration, :step(step))
