@@ -71,6 +71,9 @@ Shift is cli.Cli {
   minutes as "--minutes N", fitted as "--fitted NAME", parts as "--parts LIST"
 }
 
+// No command has another way to write, so none can leave the campaign half changed.
+claim never uses files except [files.read, store.change]
+
 // Names the file in any problem that `parse` finds.
 fn in_file<T: Owned>(file: cli.File, parse: fn() -> T fails Problem) -> T {
   parse() catch e { fail problem("{file.text()}: {e.message}") }
@@ -143,6 +146,9 @@ fn plan_shift(campaign: Campaign, shift: Shift) -> Text {
 }
 
 fn run(options: Options) -> Text {
+  claim store.change.calls.size <= 1
+  claim if options.command is :status | :list(_) | :plan(_) { store.change never called }
+
   path: Path = if options.campaign is some(file) { file.path() } else { "campaign.json" }
   match options.command {
     :setup(file) => set_up(path, file)

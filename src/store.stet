@@ -22,6 +22,9 @@ pub fn change(
   if_missing: Campaign? = none,
   apply: readonly fn(edit Campaign) -> Text fails Problem,
 ) -> Text {
+  claim never uses files except [io.update]
+  claim io.update.calls.size == 1
+
   var output = ""
   io.update(path, contents => {
     var campaign = if contents is some(saved) {
