@@ -379,3 +379,154 @@ test "a damaged file is read or refused, and never crashes a command" (position:
     if name != "campaign.json" { _ = output_of("plan --minutes 480 --parts ''") }
   })
 }
+
+// A model of a small campaign. Point k has its own configuration, and shift k measures it in hour
+// k.
+type Slot = Int where 0 <= it <= 2
+type Run = good | drifted | off_target | empty
+
+type Action =
+  | request(Slot)
+  | load(Slot, Run)
+  | misfit(Slot, is_flap_only: Bool)
+  | withdraw(Slot)
+  | waive(Slot)
+  | unwaive(Slot)
+  | allow_drift(Bool)
+
+type Actions = List<Action> where it.size <= 12
+data ModelMisfit { hour: Slot, is_flap_only: Bool, is_withdrawn: Bool = false }
+
+type Model {
+  requested: List<Slot> = [],
+  runs: [Run; 3] = [:empty, :empty, :empty],
+  misfits: List<ModelMisfit> = [],
+  is_waived: [Bool; 3] = [false; 3],
+  allows_drift: Bool = false,
+}
+
+const slot_names: List<Text> = ["cruise", "takeoff", "landing"]  // The last two have flap-20.
+
+fn Model.state(self, slot: Slot) -> Text {
+  is_good = @runs[slot] is :good or (@runs[slot] is :drifted and @allows_drift)
+  is_spoiled = @misfits.any(
+    each => each.hour == slot and not each.is_withdrawn and (slot > 0 or not each.is_flap_only)
+  )
+  if is_good and not is_spoiled {
+    "done"
+  } else if @is_waived[slot] {
+    "waived"
+  } else {
+    "remaining"
+  }
+}
+
+// Returns whether the action is allowed.
+fn Model.apply(edit self, action: Action) -> Bool {
+  match action {
+    :request(slot) => @requested.push_unique(slot)
+    :load(slot, run) => @runs[slot] = run
+    :misfit(hour, is_flap_only) => @misfits.push_unique(ModelMisfit { hour, is_flap_only })
+    :withdraw(at) => {
+      if at >= @misfits.size { return false }
+      @misfits[at].is_withdrawn = true
+    }
+    :waive(slot) => {
+      if not @requested.has(slot) { return false }
+      @is_waived[slot] = true
+    }
+    :unwaive(slot) => return replace(edit @is_waived[slot], false)
+    :allow_drift(is_allowed) => @allows_drift = is_allowed
+  }
+
+  true
+}
+
+fn shift_csv(slot: Slot, run: Run) -> Text {
+  header = "time,configuration,kind,speed,alpha,beta,lift,drag\n"
+  if run is :empty { return header }
+  row = "2025-03-03T0{slot}:MM:00Z,{slot_names[slot]}"
+  header
+    + "{row.replace("MM", "10")},zero,0,,,0,0\n"
+    + "{row.replace("MM", "20")},point,40,2,{if run is :off_target { 4 } else { 3 }},,\n"
+    + "{row.replace("MM", "30")},zero,0,,,{if run is :drifted { 1 } else { 0 }},0\n"
+}
+
+// Writes any file that the action needs, and returns its command.
+fn prepare(action: Action) -> Text {
+  match action {
+    :request(slot) => {
+      write_file("input", "id,configuration,speed,alpha,beta\nP{slot},{slot_names[slot]},40,2,3\n")
+      "request input"
+    }
+    :load(slot, run) => {
+      write_file("input", shift_csv(slot, run))
+      "load s{slot} input --replace"
+    }
+    :misfit(hour, is_flap_only) => {
+      part = if is_flap_only { " --part flap-20" } else { "" }
+      "misfit --from 2025-03-03T0{hour}:15:00Z --to 2025-03-03T0{hour}:25:00Z --reason bent{part}"
+    }
+    :withdraw(at) => "withdraw {at + 1}"
+    :waive(slot) => "waive P{slot} --reason optional"
+    :unwaive(slot) => "unwaive P{slot}"
+    :allow_drift(is_allowed) => {
+      write_file(
+        "input",
+        setup_json_with(`"drift": 0.5`, `"drift": ` + if is_allowed { "1" } else { "0.9" }),
+      )
+      "setup input"
+    }
+  }
+}
+
+fn Model.counts(self, slots: [Slot]) -> List<Int> {
+  ["done", "remaining", "waived"].map(state => slots.count(slot => @state(slot) == state))
+}
+
+fn Model.status_row(self, name: Str, slots: [Slot]) -> Text {
+  "{name} {slots.size} {@counts(slots).map(count => "{count}").join(" ")}"
+}
+
+fn Model.check_reports(self) {
+  listed = output_of("list").lines()[1..].map(line => line.words().list()[..6].join(" "))
+  expect listed == @requested.map(slot => "P{slot} {slot_names[slot]} 40 2 3 {@state(slot)}")
+  rows = output_of("status").lines().map(line => line.words().list().join(" "))
+  for at, name in slot_names {
+    expect rows[at + 1] == @status_row(name, @requested.filter(slot => slot == at))
+  }
+
+  expect rows[5] == @status_row("total", @requested)
+  sheet = output_of("plan --minutes 480 --fitted cruise")
+  for slot in @requested {
+    expect sheet.contains("measure P{slot}:") == (@state(slot) == "remaining")
+  }
+}
+
+test "after any commands, every report agrees with a model" (actions: Actions) with scenarios {
+  set_time_limit(120s)
+  opening: List<Action> = [:request(1), :load(1, :good), :request(0), :load(0, :drifted)]
+  with_files(() => {
+    _ = output_of("setup setup.json")
+    var model = Model {}
+    for action in opening + actions {
+      before = copy model
+      result = run_command(prepare(action))
+      is_allowed = model.apply(action)
+      expect result.exit_code == if is_allowed { 0 } else { 1 }
+      if is_allowed {
+        counts = model.counts(model.requested)
+        expect result.stdout.ends_with(
+          "Points: {counts[0]} done, {counts[1]} remaining, {counts[2]} waived.\n"
+        )
+      }
+
+      for slot in before.requested {
+        is_reopened = before.state(slot) != "remaining" and model.state(slot) == "remaining"
+        expect result.stdout.contains("Reopened P{slot}:") == is_reopened
+      }
+
+      model.check_reports()
+    }
+  })
+}
