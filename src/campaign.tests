@@ -1,0 +1,60 @@
+import ./log_time { LogTime }
+import ./quantity { Condition, Value }
+import ./samples { campaign_of, minute, point, zero }
+
+test "a campaign reads back exactly as it was saved" (
+  condition: Condition,
+  lift: Value,
+  name: Label,
+  is_withdrawn: Bool,
+) {
+  var campaign = campaign_of(
+    [Request { id: name, configuration: "cruise", condition }],
+    [zero(lift: lift), point("cruise", condition.speed, condition.alpha, condition.beta)],
+  )
+
+  to = LogTime.parse("2025-03-03T08:00:00.123456-03:30") else panic("that's a time")
+  _ = campaign.record_misfit(Misfit {
+    from: minute(0),
+    to,
+    part: "gear",
+    reason: name,
+    is_withdrawn,
+  })
+
+  campaign.waive([name], name)
+  expect Campaign.decode(campaign.encode()) == campaign
+}
+
+// The proofs take these for granted, so a file that was edited by hand mustn't get past them.
+test "a saved campaign whose facts contradict each other is refused" {
+  var campaign =
+    campaign_of([samples.request("A"), samples.request("B")], [zero(), point("landing")])
+  _ = campaign.record_misfit(Misfit {
+    from: minute(30),
+    to: minute(40),
+    part: "gear",
+    reason: "bent",
+  })
+
+  (from, to, complaint) = each(
+    (`"id":"B"`, `"id":"A"`, "point A is requested twice"),
+    ("T00:10:00Z", "T00:00:00Z", "log"),
+    ("T00:00:00Z", "T00:20:00Z", "log"),
+    ("T00:40:00Z", "T00:29:00Z", "a misfit can't end before it starts"),
+    (`"configuration":"landing"`, `"configuration":"x"`, "no configuration called x"),
+    (`"part":"gear"`, `"part":"x"`, "no part called x"),
+    (`"cruise":["flap-0"]`, `"cruise":["flap-20"]`, "have the same parts"),
+    (`"cruise":["flap-0"]`, `"cruise":["flap-0","flap-0"]`, "lists flap-0 twice"),
+    (`"between_zeros":45`, `"between_zeros":4`, "between_zeros leaves no time"),
+  )
+
+  saved = campaign.encode()
+  expect saved.contains(from)
+  expect refusal(saved.replace(from, to)).contains(complaint)
+}
+
+fn refusal(saved: [u8]) -> Text {
+  _ = Campaign.decode(saved) catch e { return e.message }
+  "accepted"
+}
