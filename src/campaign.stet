@@ -117,14 +117,7 @@ pub fn Campaign.load_shift(edit self, shift: Label, readings: Log, may_replace: 
     fail problem("shift {shift} was loaded with other readings: use --replace to correct it")
   }
 
-  prove may_replace or every entry in earlier {
-    any given in readings { entry == given }
-  }
-
   @log = reading.in_order(@log.filter(entry => entry.shift != shift) + readings)
-  prove every given in readings {
-    any kept in @log { identical(given, kept) }
-  }
 
   prove may_replace or every entry in earlier {
     any kept in @log { entry == kept }

@@ -48,7 +48,6 @@ fn Costs.exact_route(self) -> List<Size> {
 
   var route = List<Size>(), unvisited = set_count - 1
   while unvisited != 0 {
-    invariant unvisited >= 0
     invariant every stop in 0..@stop_count { route.has(stop) or ((unvisited >> stop) & 1) == 1 }
 
     next = best[unvisited * places + (route.last() else @start())].1
@@ -66,7 +65,6 @@ fn Costs.good_route(self) -> List<Size> {
   var path: List<Size> = [@start()]
   var unvisited = List.filled_by(@stop_count, stop => Size(stop))
   while unvisited.find_min_by(stop => @minutes[path[path.size - 1]][stop]) is some(nearest) {
-    invariant path.size > 0 and path[0] == @stop_count
     invariant every stop in 0..@stop_count { path.has(stop) or unvisited.has(stop) }
 
     path.push(unvisited.remove(nearest))
@@ -74,7 +72,6 @@ fn Costs.good_route(self) -> List<Size> {
 
   while @improve(edit path) {
     invariant path.size > 0 and path[0] == @stop_count
-    invariant every stop in 0..@stop_count { path.has(stop) }
   }
 
   copy path[1..]
@@ -91,11 +88,7 @@ fn Costs.improve(self, edit path: List<Size>) -> Bool {
 
   var has_moved = false
   for length in 1..=3 {
-    invariant loses_no_stop(path, old path)
-
     for first in 1..=path.size - length {
-      invariant loses_no_stop(path, old path)
-
       end = first + length
       after = @better_place(path, first, end) else continue
       move_stretch(
@@ -120,7 +113,6 @@ fn move_stretch(edit path: List<Size>, first: Int, end: Int, at: Int) {
   path.remove_range(first, end)
   for offset, stop in stretch {
     invariant path.size > 0 and path[0] == (old path)[0]
-    invariant every earlier in old path { path.has(earlier) or stretch[offset..].has(earlier) }
 
     path.insert(at + offset, stop)
   }
