@@ -22,9 +22,11 @@ pub type Campaign {
       and every at, request in old @requests { @requests[at] == request }
   }
 
-  // Each other kind of fact changes only by its own commands.
+  // Each kind of fact changes only by its own commands.
+  claim every method except [replace_setup] { identical(@setup, old @setup) }
+  claim every method except [add_requests] { @requests == old @requests }
   claim every method except [load_shift] { identical(@log, old @log) }
-  claim every method except [withdraw_misfit] { (old @misfits).is_prefix_of(@misfits) }
+  claim every method except [record_misfit, withdraw_misfit] { @misfits == old @misfits }
   claim every method except [waive, unwaive] { identical(@waivers, old @waivers) }
 
 Campaign is Json { is_saved = true }

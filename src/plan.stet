@@ -1,10 +1,9 @@
 // Plans a shift. It finishes the configuration that's on the model, and then takes the others in
 // the order that needs the least rebuilding, until the time runs out.
 import ./plan_rules {
-  are_charged, repeats_none, fresh_point_time, is_out_of_reach, has_work_as_built, is_built,
-  builds_none_twice, has_right_speeds, has_zeros_in_time, time_since_zero, wind_after, is_needed,
-  is_sweep_of, measures_all, measures_only, model_after, points_of, rebuild_time, total_time,
-  work_time,
+  are_charged, builds_none_twice, fresh_point_time, has_right_speeds, has_work_as_built,
+  has_zeros_in_time, is_built, is_needed, is_out_of_reach, is_sweep_of, measures_all, measures_only,
+  model_after, points_of, repeats_none, time_since_zero, total_time, wind_after, work_time,
 }
 import ./quantity { Label, Minutes, Span, Value }
 import ./request { Request }
