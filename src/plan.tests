@@ -2,6 +2,7 @@ import ./quantity { Number, show }
 import ./progress
 import ./reading { Reading }
 import ./samples { campaign_of, point, request, sample_setup, zero }
+import ./setup { Part }
 
 // Writes a plan as "configuration+changeover", and then Z for a zero, @speed or a point's id.
 fn outline(
@@ -78,6 +79,18 @@ test "a shift that's too short for the route's next stop takes a later one" {
   points = [request("t", "takeoff"), request("g", "gear-down")]
   expect outline(points, "cruise", 480, setup).starts_with("takeoff+60")
   expect outline(points, "cruise", 60, setup) == "gear-down+15 Z @40 g Z"
+}
+
+test "of the stops that a short shift has time for, it takes the one that costs least" {
+  var setup = Setup { ..sample_setup(), parts: Map(), configurations: Map() }
+  setup.parts["flap"] = Part { fit: 30, remove: 60 }
+  setup.parts["gear"] = Part { fit: 60, remove: 15 }
+  setup.parts["slat"] = Part { fit: 15, remove: 15 }
+  for name, _ in copy setup.parts { setup.configurations[name] = [name] }
+  setup.configurations["both"] = ["flap", "slat"]
+  points = [request("f", "flap"), request("g", "gear"), request("b", "both")]
+  expect outline(points, "slat", 480, setup).starts_with("gear+75")
+  expect outline(points, "slat", 80, setup) == "both+30 Z @40 b Z flap+15 Z @40 f Z"
 }
 
 type Choice = Int where 0 <= it <= 3
