@@ -1,3 +1,4 @@
+import random
 import ./quantity { Number, show }
 import ./progress
 import ./reading { Reading }
@@ -91,6 +92,52 @@ test "of the stops that a short shift has time for, it takes the one that costs 
   points = [request("f", "flap"), request("g", "gear"), request("b", "both")]
   expect outline(points, "slat", 480, setup).starts_with("gear+75")
   expect outline(points, "slat", 80, setup) == "both+30 Z @40 b Z flap+15 Z @40 f Z"
+}
+
+// Six of the builds that four parts allow, with drawn times for the parts.
+fn drawn_setup(seed: u64) -> Setup {
+  var rng = random.new(seed)
+  var setup = Setup { ..sample_setup(), parts: Map(), configurations: Map() }
+  parts: List<Label> = ["flap", "gear", "slat", "tail"]
+  for name in parts {
+    setup.parts[name] = Part { fit: Minutes(rng.below(60)), remove: Minutes(rng.below(60)) }
+  }
+
+  while setup.configurations.size < 6 {
+    build = parts.filter(_ => rng.below(2) == 0)
+    setup.configurations["with {build.join("+")}"] = build
+  }
+
+  setup
+}
+
+fn change_time(setup: Setup, from: Label, to: Label) -> Minutes {
+  setup.changeover(setup.parts_of(from), setup.parts_of(to))
+}
+
+// The least changeover time in which all of `to_do` can be built, if `next` comes first.
+fn least_by_way_of(setup: Setup, from: Label, next: Label, to_do: [Label]) -> Minutes {
+  rest = to_do.filter(name => name != next)
+  change_time(setup, from, next)
+    + (rest.map(name => least_by_way_of(setup, next, name, rest)).min() else 0)
+}
+
+test "however short the shift, no change that it has time for leaves less rebuilding" (seed: u64) {
+  setup = drawn_setup(seed)
+  all = setup.configurations.keys()
+  points = all[1..].map(name => request(name, name))
+  one_point: Minutes = 14.5  // With its two zeros and its speed, at the sample's times.
+  for length in 15..=240 by 15 {
+    var fitted = copy all[0], to_do = copy all[1..], time_left = Minutes(length)
+    for visit in next_shift(points, setup.parts_of(fitted), time_left, setup) {
+      choices = to_do.filter(name => change_time(setup, fitted, name) + one_point <= time_left)
+      expect choices.map(name => least_by_way_of(setup, fitted, name, to_do)).min()
+        == least_by_way_of(setup, fitted, visit.configuration, to_do)
+      time_left -= visit.changeover + one_point
+      to_do.retain(name => name != visit.configuration)
+      fitted = visit.configuration
+    }
+  }
 }
 
 type Choice = Int where 0 <= it <= 3
