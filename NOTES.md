@@ -5,7 +5,7 @@
 - **May a bad zero be passed over for a good one further away?** Not here. Only the nearest zero on each side counts, since a bad one shows that the balance moved. A "zero" logged with the wind on isn't a zero at all, and is passed over.
 - **May a point's zeros be in different shifts?** Here they may, however far apart, if they agree and no other configuration was logged between them.
 - **Does a repeated request need a measurement of its own?** Not here. One good measurement satisfies every request that it's within tolerance of.
-- **Is idle time better than a detour?** Not here. If the shift has no time for the next configuration on the shortest route, but has for a later one, the plan goes there. It still builds each configuration only once.
+- **Is idle time better than a detour?** Not here. If the shift has no time for the next configuration on the shortest route, but has for a later one, the plan goes to the one of those that leaves the least rebuilding. It still builds each configuration only once, but the campaign can need more changeover time than if the crew had stopped early.
 - **Does a misfit show that the model was changed after the last reading?** Here it does if it starts after that reading, whatever its part, so `plan` asks what's on the model. If it had already started, and the last reading's configuration doesn't have its part, `plan` trusts the reading.
 
 ## Rules that must always hold
@@ -24,5 +24,5 @@
 - A new setup is refused if it drops a configuration that's in use, changes the parts of one that has readings, or adds a channel that a loaded zero lacks.
 - A misfit includes both of its ends, and spoils a point if it touches any time from the zero before the point to the zero after it. It also applies to readings that are loaded later.
 - A waived point that has a good measurement is done. If that's later spoiled, it's waived again.
-- The order of configurations takes the least changeover time for the whole rest of the campaign, if at most 16 others have points remaining. With more, it's a good order that may not be the best. Ties go by the setup's order.
+- Of the changes that the shift has time for, each is the one that takes the least changeover time for the whole rest of the campaign, if at most 16 others have points remaining. With more, it's a good order that may not be the best. Ties go by the setup's order.
 - A plan makes no changeover unless there's time for a point after it. It takes a configuration's points in rising order of speed, beta and alpha, and sets the speed again after each zero.

@@ -1,13 +1,15 @@
 // Plans a shift. It finishes the configuration that's on the model, and then takes the others in
-// the order that needs the least rebuilding, until the time runs out.
+// the order that needs the least rebuilding, of those that there's time for.
 import ./plan_rules {
   are_charged, builds_none_twice, fresh_point_time, has_right_speeds, has_work_as_built,
   has_zeros_in_time, is_built, is_needed, is_out_of_reach, is_sweep_of, measures_all, measures_only,
-  model_after, points_of, repeats_none, time_since_zero, total_time, wind_after, work_time,
+  model_after, points_of, rebuild_time, repeats_none, time_since_zero, total_time, wind_after,
+  work_time,
 }
 import ./quantity { Label, Minutes, Span, Value }
 import ./request { Request }
 import ./route { Costs }
+import ./rules { parts_in }
 import ./setup { Setup, Timing, has_same_parts }
 
 // A changeover, and all the work that's done before the next one.
@@ -80,7 +82,8 @@ pub fn next_shift(
   }
 
   var visits = List<Visit>(), minutes_left: Minutes = available
-  var waiting = configurations_in_order(remaining, fitted, setup)
+  var waiting =
+    configurations_in_order(remaining.map(request => request.configuration), fitted, none, setup)
   loop {
     invariant 0 <= minutes_left.units == available.units - total_time(visits, setup.minutes)
     invariant every name in waiting { is_needed(name, remaining) }
@@ -106,10 +109,14 @@ pub fn next_shift(
     on_model = if visits.last() is some(last) { setup.parts_of(last.configuration) } else { fitted }
 
     // A changeover is only worth making if there's time for a point after it.
-    configuration = copy (waiting.first_where(name => {
-      setup.changeover(on_model, setup.parts_of(name)) + shortest_visit(setup.minutes)
-        <= minutes_left
-    }) else break)
+    longest_change = minutes_left - shortest_visit(setup.minutes)
+    if first_in_reach(waiting, on_model, longest_change, setup) is some(at) and at > 0 {
+      // The route has to be left, and its order isn't the best from anywhere else.
+      waiting = configurations_in_order(waiting, on_model, longest_change, setup)
+    }
+
+    configuration =
+      copy waiting[first_in_reach(waiting, on_model, longest_change, setup) else break]
 
     prove if visits.size == 0 and has_work_as_built(remaining, fitted, setup) {
       configuration == waiting[0]
@@ -125,6 +132,21 @@ pub fn next_shift(
   }
 
   visits
+}
+
+fn first_in_reach(
+  names: [Label],
+  on_model: [Label],
+  longest_change: Minutes,
+  setup: Setup,
+) -> Size? {
+  claim if result is none {
+    every name in names {
+      longest_change.units < rebuild_time(on_model, parts_in(name, setup), setup)
+    }
+  }
+
+  names.find_where(name => setup.changeover(on_model, setup.parts_of(name)) <= longest_change)
 }
 
 // Returns as much of a configuration's work as there's time for, and whether that's all of it.
@@ -154,32 +176,32 @@ fn plan_visit(
   (Visit { configuration, changeover, steps }, point_count(steps) == points.size)
 }
 
-fn configurations_in_order(remaining: [Request], fitted: [Label], setup: Setup) -> List<Label> {
-  claim every name in result {
-    any request in remaining { request.configuration == name }
+fn configurations_in_order(
+  names: [Label],
+  fitted: [Label],
+  longest_first_change: Minutes?,
+  setup: Setup,
+) -> List<Label> {
+  claim every name in result { names.has(name) }
+  claim every name in names {
+    if setup.configurations.has(name) { result.has(name) }
   }
 
-  claim every request in remaining {
-    if setup.configurations.has(request.configuration) { result.has(request.configuration) }
+  claim every name in names {
+    if is_built(name, fitted, setup) { result.size > 0 and is_built(result[0], fitted, setup) }
   }
 
-  claim if has_work_as_built(remaining, fitted, setup) {
-    result.size > 0 and is_built(result[0], fitted, setup)
-  }
-
-  needed = Set.of(remaining.map(request => request.configuration))
+  needed = Set.of(names)
   var order = List<Label>(), others = List<Label>()
   for name, parts in setup.configurations {
     invariant every first in order { is_built(first, fitted, setup) }
-    invariant every request in remaining {
-      if is_built(request.configuration, fitted, setup) {
-        _rest.has(request.configuration) or order.has(request.configuration)
-      }
+    invariant every each in names {
+      if is_built(each, fitted, setup) { _rest.has(each) or order.has(each) }
     }
 
-    invariant every request in remaining {
-      if setup.configurations.has(request.configuration) and not _rest.has(request.configuration) {
-        order.has(request.configuration) or others.has(request.configuration)
+    invariant every each in names {
+      if setup.configurations.has(each) and not _rest.has(each) {
+        order.has(each) or others.has(each)
       }
     }
 
@@ -187,7 +209,7 @@ fn configurations_in_order(remaining: [Request], fitted: [Label], setup: Setup) 
     if has_same_parts(parts, fitted) { order.push(name) } else { others.push(name) }
   }
 
-  costs = Costs(others.size, (from, to) => {
+  costs = Costs(others.size, longest_first_change, (from, to) => {
     before = if from == others.size { fitted } else { setup.parts_of(others[from]) }
     setup.changeover(before, setup.parts_of(others[to]))
   })

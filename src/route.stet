@@ -5,18 +5,31 @@ import ./quantity { Minutes }
 const max_exact_stops = 16
 
 // The minutes from each place to each stop. Stops count from 0, and the start comes after them.
-pub type Costs { pub readonly stop_count: Size, minutes: List<List<Minutes>> }
+pub type Costs {
+  pub readonly stop_count: Size,
+  minutes: List<List<Minutes>>,
+  longest_first_leg: Minutes?,  // A route keeps to this, unless no stop is that near the start.
+}
 
-pub fn Costs.new(stop_count: Size, cost: fn(Size, Size) -> Minutes) -> Costs {
+pub fn Costs.new(
+  stop_count: Size,
+  longest_first_leg: Minutes? = none,
+  cost: fn(Size, Size) -> Minutes,
+) -> Costs {
   claim result.stop_count == stop_count
 
   minutes = List.filled_by(stop_count + 1, from => List.filled_by(stop_count, to => cost(from, to)))
-  Costs { stop_count, minutes }
+  Costs { stop_count, minutes, longest_first_leg }
 }
 
 fn Costs.start(self) -> Size { @stop_count }
 
-// Returns every stop once. The order is the quickest there is, unless there are very many stops.
+fn Costs.is_too_far(self, from: Size, to: Size) -> Bool {
+  from == @start() and @longest_first_leg is some(longest) and @minutes[from][to] > longest
+}
+
+// Returns every stop once. The order is the quickest whose first leg isn't too long, unless there
+// are very many stops.
 pub fn Costs.route(self) -> List<Size> {
   claim every stop in 0..@stop_count { result.has(stop) }
 
@@ -35,14 +48,16 @@ fn Costs.exact_route(self) -> List<Size> {
   var best = List.filled(set_count * places, (Minutes(0), Size(0)))
   for left in 1..set_count {
     for from in 0..places {
-      var choice: (Minutes, Size)? = none
+      var choice: (Bool, Minutes, Size)? = none
       for to in 0..@stop_count {
         if (left & (1 << to)) == 0 { continue }
         total = @minutes[from][to] + best[(left ^ (1 << to)) * places + to].0
-        if choice is not some((least, _)) or total < least { choice = (total, to) }
+        option = (@is_too_far(from, to), total, Size(to))
+        if choice is not some(least) or option < least { choice = option }
       }
 
-      best[left * places + from] = choice else panic("the set isn't empty")
+      (_, time, stop) = choice else panic("the set isn't empty")
+      best[left * places + from] = (time, stop)
     }
   }
 
@@ -126,7 +141,9 @@ fn Costs.better_place(self, path: [Size], first: Int, end: Int) -> Int? {
   for after in 0..path.size {
     if first - 1 <= after < end { continue }
     added = @leg(path, after, first) + @leg(path, end - 1, after + 1) - @leg(path, after, after + 1)
-    if added < saved { return after }
+    if added >= saved { continue }
+    first_stop = if after == 0 { path[first] } else if first == 1 { path[end] } else { path[1] }
+    if not @is_too_far(@start(), first_stop) { return after }
   }
 
   none

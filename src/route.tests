@@ -46,6 +46,15 @@ test "a long route has every stop once" (seed: u64) {
   expect random_costs(count, seed).route().sorted() == all_stops(count)
 }
 
+test "a route starts with a stop that's near enough, if there is one" (seed: u64) {
+  count = Size(each(5, 20))
+  costs = Costs { ..random_costs(count, seed), longest_first_leg: Minutes(each(0, 2)) }
+  expect costs.route().sorted() == all_stops(count)
+  first_legs = costs.minutes[costs.start()]
+  limit = costs.longest_first_leg else panic("it was just set")
+  expect (first_legs[costs.route()[0]] <= limit) == first_legs.any(leg => leg <= limit)
+}
+
 test "ties keep the stops in their order" {
   count = Size(each(5, 20))
   expect Costs(count, (_, _) => 1).route() == all_stops(count)
