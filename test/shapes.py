@@ -72,4 +72,10 @@ def is_quick(*shape, drift):
     return matched <= MOST_TIMES_SLOWER * unmatched
 
 
-assert is_quick(256, 4, 1, 50, drift=1), "yaw sweeps are slow"
+# Yaw sweeps at a few speeds, and then points that are spread along each axis, and each pair of them.
+shapes = [(256, 4, 1, 50), (1, 51200, 1, 1), (1, 1, 51200, 1), (1, 1, 1, 51200)]
+for first, second in itertools.combinations(range(4), 2):
+    shapes.append(tuple({first: 256, second: 200}.get(axis, 1) for axis in range(4)))
+
+slow = [(shape, drift) for shape in shapes for drift in (0, 1) if not is_quick(*shape, drift=drift)]
+assert not slow, f"these are slow: {slow}"
