@@ -23,6 +23,7 @@
 - Readings are ordered by their times, whatever order the rows or shifts come in. Two with the same time are refused.
 - A new setup is refused if it drops a configuration that's in use, changes the parts of one that has readings, or adds a channel that a loaded zero lacks.
 - A misfit includes both of its ends, and spoils a point if it touches any time from the zero before the point to the zero after it. It also applies to readings that are loaded later.
+- `list` shows a done point's earliest good measurement, and a remaining point's latest one within tolerance.
 - A waived point that has a good measurement is done. If that's later spoiled, it's waived again.
 - Of the changes that the shift has time for, each is the one that takes the least changeover time for the whole rest of the campaign, if at most 16 others have points remaining. With more, it's a good order that may not be the best. Ties go by the setup's order.
 - A plan makes no changeover unless there's time for a point after it. It takes a configuration's points in rising order of speed, beta and alpha, and sets the speed again after each zero.

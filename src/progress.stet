@@ -1,5 +1,6 @@
 // Works out where each requested point stands.
 import ./campaign { Campaign }
+import ./grid { Cell, cell_of, cells_near }
 import ./quantity { Condition, Label }
 import ./request { Request }
 import ./rules { is_close, is_done, is_in_good_run, satisfies }
@@ -9,7 +10,8 @@ import ./validity { Verdict }
 // A measured point. `at` is its position in the log.
 pub data Measurement { at: Size, configuration: Label, condition: Condition, verdict: Verdict }
 
-// A point that remains has its latest measurement within tolerance, to say what spoiled it.
+// A point that's done has its earliest good measurement. One that remains has its latest within
+// tolerance, to say what spoiled it.
 pub type Status = done(Measurement) | remaining(Measurement?) | waived(reason: Label)
 
 pub type State = done | remaining | waived
@@ -35,8 +37,10 @@ pub fn statuses(campaign: Campaign) -> List<Status> {
   claim result.size == campaign.requests.size
   claim every at, request in campaign.requests { is_status_of(result[at], request, campaign) }
 
-  by_alpha = measurements(campaign).sorted_by(measured => measured.condition.alpha)
-  campaign.requests.map(request => status_of(request, by_alpha, campaign))
+  tolerance = campaign.setup.tolerance
+  all = measurements(campaign)
+  by_cell = all.group_by(measured => cell_of(measured.configuration, measured.condition, tolerance))
+  campaign.requests.map(request => status_of(request, by_cell, campaign))
 }
 
 pub fn remaining(campaign: Campaign) -> List<Request> {
@@ -55,14 +59,16 @@ pub fn remaining(campaign: Campaign) -> List<Request> {
 // Returns the measurements of a shift that satisfy no request, in order of time.
 pub fn wasted(campaign: Campaign, shift: Label) -> List<Measurement> {
   tolerance = campaign.setup.tolerance
-  by_alpha = campaign.requests.sorted_by(request => request.condition.alpha)
+  by_cell = campaign.requests.group_by(
+    request => cell_of(request.configuration, request.condition, tolerance)
+  )
   measurements(campaign).filter(measured => {
     if campaign.log[measured.at].shift != shift { return false }
     if measured.verdict is :spoiled(_) { return true }
-    alpha = measured.condition.alpha
-    from = by_alpha.partition_point(request => alpha - request.condition.alpha > tolerance.alpha)
-    to = by_alpha.partition_point(request => request.condition.alpha - alpha <= tolerance.alpha)
-    not by_alpha[from..to].any(request => is_match(measured, request, tolerance))
+    not cells_near(measured.configuration, measured.condition, tolerance).any(cell => {
+      by_cell.get(cell) is some(near)
+        and near.any(request => is_match(measured, request, tolerance))
+    })
   })
 }
 
@@ -101,46 +107,59 @@ fn measurements(campaign: Campaign) -> List<Measurement> {
   all
 }
 
-spec fn is_by_alpha(all: [Measurement]) -> Bool {
-  every i in 0..all.size {
-    every j in i..all.size { all[i].condition.alpha <= all[j].condition.alpha }
-  }
+// Each measurement is in its own cell, and the cells have nothing else.
+spec fn is_grid_of(by_cell: Map<Cell, List<Measurement>>, campaign: Campaign) -> Bool {
+  (every _, near in by_cell {
+    every measured in near { is_from_log(measured, campaign) }
+  })
+    and every at, reading in campaign.log {
+      if reading.kind is :point(condition) {
+        by_cell.get(cell_of(reading.configuration, condition, campaign.setup.tolerance))
+            is some(near)
+          and any measured in near { measured.at == at }
+      }
+    }
 }
 
-fn status_of(request: Request, by_alpha: [Measurement], campaign: Campaign) -> Status {
-  proved require are_all_measurements(by_alpha, campaign) and is_by_alpha(by_alpha)
+fn status_of(
+  request: Request,
+  by_cell: Map<Cell, List<Measurement>>,
+  campaign: Campaign,
+) -> Status {
+  proved require is_grid_of(by_cell, campaign)
   claim is_status_of(result, request, campaign)
 
-  best = best_match(request, by_alpha, campaign.setup.tolerance)
-  if best is some(measured) and measured.verdict is :good(_, _) { return :done(measured) }
-  if campaign.waivers.get(request.id) is some(reason) { :waived(reason) } else { :remaining(best) }
+  matches = matches_of(request, by_cell, campaign)
+  good = matches.filter(measured => measured.verdict is :good(_, _))
+  if good.min_by(measured => measured.at) is some(earliest) { return :done(earliest) }
+  if campaign.waivers.get(request.id) is some(reason) { return :waived(reason) }
+  :remaining(matches.max_by(measured => measured.at))
 }
 
-// Returns a good measurement of the request, or failing that, the latest spoiled one. Only those
-// near the request's alpha have to be tried.
-fn best_match(request: Request, by_alpha: [Measurement], tolerance: Tolerance) -> Measurement? {
-  proved require is_by_alpha(by_alpha)
-  claim if result is some(best) { by_alpha.has(best) and is_match(best, request, tolerance) }
-  claim (result is some(best) and best.verdict is :good(_, _)) or every measured in by_alpha {
-    if is_match(measured, request, tolerance) { measured.verdict is :spoiled(_) }
+fn matches_of(
+  request: Request,
+  by_cell: Map<Cell, List<Measurement>>,
+  campaign: Campaign,
+) -> List<Measurement> {
+  proved require is_grid_of(by_cell, campaign)
+  claim every measured in result {
+    is_from_log(measured, campaign) and is_match(measured, request, campaign.setup.tolerance)
   }
 
-  alpha = request.condition.alpha
-  from = by_alpha.partition_point(measured => alpha - measured.condition.alpha > tolerance.alpha)
-  var latest: Measurement? = none
-  for at in from..by_alpha.size {
-    invariant every i in 0..at {
-      if is_match(by_alpha[i], request, tolerance) { by_alpha[i].verdict is :spoiled(_) }
+  claim every at in 0..campaign.log.size {
+    if satisfies(campaign, at, request) {
+      any measured in result { measured.at == at }
     }
-
-    measured = by_alpha[at]
-    if measured.condition.alpha - alpha > tolerance.alpha { break }
-    if not is_match(measured, request, tolerance) { continue }
-    if measured.verdict is :good(_, _) { return measured }
-    if latest is not some(other) or other.at < measured.at { latest = measured }
   }
 
-  latest
+  tolerance = campaign.setup.tolerance
+  cells_near(request.configuration, request.condition, tolerance).flat_map(cell => {
+    if by_cell.get(cell) is some(near) {
+      near.filter(measured => is_match(measured, request, tolerance))
+    } else {
+      []
+    }
+  })
 }
 
 fn is_match(measured: Measurement, request: Request, tolerance: Tolerance) -> Bool {

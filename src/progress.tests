@@ -1,7 +1,9 @@
+import arrays
 import ./quantity { Number }
+import ./setup { Setup }
 import ./reading { Reading }
 import ./misfit { Misfit }
-import ./samples { campaign_of, minute, point, request, zero }
+import ./samples { campaign_of, log_of, minute, point, request, zero }
 
 fn state_after(readings: [Reading]) -> State {
   statuses(campaign_of([request("P")], readings))[0].state()
@@ -40,6 +42,33 @@ test "one good measurement is enough, before or after a spoiled one" {
 test "a point that remains has its latest attempt" {
   campaign = campaign_of([request("P")], [point(alpha: 0.1), zero(), point(alpha: -0.1)])
   expect statuses(campaign) is [:remaining(some(attempt))] and attempt.at == 2
+}
+
+test "a point that's done has its earliest good measurement" {
+  good = [point(alpha: 0.1), point(alpha: -0.1), zero()]
+  campaign = campaign_of([request("P")], [point(), zero()] + good)
+  expect statuses(campaign) is [:done(measured)] and measured.at == 2
+}
+
+// The measurements are on and just beyond each limit, wherever the grid's cells happen to end.
+test "a match is found at any condition and tolerance" (wanted: [i32; 3], limits: [u8; 3]) {
+  value = arrays.map(wanted, units => Number.units(units))
+  limit = arrays.map(limits, units => Number.units(units))
+  var campaign = campaign_of([request("P", "cruise", value[0], value[1], value[2])], [])
+  campaign.replace_setup(Setup {
+    ..campaign.setup,
+    tolerance: Tolerance { speed: limit[0], alpha: limit[1], beta: limit[2] },
+  })
+
+  var actual = copy value
+  sign = each(1, -1)
+  axis = each(0..3)
+  excess = each(0, 1)
+  actual[axis] += (limit[axis] + Number.units(excess)) * sign
+  readings = [zero(), point("cruise", actual[0], actual[1], actual[2]), zero()]
+  campaign.load_shift("day", log_of(readings), false)
+  expect (statuses(campaign)[0] is :done(_)) == (excess == 0)
+  expect wasted(campaign, "day").size == excess
 }
 
 // The generated campaigns have so few values that readings often meet, on and around each limit.
