@@ -19,6 +19,13 @@ test "columns are found by name, however a spreadsheet wrote them" {
   expect parse(text, sample_setup()) == [Request { id: "P1", configuration: "cruise", condition }]
 }
 
+test "other columns may share a name, but one that's needed may not" {
+  text = "id,configuration,speed,unit,alpha,unit,beta,unit\nP1,cruise,40,m/s,0,deg,0,deg\n"
+  expect refusal(text) == "accepted"
+  expect refusal("id,configuration,speed,alpha,beta, alpha\nP1,cruise,40,0,0,5\n")
+    == "two columns are called alpha"
+}
+
 test "a bad row is refused by its line" {
   expect refusal(header + "P1,cruise,40,0,0\nP2,cruse,40,0,0")
     == "line 3: the setup has no configuration called cruse"
