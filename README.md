@@ -60,7 +60,7 @@ The campaign is kept in campaign.json, or the file that `--campaign` names. Ever
 
 **A shift's log** is CSV, with `time`, `kind`, `configuration`, `speed`, `alpha`, `beta` and a column for each channel. `kind` is `point` or `zero`. A zero needs no angles, and a point needs no channels. A time has seconds and an offset, as in `2025-03-03T08:15:00-05:00`.
 
-Both are UTF-8, and may have other columns. A file that's separated by semicolons may use decimal commas.
+Both are UTF-8, and may have any other columns. Cells are separated by commas, semicolons, tabs or bars. A file that's separated by semicolons may use decimal commas.
 
 ## What's proved
 These hold for every input on which the code returns. That it never crashes isn't proved.

@@ -12,6 +12,7 @@ test "columns are found by name, however a spreadsheet wrote them" {
     header + "P1,cruise,40,-2.5,0\n",
     "\u{feff}note, beta ,alpha,speed,configuration,id\r\n\"a, b\",0,-2.50,4e1, cruise ,P1\r\n,,,,,\r\n",
     "id;configuration;speed;alpha;beta\nP1;cruise;40;-2,5;0",
+    "id;configuration;speed;alpha;beta;a, b, c, d, e, f, g\nP1;cruise;40;-2,5;0;x\n",
     header + "P1,cruise,40.00000000000001,-2.4999999999999996,1e-17\n",
   )
 
@@ -31,6 +32,8 @@ test "a bad row is refused by its line" {
     == "line 3: the setup has no configuration called cruse"
   expect refusal(header + " ,cruise,40,0,0") == "line 2: id must be one line of text, and not blank"
   expect refusal(header + "P1,cruise,40,0").contains("line 2")
+  expect refusal(header + "P1,cruise,40,5,0,0")
+    == "line 2: it has a different number of cells than the header"
   expect refusal("id,configuration,speed,alpha\n") == "there's no column called beta"
   expect refusal([0xff]) == "it isn't UTF-8 text"
 }

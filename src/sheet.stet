@@ -3,28 +3,52 @@ import csv
 import ./problem { Problem, problem }
 import ./quantity { Condition, Label, Number, Value }
 
-pub type Row { reader: csv.Reader, has_decimal_commas: Bool }
+pub type Row { reader: csv.Reader, positions: Map<Text, Size>, has_decimal_commas: Bool }
 
-// Passes on each row that isn't empty. The header needs all of `columns`, and may have others.
+// Passes on each row that isn't empty. The header needs each of `columns` once, and may have any
+// others.
 pub fn each_row(source: [u8], columns: [Text], handle: fn(Row) fails Problem) {
   text = source.utf8() else fail problem("it isn't UTF-8 text")
-  separator = csv.guess_separator(text)
-  var reader = csv.named_reader(text, separator) catch e { fail problem("{e}") }
-  reader.rename_columns(name => name.trim()) catch e { fail problem("{e}") }
-  for column in columns {
-    if not reader.names.has(column) { fail problem("there's no column called {column}") }
-  }
+  separator = separator_of(text, columns)
+  var reader = csv.reader(text, separator)
+  header = read_header(edit reader) catch e { fail problem("{e}") }
+  positions = Map.of(columns, column => (column, position_of(column, header)))
 
   // A spreadsheet in French separates cells with semicolons, and writes 1.5 as 1,5.
-  var row = Row { reader, has_decimal_commas: separator == ';' }
+  var row = Row { reader, positions, has_decimal_commas: separator == ';' }
   while row.reader.next() catch e { fail problem("{e}") } {
     if row.reader.row.all(cell => cell.is_blank()) { continue }
+    if row.reader.row.size != header.size {
+      fail problem("line {row.reader.line}: it has a different number of cells than the header")
+    }
+
     handle(row) catch e { fail problem("line {row.reader.line}: {e.message}") }
   }
 }
 
+const separators: List<csv.Separator> = [',', ';', '\t', '|']
+
+// Goes by the columns that are needed, since another's heading may have any of these in it.
+fn separator_of(text: Str, columns: [Text]) -> csv.Separator {
+  separators.min_by(separator => {
+    var reader = csv.reader(text, separator)
+    header = read_header(edit reader) catch _ { return columns.size }
+    columns.count(column => not header.has(column))
+  }) else panic("there are separators")
+}
+
+fn read_header(edit reader: csv.Reader) -> List<Text> {
+  if reader.next() { reader.row.map(name => Text(name.trim())) } else { [] }
+}
+
+fn position_of(column: Text, header: [Text]) -> Size {
+  if header.count(name => name == column) > 1 { fail problem("two columns are called {column}") }
+  header.find(column) else fail problem("there's no column called {column}")
+}
+
 pub fn Row.text(self, column: Str) -> Str {
-  (@reader.get(column) else panic("each_row checks the header for every column")).trim()
+  position = @positions.get(column) else panic("each_row is given every column that's read")
+  @reader.row[position].trim()
 }
 
 pub fn Row.label(self, column: Str) -> Label {
