@@ -153,7 +153,9 @@ pub fn Campaign.withdraw_misfit(edit self, number: Int) {
 
 pub fn Campaign.waive(edit self, ids: [Label], reason: Label) {
   claim if succeeds {
-    every id: Label { @waivers.has(id) == ((old @waivers).has(id) or ids.has(id)) }
+    every id: Label {
+      @waivers.get(id) == if ids.has(id) { some(reason) } else { (old @waivers).get(id) }
+    }
   }
 
   requested = Set.of(@requests.map(request => request.id))
@@ -166,7 +168,7 @@ pub fn Campaign.waive(edit self, ids: [Label], reason: Label) {
 pub fn Campaign.unwaive(edit self, ids: [Label]) {
   claim if succeeds {
     every id: Label {
-      @waivers.has(id) == ((old @waivers).has(id) and not ids.has(id))
+      @waivers.get(id) == if ids.has(id) { none } else { (old @waivers).get(id) }
     }
   }
 
