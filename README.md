@@ -36,6 +36,7 @@ The campaign is kept in campaign.json, or the file that `--campaign` names. Ever
 | To | Run |
 |-|-|
 | Change a limit or a time, and judge every reading again | `setup FILE` again |
+| Add a channel after readings are loaded | Empty every shift as below, run `setup FILE`, and `load` each shift again |
 | Add points | `request FILE` again |
 | Correct a shift, or empty it with a file that has only a header | `load SHIFT FILE --replace` |
 | Spoil all that was measured in a period | `misfit` without `--part`. Do this for a part that was left on, too |
@@ -66,30 +67,30 @@ Both are UTF-8, and may have any other columns. Cells are separated by commas, s
 These hold for every input on which the code returns. That it never crashes isn't proved.
 
 **Which points are done.** [src/rules.stet](src/rules.stet) has the exact words.
-- A point is done if and only if a reading in its configuration is within tolerance, and the nearest wind-off zeros on both sides of it are within their limits, with no other configuration logged and no misfit from one to the other. So nothing that was measured during a misfit counts.
+- A point is done if and only if a reading in its configuration is within tolerance, and the nearest wind-off zeros on both sides of it are within their limits, with no other configuration logged and no misfit from one to the other. So nothing that was measured during a misfit counts. But a misfit with `--part` applies only to the configurations that are meant to have that part.
 - Every other requested point is waived if it has a waiver, and otherwise remains.
-- A change that's accepted records just the points, readings, misfit or waivers that it was given. None drops or alters a requested point. A reading is lost only if its shift is replaced, a misfit only if it's withdrawn, and a waiver only by `unwaive`. A configuration that has readings keeps its parts. Reading those facts from the files and the command line, and printing the reports, is only tested.
+- A change that's accepted records just the points, readings, misfit or waivers that it was given. None drops or alters a requested point. A reading is lost only if its shift is replaced, a misfit only if it's withdrawn, and a waiver only by `unwaive`. A configuration that has readings keeps its parts. Reading those facts from the files and the command line, accepting every valid change, and printing the reports are only tested.
 
 **The plan.** [src/plan_rules.stet](src/plan_rules.stet) has the exact words.
 - Its changeovers, zeros, speed changes and points add up to no more than the shift's minutes. Each changeover is the time to remove and fit the parts that differ.
 - It measures only points that remain, each once and with the wind at its own speed. Each configuration in it has at least one, starts and ends with a zero, and keeps to `between_zeros`.
 - It starts with the fitted configuration if that has points remaining, finishes each configuration before it changes the model, and never comes back to one.
-- It leaves a configuration out only if the time that's spare at its end is too short to build that one and measure a point. So it isn't empty if any point fits. It stops partway through one only if what's spare is less than a zero, a speed change and a point together. That it stops at the very last point that fits is only tested.
+- It leaves a configuration out only if the time that's spare at its end is too short to build that one and measure a point. So it isn't empty if any point fits. It stops partway through one only if what's spare is less than a zero, a speed change and a point together. That it stops at the very last point that fits is only tested, and zeros placed elsewhere might fit a few more.
 - Each point in it becomes done if its configuration's steps are logged in order with nothing else among them, the points are within tolerance, the zeros are wind-off and all within their limits of each other, and there's no misfit meanwhile ([src/plan_outcome.stet](src/plan_outcome.stet)).
 
 **The sheet.** [src/timetable_rules.stet](src/timetable_rules.stet) has the exact words.
 - Its lines have the plan's steps in order. Each has the minutes for what it says to do, and starts when those above it end. The total is their sum, and fits the shift.
 - Removing and fitting just the parts that the lines name leaves the model in each line's configuration. Turning the lines into text is only tested.
-- The model is taken to start with the parts that `--fitted` or `--parts` names, or else those of the last reading. That reading is trusted if and only if it wasn't taken during a misfit of its configuration, and none starts after it. Choosing among the three by the options is only tested.
+- The model is taken to start with the parts that `--fitted` or `--parts` names, or else those of the last reading. That reading is trusted if and only if it wasn't taken during a misfit of its configuration, and no misfit of any part starts after it. Choosing among the three by the options is only tested.
 
 **Files.** A command writes only by a single update of the campaign's file, and `status`, `list` and `plan` write nothing. That an update is all or nothing is only tested.
 
 ## What's only tested
 - The sheet's text, its counts of points and its total for changeovers, and the shortest useful shift. A simulated crew reads the printed sheets and works whole campaigns from them, with drawn parts, times, speeds and angles.
-- That the order of configurations needs the least rebuilding, and the order of points in each. Beyond 16 configurations, it's only a good order.
+- That each changeover leaves the least rebuilding of those that the shift has time for, and the order of points in each configuration. Beyond 16 configurations, it's only a good order.
 - Reading the files, that a saved campaign reads back exactly, and the text of the reports. After drawn lists of commands, the states, counts and reopened points are compared with a model's.
 - That a refusal, a crash or a failing disk leaves the old campaign or the new one, and that two commands at once lose nothing.
-- Size: each command takes under a second on 51,200 points in 256 configurations.
+- Size: 51,200 points in up to 256 configurations, whichever speeds and angles they're spread over. Each command takes under a second, unless hundreds of requests are within tolerance of each other.
 
 ## What's checked as it runs
 The proofs rely on these, which are checked each time a campaign is read or saved:
