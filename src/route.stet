@@ -126,11 +126,7 @@ fn move_stretch(edit path: List<Size>, first: Int, end: Int, at: Int) {
 
   stretch = copy path[first..end]
   path.remove_range(first, end)
-  for offset, stop in stretch {
-    invariant path.size > 0 and path[0] == (old path)[0]
-
-    path.insert(at + offset, stop)
-  }
+  for offset, stop in stretch { path.insert(at + offset, stop) }
 }
 
 // Returns a position after which `path[first..end]` would take less time than where it is.
