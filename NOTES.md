@@ -14,7 +14,7 @@
 
 ## Rules that must always hold
 1. A point is done only if it was measured within tolerance, between two acceptable zeros of the same configuration. If it was, I'm not asked to measure it again.
-2. Nothing measured while a part was wrongly fitted counts. If I name the part, that's in the configurations that are meant to have it.
+2. Nothing measured while a part was wrongly fitted counts.
 3. Every point that I requested is exactly one of done, remaining and waived.
 4. The planned shift fits in its minutes, with every changeover and zero counted.
 5. The plan finishes a configuration before it changes the model, and never builds one twice.
