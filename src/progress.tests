@@ -1,4 +1,3 @@
-import arrays
 import ./quantity { Number }
 import ./setup { Setup }
 import ./reading { Reading }
@@ -52,8 +51,8 @@ test "a point that's done has its earliest good measurement" {
 
 // The measurements are on and just beyond each limit, wherever the grid's cells happen to end.
 test "a match is found at any condition and tolerance" (wanted: [i32; 3], limits: [u8; 3]) {
-  value = arrays.map(wanted, units => Number.units(units))
-  limit = arrays.map(limits, units => Number.units(units))
+  value = wanted.map(units => Number.units(units))
+  limit = limits.map(units => Number.units(units))
   var campaign = campaign_of([request("P", "cruise", value[0], value[1], value[2])], [])
   campaign.replace_setup(Setup {
     ..campaign.setup,
