@@ -37,9 +37,7 @@ pub fn statuses(campaign: Campaign) -> List<Status> {
   claim result.size == campaign.requests.size
   claim every at, request in campaign.requests { is_status_of(result[at], request, campaign) }
 
-  tolerance = campaign.setup.tolerance
-  all = measurements(campaign)
-  by_cell = all.group_by(measured => cell_of(measured.configuration, measured.condition, tolerance))
+  by_cell = measurements_by_cell(campaign)
   campaign.requests.map(request => status_of(request, by_cell, campaign))
 }
 
@@ -119,6 +117,14 @@ spec fn is_grid_of(by_cell: Map<Cell, List<Measurement>>, campaign: Campaign) ->
           and any measured in near { measured.at == at }
       }
     }
+}
+
+fn measurements_by_cell(campaign: Campaign) -> Map<Cell, List<Measurement>> {
+  claim is_grid_of(result, campaign)
+
+  tolerance = campaign.setup.tolerance
+  all = measurements(campaign)
+  all.group_by(measured => cell_of(measured.configuration, measured.condition, tolerance))
 }
 
 fn status_of(
