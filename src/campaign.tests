@@ -6,6 +6,7 @@ test "a campaign reads back exactly as it was saved" (
   condition: Condition,
   lift: Value,
   name: Label,
+  spares_others: Bool,
   is_withdrawn: Bool,
 ) {
   var campaign = campaign_of(
@@ -18,6 +19,7 @@ test "a campaign reads back exactly as it was saved" (
     from: minute(0),
     to,
     part: "gear",
+    spares_others,
     reason: name,
     is_withdrawn,
   })
@@ -34,6 +36,7 @@ test "a saved campaign whose facts contradict each other is refused" {
     from: minute(30),
     to: minute(40),
     part: "gear",
+    spares_others: true,
     reason: "bent",
   })
 
@@ -44,6 +47,7 @@ test "a saved campaign whose facts contradict each other is refused" {
     ("T00:40:00Z", "T00:29:00Z", "a misfit can't end before it starts"),
     (`"configuration":"landing"`, `"configuration":"x"`, "no configuration called x"),
     (`"part":"gear"`, `"part":"x"`, "no part called x"),
+    (`"part":"gear",`, "", "a misfit needs a part to spare the others"),
     (`"cruise":["flap-0"]`, `"cruise":["flap-20"]`, "have the same parts"),
     (`"cruise":["flap-0"]`, `"cruise":["flap-0","flap-0"]`, "lists flap-0 twice"),
     (`"between_zeros":45`, `"between_zeros":4`, "between_zeros leaves no time"),

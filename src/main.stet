@@ -39,11 +39,14 @@ data Load {
 }
 
 data Period {
-  from: LogTime,  // when the model became wrong, such as 2025-03-03T08:15:00-05:00
-  to: LogTime,    // when it was put right
-  part: Label?,   // spare the configurations that don't have this part
-  reason: Label,  // what was wrong
-} where from.at <= to.at, "--to is before --from"
+  from: LogTime,       // when the model became wrong, such as 2025-03-03T08:15:00-05:00
+  to: LogTime,         // when it was put right
+  part: Label?,        // which part was wrong
+  spare_others: Bool,  // spare the configurations that don't have that part
+  reason: Label,       // what was wrong
+}
+  where from.at <= to.at, "--to is before --from",
+    part is not none or not spare_others, "--spare-others needs --part"
 
 type Ids = List<Label> where it.size > 0
 
@@ -107,9 +110,9 @@ fn load_shift(path: Path, shift: Label, file: cli.File, may_replace: Bool) -> Te
 }
 
 fn record_misfit(path: Path, period: Period) -> Text {
-  Period { from, to, part, reason } = period
+  Period { from, to, part, spare_others, reason } = period
   store.change(path, (edit campaign) => {
-    number = campaign.record_misfit(Misfit { from, to, part, reason })
+    number = campaign.record_misfit(Misfit { from, to, part, spares_others: spare_others, reason })
     report.misfit(campaign, number)
   })
 }

@@ -191,8 +191,9 @@ test "a misfit reopens points until it's withdrawn" with scenarios {
     status = output_of("status")
     line =
       "Misfit 1: flap-20 was wrong from 2025-03-03T00:00:00-05:00 to 2025-03-03T23:00:00-05:00, "
-        + "for 8 readings (upside down).\n"
-    expect output_of("misfit {all_monday} --part flap-20 --reason 'upside down'") == line + """
+        + "for 8 readings (upside down), sparing configurations without it.\n"
+    command = "misfit {all_monday} --part flap-20 --spare-others --reason 'upside down'"
+    expect output_of(command) == line + """
       Reopened T1: measured 2025-03-03T09:39:00-05:00 in monday, but a part was wrongly fitted (upside down).
       Reopened T2: measured 2025-03-03T09:41:00-05:00 in monday, but a part was wrongly fitted (upside down).
       Points: 3 done, 8 remaining, 0 waived.
@@ -222,6 +223,106 @@ test "a misfit has to make sense" with scenarios {
     backwards =
       run_command("misfit --from 2025-03-04T00:00:00Z --to 2025-03-03T00:00:00Z --reason x")
     expect backwards.exit_code == 2 and backwards.stderr.contains("--to is before --from")
+    partless = run_command("misfit {all_monday} --spare-others --reason x")
+    expect partless.exit_code == 2 and partless.stderr.contains("--spare-others needs --part")
+  })
+}
+
+const log_header = "time,kind,configuration,speed,alpha,beta,lift,drag\n"
+
+// Runs a test with three points of takeoff requested, and one of landing.
+fn in_january(scene: fn()) {
+  with_files(() => {
+    write_file(
+      "points.csv",
+      """
+        id,configuration,speed,alpha,beta
+        T1,takeoff,40,0,0
+        T2,takeoff,40,4,0
+        T3,takeoff,40,8,0
+        L1,landing,40,0,0
+        """,
+    )
+
+    _ = output_of("setup setup.json")
+    _ = output_of("request points.csv")
+    scene()
+  })
+}
+
+// The same, with L1 and then T1 done.
+fn after_january_4(scene: fn()) {
+  in_january(() => {
+    write_file(
+      "monday.csv",
+      log_header + """
+        2027-01-04T08:00:00-05:00,zero,landing,0,,,0,0
+        2027-01-04T08:09:00-05:00,point,landing,40,0,0,,
+        2027-01-04T08:14:00-05:00,zero,landing,0,,,0,0
+        2027-01-04T08:30:00-05:00,zero,takeoff,0,,,0,0
+        2027-01-04T08:42:00-05:00,point,takeoff,40,0,0,,
+        2027-01-04T08:50:00-05:00,zero,takeoff,0,,,0,0
+
+        """,
+    )
+    _ = output_of("load monday monday.csv")
+    scene()
+  })
+}
+
+const morning = "--from 2027-01-04T08:05:00-05:00 --to 2027-01-04T09:00:00-05:00"
+
+const door_loose =
+  "Misfit 1: gear was wrong from 2027-01-04T08:05:00-05:00 to 2027-01-04T09:00:00-05:00, "
+    + "for 2 readings (door loose), sparing configurations without it.\n"
+
+test "a misfit can spare the configurations without its part" with scenarios {
+  after_january_4(() => {
+    expect output_of("misfit --part gear --spare-others {morning} --reason 'door loose'")
+      == door_loose + """
+        Reopened L1: measured 2027-01-04T08:09:00-05:00 in monday, but a part was wrongly fitted (door loose).
+        Points: 1 done, 3 remaining, 0 waived.
+
+        """
+    expect output_of("plan --minutes 60").starts_with("The model starts with takeoff,")
+  })
+}
+
+// Gives the campaign a misfit for the morning, as it was saved before there was --spare-others.
+fn save_first_version_misfit(part_field: Str) {
+  period = `"from":"2027-01-04T08:05:00-05:00","to":"2027-01-04T09:00:00-05:00",`
+  misfit = "\{" + period + part_field + `"reason":"door loose","is_withdrawn":false}`
+  saved = read_file("campaign.json") else panic("the test has a campaign")
+  write_file("campaign.json", saved.replace(`"misfits":[]`, `"misfits":[` + misfit + "]"))
+}
+
+test "a misfit that an earlier version saved with a part spares the others" with scenarios {
+  after_january_4(() => {
+    save_first_version_misfit(`"part":"gear",`)
+    status = """
+      configuration  requested  done  remaining  waived
+      cruise                 0     0          0       0
+      takeoff                3     1          2       0
+      landing                1     0          1       0
+      gear-down              0     0          0       0
+      total                  4     1          3       0
+
+      """
+      + door_loose
+    expect output_of("status") == status
+
+    // This is the same misfit, so the campaign is only saved again.
+    _ = output_of("misfit --part gear --spare-others {morning} --reason 'door loose'")
+    expect output_of("status") == status
+  })
+}
+
+test "a misfit that an earlier version saved without a part spares nothing" with scenarios {
+  after_january_4(() => {
+    save_first_version_misfit("")
+    expect output_of("misfit {morning} --reason 'door loose'")
+      == "Misfit 1: the model was wrong from 2027-01-04T08:05:00-05:00 to 2027-01-04T09:00:00-05:00, "
+        + "for 5 readings (door loose).\nPoints: 0 done, 4 remaining, 0 waived.\n"
   })
 }
 
@@ -277,7 +378,7 @@ test "the plan doesn't guess what's on the model" with scenarios {
     advice = "so say what's on the model with --fitted or --parts"
     expect_refusal("plan --minutes 480", "there are no readings yet, {advice}")
     _ = output_of("load monday monday.csv")
-    _ = output_of("misfit {all_monday} --part flap-0 --reason loose")
+    _ = output_of("misfit {all_monday} --part flap-0 --spare-others --reason loose")
     _ = output_of("plan --minutes 480")
     _ = output_of("misfit --from 2025-03-04T00:00:00Z --to 2025-03-05T00:00:00Z --reason loose")
     expect_refusal(
@@ -290,7 +391,8 @@ test "the plan doesn't guess what's on the model" with scenarios {
 test "a later misfit of another part shows that the model was changed" with scenarios {
   after_monday(() => {
     _ = output_of(
-      "misfit --from 2025-03-04T00:00:00Z --to 2025-03-05T00:00:00Z --part flap-0 --reason bent"
+      "misfit --from 2025-03-04T00:00:00Z --to 2025-03-05T00:00:00Z --reason bent "
+        + "--part flap-0 --spare-others"
     )
     expect_refusal(
       "plan --minutes 480",
@@ -464,7 +566,7 @@ fn prepare(action: Action) -> Text {
       "load s{slot} input --replace"
     }
     :misfit(hour, is_flap_only) => {
-      part = if is_flap_only { " --part flap-20" } else { "" }
+      part = if is_flap_only { " --part flap-20 --spare-others" } else { "" }
       "misfit --from 2025-03-03T0{hour}:15:00Z --to 2025-03-03T0{hour}:25:00Z --reason bent{part}"
     }
     :withdraw(at) => "withdraw {at + 1}"

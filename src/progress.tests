@@ -150,6 +150,7 @@ fn compare_with_model(events: [Event], wrongs: [Wrong]) {
       from: minute(5 * wrong.from),
       to: minute(5 * (wrong.from + wrong.length)),
       part: if wrong.is_gear { "gear" } else { none },
+      spares_others: wrong.is_gear,
       reason: "loose",
     })
   }

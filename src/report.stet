@@ -35,7 +35,8 @@ pub fn misfit(campaign: Campaign, number: Int) -> Text {
 
   subject = if recorded.part is some(part) { Text(part) } else { "the model" }
   period = "from {recorded.from} to {recorded.to}, for {count.with_noun("reading", "readings")}"
-  "Misfit {number}: {subject} was wrong {period} ({recorded.reason}).\n"
+  sparing = if recorded.spares_others { ", sparing configurations without it" } else { "" }
+  "Misfit {number}: {subject} was wrong {period} ({recorded.reason}){sparing}.\n"
 }
 
 fn count_row(name: Str, states: [State]) -> List<Text> {

@@ -63,8 +63,9 @@ test "a misfit spoils every run that it touches" {
   expect verdicts(runs, [Misfit { ..loose(0, 40), is_withdrawn: true }]) == ["0 to 2", "2 to 4"]
 }
 
-test "a misfit of one part spares the configurations without it" {
+test "a misfit of one part can spare the configurations without it" {
   runs = [zero(), point(), zero(), zero("landing"), point("landing"), zero("landing")]
-  expect verdicts(runs, [loose(0, 50, "gear")]) == ["0 to 2", misfitted]
+  expect verdicts(runs, [Misfit { ..loose(0, 50, "gear"), spares_others: true }])
+    == ["0 to 2", misfitted]
   expect verdicts(runs, [loose(0, 50)]) == [misfitted, misfitted]
 }

@@ -59,8 +59,8 @@ expect("51200 planned, 0 left", "plan", "--minutes", "1000000", "--fitted", "c0"
 expect("48000 done, 3200 remaining", "load", "all", "log.csv")
 expect("3200 planned, 0 left", "plan", "--minutes", "1000000", "--fitted", "c0")
 expect(
-    "24000 done, 27200 remaining", "misfit", "--part", "part-0", "--reason", "bent",
-    "--from", "2025-01-01T00:00:00Z", "--to", "2026-01-01T00:00:00Z",
+    "24000 done, 27200 remaining", "misfit", "--part", "part-0", "--spare-others",
+    "--reason", "bent", "--from", "2025-01-01T00:00:00Z", "--to", "2026-01-01T00:00:00Z",
 )
 expect("48000 done, 3200 remaining", "withdraw", "1")
 expect("1 waived", "waive", "c255-0", "--reason", "optional")
