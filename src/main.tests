@@ -270,6 +270,23 @@ fn after_january_4(scene: fn()) {
   })
 }
 
+test "a part that was left on spoils a configuration that isn't meant to have it" with scenarios {
+  after_january_4(() => {
+    period = "--from 2027-01-04T08:20:00-05:00 --to 2027-01-04T09:00:00-05:00"
+    expect output_of("misfit --part gear {period} --reason 'left on'") == """
+      Misfit 1: gear was wrong from 2027-01-04T08:20:00-05:00 to 2027-01-04T09:00:00-05:00, for 3 readings (left on).
+      Reopened T1: measured 2027-01-04T08:42:00-05:00 in monday, but a part was wrongly fitted (left on).
+      Points: 1 done, 3 remaining, 0 waived.
+
+      """
+    expect_refusal(
+      "plan --minutes 60",
+      "there's no reading since a part was wrongly fitted, "
+        + "so say what's on the model with --fitted or --parts",
+    )
+  })
+}
+
 const morning = "--from 2027-01-04T08:05:00-05:00 --to 2027-01-04T09:00:00-05:00"
 
 const door_loose =
