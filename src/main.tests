@@ -504,17 +504,23 @@ test "a damaged file is read or refused, and never crashes a command" (position:
 type Slot = Int where 0 <= it <= 2
 type Run = good | drifted | off_target | empty
 
+table Blame | options: Str {
+  model     | ""
+  flap      | " --part flap-20"
+  flap_only | " --part flap-20 --spare-others"
+}
+
 type Action =
   | request(Slot)
   | load(Slot, Run)
-  | misfit(Slot, is_flap_only: Bool)
+  | misfit(Slot, Blame)
   | withdraw(Slot)
   | waive(Slot)
   | unwaive(Slot)
   | allow_drift(Bool)
 
 type Actions = List<Action> where it.size <= 12
-data ModelMisfit { hour: Slot, is_flap_only: Bool, is_withdrawn: Bool = false }
+data ModelMisfit { hour: Slot, blame: Blame, is_withdrawn: Bool = false }
 
 type Model {
   requested: List<Slot> = [],
@@ -529,7 +535,9 @@ const slot_names: List<Text> = ["cruise", "takeoff", "landing"]  // The last two
 fn Model.state(self, slot: Slot) -> Text {
   is_good = @runs[slot] is :good or (@runs[slot] is :drifted and @allows_drift)
   is_spoiled = @misfits.any(
-    each => each.hour == slot and not each.is_withdrawn and (slot > 0 or not each.is_flap_only)
+    each => each.hour == slot
+      and not each.is_withdrawn
+      and (slot > 0 or each.blame is not :flap_only)
   )
   if is_good and not is_spoiled {
     "done"
@@ -545,7 +553,7 @@ fn Model.apply(edit self, action: Action) -> Bool {
   match action {
     :request(slot) => @requested.push_unique(slot)
     :load(slot, run) => @runs[slot] = run
-    :misfit(hour, is_flap_only) => @misfits.push_unique(ModelMisfit { hour, is_flap_only })
+    :misfit(hour, blame) => @misfits.push_unique(ModelMisfit { hour, blame })
     :withdraw(at) => {
       if at >= @misfits.size { return false }
       @misfits[at].is_withdrawn = true
@@ -582,9 +590,9 @@ fn prepare(action: Action) -> Text {
       write_file("input", shift_csv(slot, run))
       "load s{slot} input --replace"
     }
-    :misfit(hour, is_flap_only) => {
-      part = if is_flap_only { " --part flap-20 --spare-others" } else { "" }
-      "misfit --from 2025-03-03T0{hour}:15:00Z --to 2025-03-03T0{hour}:25:00Z --reason bent{part}"
+    :misfit(hour, blame) => {
+      period = "--from 2025-03-03T0{hour}:15:00Z --to 2025-03-03T0{hour}:25:00Z"
+      "misfit {period} --reason bent{blame.options}"
     }
     :withdraw(at) => "withdraw {at + 1}"
     :waive(slot) => "waive P{slot} --reason optional"

@@ -79,7 +79,8 @@ type Event =
   | early_zero(has_gear: Bool)
 
 type Moments = Int where 0 <= it <= 40
-data Wrong { from: Moments, length: Level, is_gear: Bool }
+type Blame = model | gear | gear_only
+data Wrong { from: Moments, length: Level, blame: Blame }
 
 fn name_for(has_gear: Bool) -> Label {
   if has_gear { "gear-down" } else { "cruise" }
@@ -104,7 +105,7 @@ fn model_is_done(events: [Event], wrongs: [Wrong], gear: Bool, speed: Int, alpha
           is_steady =
             (lifts[before] - lifts[after]).abs() <= 5 and max(lifts[before], lifts[after]) <= 50
           is_wrong = wrongs.any(wrong => {
-            (gear or not wrong.is_gear)
+            (gear or wrong.blame is not :gear_only)
               and wrong.from <= 2 * last
               and 2 * first <= wrong.from + wrong.length
           })
@@ -149,8 +150,8 @@ fn compare_with_model(events: [Event], wrongs: [Wrong]) {
     _ = campaign.record_misfit(Misfit {
       from: minute(5 * wrong.from),
       to: minute(5 * (wrong.from + wrong.length)),
-      part: if wrong.is_gear { "gear" } else { none },
-      spares_others: wrong.is_gear,
+      part: if wrong.blame is :model { none } else { "gear" },
+      spares_others: wrong.blame is :gear_only,
       reason: "loose",
     })
   }

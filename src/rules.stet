@@ -96,7 +96,7 @@ pub spec fn is_done(campaign: Campaign, request: Request) -> Bool {
 }
 
 // Whatever the rules above say of positions, a measurement that counts has a zero earlier and later
-// by the clock, and wasn't made while a part was wrongly fitted.
+// by the clock, and wasn't made during a misfit, unless the user asked to spare its configuration.
 pub proof fn bad_data_never_counts(campaign: Campaign, at: Int, request: Request) {
   require satisfies(campaign, at, request)
 
@@ -110,8 +110,10 @@ pub proof fn bad_data_never_counts(campaign: Campaign, at: Int, request: Request
   }
 
   claim every misfit in campaign.misfits {
-    if applies_to(misfit, request.configuration, campaign.setup) {
-      not misfit.from.at <= when <= misfit.to.at
+    if not misfit.is_withdrawn and misfit.from.at <= when <= misfit.to.at {
+      misfit.spares_others
+        and misfit.part is some(part)
+        and not parts_in(request.configuration, campaign.setup).has(part)
     }
   }
 }
