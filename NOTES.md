@@ -6,15 +6,14 @@
 - **May a point's zeros be in different shifts?** Here they may, even months apart, if they agree and no other configuration was logged between them.
 - **Does a repeated request need a measurement of its own?** Not here. One good measurement satisfies every request that it's within tolerance of. Yet a plan measures each request that remains, so it spends time on both.
 - **Is idle time better than a detour?** Not here. If the shift has no time for the next configuration on the shortest route, but has for a later one, the plan goes to the one of those that leaves the least rebuilding. It still builds each configuration only once, but the campaign can need more changeover time than if the crew had stopped early.
-- **Does a misfit show that the model was changed after the last reading?** Here it does if it starts after that reading, whatever its part, so `plan` asks what's on the model. If it had already started, and the last reading's configuration doesn't have its part, `plan` trusts the reading. If the model was rebuilt after all, the sheet lacks a changeover, and only its first line shows the mistake.
-- **Should `misfit --part` spoil a configuration that isn't meant to have the part?** Not here, so that a long period can be given for one bad part. But if the gear was left on for takeoff, `misfit --part gear` reopens none of takeoff's points, and the user has to know to leave `--part` out. It could spoil everything in the period, or list the readings that it spared.
+- **Does a misfit show that the model was changed after the last reading?** Here it does if it starts after that reading, whatever its part, so `plan` asks what's on the model. If it had already started, and it spares the last reading's configuration, `plan` trusts the reading. If the model was rebuilt after all, the sheet lacks a changeover, and only its first line shows the mistake.
 - **Should a log whose last line has no line break be refused?** Not here, since some programs write them so. But a file that's cut short in its last number is then accepted, and a zero of 0.39 that's read as 0.3 can make spoiled points done.
 - **Should a plan take a zero early to save time?** Not here. It takes one when `between_zeros` requires it. With the example's times, 20 points at each of two speeds would fit in 81 minutes with a zero between the speeds, but the plan fits 38.
 - **Should a zero keep the channels that the setup doesn't name?** Not here. So a channel can be added only while every shift is empty. After one is dropped, loading the same file again needs `--replace`, which forgets that channel's values.
 
 ## Rules that must always hold
 1. A point is done only if it was measured within tolerance, between two acceptable zeros of the same configuration. If it was, I'm not asked to measure it again.
-2. Nothing measured while a part was wrongly fitted counts.
+2. Nothing measured during a misfit counts, unless I asked to spare its configuration.
 3. Every point that I requested is exactly one of done, remaining and waived.
 4. The planned shift fits in its minutes, with every changeover and zero counted.
 5. The plan finishes a configuration before it changes the model, and never builds one twice.
@@ -27,6 +26,7 @@
 - Readings are ordered by their times, whatever order the rows or shifts come in. Two with the same time are refused.
 - A new setup is refused if it drops a configuration that's in use, changes the parts of one that has readings, or adds a channel that a loaded zero lacks.
 - A misfit includes both of its ends, and spoils a point if it touches any time from the zero before the point to the zero after it. It also applies to readings that are loaded later.
+- A misfit that was saved with a part before there was `--spare-others` has that option. To make it spoil everything, record it again without the option. Misfits that differ only in that option are separate ones.
 - `list` shows a done point's earliest good measurement, and a remaining point's latest one within tolerance.
 - A waived point that has a good measurement is done. If that's later spoiled, it's waived again.
 - Of the changes that the shift has time for, each is the one that takes the least changeover time for the whole rest of the campaign, if at most 16 others have points remaining. With more, it's a good order that may not be the best. Ties go by the setup's order.

@@ -39,11 +39,12 @@ The campaign is kept in campaign.json, or the file that `--campaign` names. Ever
 | Add a channel after readings are loaded | Empty every shift as below, run `setup FILE`, and `load` each shift again |
 | Add points | `request FILE` again |
 | Correct a shift, or empty it with a file that has only a header | `load SHIFT FILE --replace` |
-| Spoil all that was measured in a period | `misfit` without `--part`. Do this for a part that was left on, too |
+| Spoil all that was measured in a period | `misfit`. `--part` only records which part was wrong |
+| Spoil only the configurations that are meant to have one bad part | `misfit` with `--part` and `--spare-others`. Don't use this for a part that was left on |
 | Take back a misfit or a waiver | `withdraw NUMBER` or `unwaive ID...` |
 | Plan when the model isn't as it was at the last reading | `plan` with `--fitted CONFIGURATION`, or `--parts flap-0,gear` |
 
-`plan` needs one of those two options before the first reading, and when there's been no reading since a misfit, unless the last reading was taken during it in a configuration without its part. It changes nothing. The exit code is 1 if a command is refused, 2 for a bad command line or a file that can't be used, and 3 if the command worked but its output was lost.
+`plan` needs one of those two options before the first reading, and when there's been no reading since a misfit, unless the last reading was taken during it in a configuration that it spares. It changes nothing. The exit code is 1 if a command is refused, 2 for a bad command line or a file that can't be used, and 3 if the command worked but its output was lost.
 
 ## The files
 **The setup** is JSON, as in [example/setup.json](example/setup.json). Use any units, as long as every file uses the same ones.
@@ -67,7 +68,7 @@ Both are UTF-8, and may have any other columns. Cells are separated by commas, s
 These hold for every input on which the code returns. That it never crashes isn't proved.
 
 **Which points are done.** [src/rules.stet](src/rules.stet) has the exact words.
-- A point is done if and only if a reading in its configuration is within tolerance, and the nearest wind-off zeros on both sides of it are within their limits, with no other configuration logged and no misfit from one to the other. So nothing that was measured during a misfit counts. But a misfit with `--part` applies only to the configurations that are meant to have that part.
+- A point is done if and only if a reading in its configuration is within tolerance, and the nearest wind-off zeros on both sides of it are within their limits, with no other configuration logged and no misfit from one to the other. So nothing that was measured during a misfit counts, unless the misfit has `--spare-others` and the configuration isn't meant to have its part.
 - Every other requested point is waived if it has a waiver, and otherwise remains.
 - A change that's accepted records just the points, readings, misfit or waivers that it was given. None drops or alters a requested point. A reading is lost only if its shift is replaced, a misfit only if it's withdrawn, and a waiver only by `unwaive`. A configuration that has readings keeps its parts. Reading those facts from the files and the command line, accepting every valid change, and printing the reports are only tested.
 
@@ -81,7 +82,7 @@ These hold for every input on which the code returns. That it never crashes isn'
 **The sheet.** [src/timetable_rules.stet](src/timetable_rules.stet) has the exact words.
 - Its lines have the plan's steps in order. Each has the minutes for what it says to do, and starts when those above it end. The total is their sum, and fits the shift.
 - Removing and fitting just the parts that the lines name leaves the model in each line's configuration. Turning the lines into text is only tested.
-- The model is taken to start with the parts that `--fitted` or `--parts` names, or else those of the last reading. That reading is trusted if and only if it wasn't taken during a misfit of its configuration, and no misfit of any part starts after it. Choosing among the three by the options is only tested.
+- The model is taken to start with the parts that `--fitted` or `--parts` names, or else those of the last reading. That reading is trusted if and only if it wasn't taken during a misfit that spoils its configuration, and no misfit of any kind starts after it. Choosing among the three by the options is only tested.
 
 **Files.** A command writes only by a single update of the campaign's file, and `status`, `list` and `plan` write nothing. That an update is all or nothing is only tested.
 

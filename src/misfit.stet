@@ -50,5 +50,5 @@ pub fn Misfit.touches(
   setup: Setup,
 ) -> Bool {
   if @is_withdrawn or end < @from.at or @to.at < start { return false }
-  @part is not some(part) or setup.parts_of(configuration).has(part)
+  not @spares_others or (@part is some(part) and setup.parts_of(configuration).has(part))
 }

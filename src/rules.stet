@@ -39,7 +39,7 @@ pub spec fn are_same_parts(a: [Label], b: [Label]) -> Bool {
 
 pub spec fn applies_to(misfit: Misfit, configuration: Label, setup: Setup) -> Bool {
   not misfit.is_withdrawn
-    and if misfit.part is some(part) {
+    and if misfit.spares_others and misfit.part is some(part) {
       setup.configurations.get(configuration) is some(parts) and parts.has(part)
     }
 }

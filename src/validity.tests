@@ -67,5 +67,6 @@ test "a misfit of one part can spare the configurations without it" {
   runs = [zero(), point(), zero(), zero("landing"), point("landing"), zero("landing")]
   expect verdicts(runs, [Misfit { ..loose(0, 50, "gear"), spares_others: true }])
     == ["0 to 2", misfitted]
+  expect verdicts(runs, [loose(0, 50, "gear")]) == [misfitted, misfitted]
   expect verdicts(runs, [loose(0, 50)]) == [misfitted, misfitted]
 }
