@@ -8,7 +8,7 @@
 - **Is idle time better than a detour?** Not here. If the shift has no time for the next configuration on the shortest route, but has for a later one, the plan goes to the one of those that leaves the least rebuilding. It still builds each configuration only once, but the campaign can need more changeover time than if the crew had stopped early.
 - **Does a misfit show that the model was changed after the last reading?** Here it does if it starts after that reading, whatever its part, so `plan` asks what's on the model. If it had already started, and it spares the last reading's configuration, `plan` trusts the reading. If the model was rebuilt after all, the sheet lacks a changeover, and only its first line shows the mistake.
 - **Should a log whose last line has no line break be refused?** Not here, since some programs write them so. But a file that's cut short in its last number is then accepted, and a zero of 0.39 that's read as 0.3 can make spoiled points done.
-- **Should a plan take a zero early to save time?** Not here. It takes one when `between_zeros` requires it. With the example's times, 20 points at each of two speeds would fit in 81 minutes with a zero between the speeds, but the plan fits 38.
+- **Should a plan take a zero early to save time?** Not here. It takes one when `between_zeros` or `zeros_apart` requires it. With the example's times, 20 points at each of two speeds would fit in 81 minutes with a zero between the speeds, but the plan fits 38.
 - **Should a zero keep the channels that the setup doesn't name?** Not here. So a channel can be added only while every shift is empty. After one is dropped, loading the same file again needs `--replace`, which forgets that channel's values.
 
 ## Rules that must always hold

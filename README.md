@@ -54,7 +54,7 @@ The campaign is kept in campaign.json, or the file that `--campaign` names. Ever
 | `tolerance` | How far a measurement's `speed`, `alpha` (pitch) and `beta` (yaw) may be from the request |
 | `wind_off_speed` | The highest speed at which a zero can be taken |
 | `channels` | For each balance channel, how far the zeros around a point may `drift` apart, and optionally how far each may be from 0 (`offset`) |
-| `minutes` | The time to stop the wind and take a `zero`, to set a `speed` and to measure a `point`. With `between_zeros`, a plan adds a zero before the wind has been on for longer than that |
+| `minutes` | The time to stop the wind and take a `zero`, to set a `speed` and to measure a `point`. With `between_zeros`, a plan adds a zero before the wind has been on for longer than that. `zeros_apart` is the most that a point's two zeros may be apart, and a plan keeps to it from the start of one zero to the end of the next. It can't be less than the shortest run, which is two zeros, a speed change and a point. Without it, the limit is 720, or the shortest run if that's longer |
 | `parts` | The minutes to `fit` and to `remove` each part. A changeover is the sum for the parts that differ |
 | `configurations` | The parts that each has on the model |
 
@@ -74,7 +74,7 @@ These hold for every input on which the code returns. That it never crashes isn'
 
 **The plan.** [src/plan_rules.stet](src/plan_rules.stet) has the exact words.
 - Its changeovers, zeros, speed changes and points add up to no more than the shift's minutes. Each changeover is the time to remove and fit the parts that differ.
-- It measures only points that remain, each once and with the wind at its own speed. Each configuration in it has at least one, starts and ends with a zero, and keeps to `between_zeros`.
+- It measures only points that remain, each once and with the wind at its own speed. Each configuration in it has at least one, starts and ends with a zero, and keeps to `between_zeros` and `zeros_apart`. That it adds no zero unless one of those needs it is only tested.
 - It starts with the fitted configuration if that has points remaining, finishes each configuration before it changes the model, and never comes back to one.
 - It leaves a configuration out only if the time that's spare at its end is too short to build that one and measure a point. So it isn't empty if any point fits. It stops partway through one only if what's spare is less than a zero, a speed change and a point together. That it stops at the very last point that fits is only tested, and zeros placed elsewhere might fit a few more.
 - Each point in it becomes done if its configuration's steps are logged in order with nothing else among them, the points are within tolerance, the zeros are wind-off and all within their limits of each other, and there's no misfit meanwhile ([src/plan_outcome.stet](src/plan_outcome.stet)).
@@ -98,4 +98,4 @@ The proofs rely on these, which are checked each time a campaign is read or save
 - The readings have distinct times, and the points have distinct ids.
 - The setup has every configuration, part and channel that's used.
 - No two configurations have the same parts, and none lists a part twice.
-- `between_zeros` leaves time to set a speed and measure a point.
+- `between_zeros` leaves time to set a speed and measure a point, and `zeros_apart` for those and two zeros.

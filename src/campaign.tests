@@ -51,6 +51,7 @@ test "a saved campaign whose facts contradict each other is refused" {
     (`"cruise":["flap-0"]`, `"cruise":["flap-20"]`, "have the same parts"),
     (`"cruise":["flap-0"]`, `"cruise":["flap-0","flap-0"]`, "lists flap-0 twice"),
     (`"between_zeros":45`, `"between_zeros":4`, "between_zeros leaves no time"),
+    (`"between_zeros":45`, `"zeros_apart":14`, "zeros_apart leaves no time"),
   )
 
   saved = campaign.encode()

@@ -2,7 +2,9 @@
 import server/scenarios {
   CommandResult, check_all_or_nothing, check_concurrent, read_file, run_command, write_file,
 }
-import ./samples { monday_csv, points_csv, setup_json, setup_json_with }
+import ./samples {
+  monday_csv, points_csv, setup_json, setup_json_with, setup_json_with_zeros_apart,
+}
 
 // Runs a test's commands on a machine that has the example's files.
 fn with_files(scene: fn()) {
@@ -387,6 +389,16 @@ test "the plan starts from the last reading, and leaves out what's done or waive
       """
 
     expect read_file("campaign.json") == saved
+  })
+}
+
+test "a setup whose zeros_apart is less than the shortest run is refused" with scenarios {
+  with_files(() => {
+    write_file("new.json", setup_json_with_zeros_apart("14.4"))
+    expect_refusal(
+      "setup new.json",
+      "new.json: zeros_apart leaves no time for two zeros, a speed change and a point",
+    )
   })
 }
 

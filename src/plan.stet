@@ -1,10 +1,10 @@
 // Plans a shift. It finishes the configuration that's on the model, and then takes the others in
 // the order that needs the least rebuilding, of those that there's time for.
 import ./plan_rules {
-  are_charged, builds_none_twice, fresh_point_time, has_right_speeds, has_work_as_built,
-  has_zeros_in_time, is_built, is_needed, is_out_of_reach, is_sweep_of, measures_all, measures_only,
-  model_after, points_of, rebuild_time, repeats_none, time_since_zero, total_time, wind_after,
-  work_time,
+  are_charged, builds_none_twice, fresh_point_time, has_right_speeds, has_short_runs,
+  has_work_as_built, has_zeros_in_time, is_built, is_needed, is_out_of_reach, is_sweep_of,
+  measures_all, measures_only, model_after, points_of, rebuild_time, repeats_none, time_since_zero,
+  total_time, wind_after, work_time,
 }
 import ./quantity { Label, Minutes, Span, Value }
 import ./request { Request }
@@ -32,9 +32,11 @@ fn Visit.minutes(self, timing: Timing) -> Minutes {
 
 fn point_count(steps: [Step]) -> Int { steps.count(step => step is :measure(_)) }
 
-// Returns the time for one point and its zeros, without a changeover.
-pub fn shortest_visit(timing: Timing) -> Minutes {
-  timing.zero + timing.speed + timing.point + timing.zero
+// Returns how long the wind may be on between two zeros. A zero may be logged at any moment of its
+// step, so both of them count in full toward `zeros_apart`.
+fn longest_wind(timing: Timing) -> Minutes {
+  longest = timing.most_zeros_apart() - timing.zero - timing.zero
+  if timing.between_zeros is some(limit) { min(longest, limit) } else { longest }
 }
 
 // `fitted` is the parts that are on the model as the shift starts.
@@ -53,9 +55,10 @@ pub fn next_shift(
   claim every visit in result { is_sweep_of(visit.steps, points_of(visit, remaining)) }
   claim every visit in result { repeats_none(visit.steps, remaining) }
 
-  // It's measured with the wind at its own speed, and the wind is never on for too long.
+  // It's measured with the wind at its own speed, and its zeros are never too far apart.
   claim every visit in result { has_right_speeds(visit.steps) }
   claim every visit in result { has_zeros_in_time(visit.steps, setup.minutes) }
+  claim every visit in result { has_short_runs(visit.steps, setup.minutes) }
 
   // A configuration is finished before the model changes, even the one that the shift starts with,
   // and isn't built again.
@@ -109,7 +112,7 @@ pub fn next_shift(
     on_model = if visits.last() is some(last) { setup.parts_of(last.configuration) } else { fitted }
 
     // A changeover is only worth making if there's time for a point after it.
-    longest_change = minutes_left - shortest_visit(setup.minutes)
+    longest_change = minutes_left - setup.minutes.shortest_run()
     if first_in_reach(waiting, on_model, longest_change, setup) is some(at) and at > 0 {
       // The route has to be left, and its order isn't the best from anywhere else.
       waiting = configurations_in_order(waiting, on_model, longest_change, setup)
@@ -158,12 +161,13 @@ fn plan_visit(
   timing: Timing,
 ) -> (Visit, Bool) {
   proved require is_needed(configuration, remaining)
-  proved require changeover.units + shortest_visit(timing).units <= available.units
+  proved require changeover.units + timing.shortest_run().units <= available.units
   claim result.0.configuration == configuration and result.0.changeover == changeover
   claim changeover.units + work_time(result.0.steps, timing) <= available.units
   claim is_sweep_of(result.0.steps, points_of(result.0, remaining))
   claim repeats_none(result.0.steps, remaining)
   claim has_right_speeds(result.0.steps) and has_zeros_in_time(result.0.steps, timing)
+  claim has_short_runs(result.0.steps, timing)
   claim if result.1 {
     measures_all(result.0.steps, points_of(result.0, remaining))
   } else {
@@ -224,10 +228,11 @@ fn in_sweep_order(points: [Request]) -> List<Request> {
 
 // Measures the points in order, between zeros, for as long as there's time.
 fn sweep(points: [Request], available: Minutes, timing: Timing) -> List<Step> {
-  proved require points.size > 0 and shortest_visit(timing) <= available
+  proved require points.size > 0 and timing.shortest_run() <= available
   claim work_time(result, timing) <= available.units
   claim is_sweep_of(result, points) and repeats_none(result, points)
   claim has_right_speeds(result) and has_zeros_in_time(result, timing)
+  claim has_short_runs(result, timing)
   claim if point_count(result) == points.size {
     measures_all(result, points)
   } else {
@@ -244,13 +249,13 @@ fn sweep(points: [Request], available: Minutes, timing: Timing) -> List<Step> {
     invariant wind == wind_after(steps) and has_right_speeds(steps)
     invariant since_zero.units == time_since_zero(steps, timing)
       and has_zeros_in_time(steps, timing)
+      and has_short_runs(steps, timing)
     invariant if wind is none { since_zero == 0 }
     invariant if at == 0 { wind is none and used == timing.zero }
 
     speed = point.condition.speed
     running = if wind == speed { Minutes(timing.point) } else { timing.speed + timing.point }
-    is_zero_due =
-      wind is not none and timing.between_zeros is some(longest) and since_zero + running > longest
+    is_zero_due = wind is not none and since_zero + running > longest_wind(timing)
     needed = if is_zero_due { timing.zero + timing.speed + timing.point } else { running }
     if used + needed + timing.zero > available { break }
 

@@ -54,6 +54,24 @@ test "a long run is broken by a zero, and the speed is set again" {
   expect outline(points, "cruise", 480, setup) == "cruise+0 Z @40 a b Z @40 c Z @60 d Z"
 }
 
+test "a run may take just zeros_apart, with both of its zeros" {
+  var setup = sample_setup()
+  points = [request("a"), request("b", alpha: 1), request("c", alpha: 2)]
+  setup.minutes.zeros_apart = 16
+  expect outline(points, "cruise", 480, setup) == "cruise+0 Z @40 a b Z @40 c Z"
+  setup.minutes.zeros_apart = 15.9
+  expect outline(points, "cruise", 480, setup) == "cruise+0 Z @40 a Z @40 b Z @40 c Z"
+}
+
+test "with no limits in the setup, a run takes at most 720 minutes" {
+  var setup = sample_setup()
+  points = [request("a"), request("b", alpha: 1)]
+  setup.minutes = Timing { zero: 5, speed: 10, point: 350 }
+  expect outline(points, "cruise", 2000, setup) == "cruise+0 Z @40 a b Z"
+  setup.minutes.speed = 10.1
+  expect outline(points, "cruise", 2000, setup) == "cruise+0 Z @40 a Z @40 b Z"
+}
+
 test "the fitted configuration comes first, and the flap is changed only once" {
   points = [
     request("c"),

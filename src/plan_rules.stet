@@ -3,7 +3,7 @@
 import ./plan { Step, Visit }
 import ./quantity { Label, Value }
 import ./request { Request }
-import ./rules { are_same_parts, parts_in }
+import ./rules { allowed_zero_gap, are_same_parts, least_run_time, parts_in }
 import ./setup { Setup, Timing }
 
 // The steps start and end with a zero, and measure some of these points and no others.
@@ -71,6 +71,16 @@ pub spec fn has_zeros_in_time(steps: [Step], timing: Timing) -> Bool {
   if timing.between_zeros is some(longest)
       and timing.speed.units + timing.point.units <= longest.units {
     every end in 0..=steps.size { time_since_zero(steps[..end], timing) <= longest.units }
+  }
+}
+
+// From the start of one zero to the end of the next is within `zeros_apart`. Here too, a setup
+// whose limit leaves no time for even one point is refused.
+pub spec fn has_short_runs(steps: [Step], timing: Timing) -> Bool {
+  if least_run_time(timing) <= allowed_zero_gap(timing) {
+    every end in 0..=steps.size {
+      2 * timing.zero.units + time_since_zero(steps[..end], timing) <= allowed_zero_gap(timing)
+    }
   }
 }
 

@@ -5,7 +5,7 @@ import ./misfit { Misfit }
 import ./quantity { Condition, Label, Number }
 import ./reading { Reading, Zero }
 import ./request { Request }
-import ./setup { Channel, Setup, Tolerance }
+import ./setup { Channel, Setup, Timing, Tolerance }
 
 pub spec fn is_within(a: Number, b: Number, limit: Number) -> Bool {
   -limit.units <= a.units - b.units <= limit.units
@@ -26,6 +26,15 @@ pub spec fn is_steady(before: Zero, after: Zero, name: Label, channel: Channel) 
 
 pub spec fn are_acceptable(before: Zero, after: Zero, setup: Setup) -> Bool {
   every name, channel in setup.channels { is_steady(before, after, name, channel) }
+}
+
+// These two times are in tenths of a minute.
+pub spec fn least_run_time(timing: Timing) -> Int {
+  2 * timing.zero.units + timing.speed.units + timing.point.units
+}
+
+pub spec fn allowed_zero_gap(timing: Timing) -> Int {
+  if timing.zeros_apart is some(limit) { limit.units } else { max(7200, least_run_time(timing)) }
 }
 
 pub spec fn parts_in(configuration: Label, setup: Setup) -> [Label] {

@@ -112,7 +112,7 @@ pub fn write(campaign: Campaign, start: Start, available: Span) -> Text {
         .map(point => setup.changeover(start.parts, setup.parts_of(point.configuration)))
         .min()
       else panic("some point remains")
-    needed = changeover + plan.shortest_visit(setup.minutes)
+    needed = changeover + setup.minutes.shortest_run()
     return heading
       + "No point fits in {available} minutes. The shortest useful shift is {needed}.\n"
   }

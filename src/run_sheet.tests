@@ -24,6 +24,7 @@ data Times {
   speed: Tenths,
   point: Tenths,
   extra_wind: Tenths?,  // How much longer the wind may be on than one point needs.
+  extra_run: Tenths?,   // How much further apart zeros may be than one point needs.
 }
 
 fn minutes(tenths: Int) -> Minutes { Minutes(0.1) * tenths }
@@ -35,6 +36,16 @@ fn parts_in(build: Int) -> List<Label> {
 }
 
 fn Times.longest_wind(self) -> Int? { @extra_wind.map(extra => @speed + @point + extra) }
+
+fn Times.longest_run(self) -> Int {
+  if @extra_run is some(extra) { @zero + @speed + @point + @zero + extra } else { 7200 }
+}
+
+// Says whether the wind may be on for this long between two zeros.
+fn Times.allows(self, wind_time: Int) -> Bool {
+  (@longest_wind() is not some(longest) or wind_time <= longest)
+    and @zero + wind_time + @zero <= @longest_run()
+}
 
 fn Times.rebuild(self, from: Int, to: Int) -> Int {
   [0, 1, 2].sum(part => match (has_part(from, part), has_part(to, part)) {
@@ -57,6 +68,7 @@ fn campaign_for(times: Times, wanted: [Wanted]) -> Campaign {
   }
 
   if times.longest_wind() is some(longest) { setup.minutes.between_zeros = minutes(longest) }
+  if times.extra_run is not none { setup.minutes.zeros_apart = minutes(times.longest_run()) }
   for at, name in part_names {
     setup.parts[name] = Part { fit: minutes(times.fit[at]), remove: minutes(times.remove[at]) }
   }
@@ -85,7 +97,7 @@ type Crew {
   to_do: List<Request> = [],
   wind: Value? = none,
   wind_time: Int = 0,              // Since the last zero.
-  last_run: (Value, Int)? = none,  // The speed and the wind's time at the last point.
+  last_run: (Value, Int)? = none,  // The speed and the wind's time at this visit's last point.
   changing: Int = 0,
 }
 
@@ -104,6 +116,7 @@ fn Crew.change(edit self, orders: Str) -> Int {
   expect not @built.has(@build)
   @built.push(@build)
   @changing += tenths
+  @last_run = none
   tenths
 }
 
@@ -130,9 +143,15 @@ fn Crew.measure(edit self, order: Str) -> Int {
   condition = Condition { speed, alpha: number(alpha), beta: number(beta) }
   at = @to_do.find_where(each => each.id == id) else panic("that point doesn't remain")
   expect @to_do.remove(at) == Request { id, configuration: name_of(@build), condition }
+  if @last_run is some((last_speed, last_time)) and @readings.last()?.kind is some(:zero(_)) {
+    // A zero in the middle of a configuration's work is there only because this point needed it.
+    running = @times.point + if speed == last_speed { 0 } else { @times.speed }
+    expect not @times.allows(last_time + running)
+  }
+
   @readings.push(point(name_of(@build), speed, condition.alpha, condition.beta))
   @wind_time += @times.point
-  expect @times.longest_wind() is not some(longest) or @wind_time <= longest
+  expect @times.allows(@wind_time)
   @last_run = (speed, @wind_time)
   @times.point
 }
@@ -155,6 +174,7 @@ fn Crew.follow(edit self, sheet: Str, available: Int) -> Int {
   count_before = @to_do.size
   var clock = 0
   @changing = 0
+  @last_run = none
   for line in lines[2..lines.size - 2] {
     words = line.words().list()
     tenths = @obey(words[3..].join(" "))
@@ -187,8 +207,11 @@ fn Crew.least_for_another(self) -> Int? {
   (speed, wind_time) = @last_run else panic("a shift has a point")
   running = @times.point
     + if own.any(each => each.condition.speed == speed) { 0 } else { @times.speed }
-  is_zero_due = @times.longest_wind() is some(longest) and wind_time + running > longest
-  if is_zero_due { @times.zero + @times.speed + @times.point } else { running }
+  if @times.allows(wind_time + running) {
+    running
+  } else {
+    @times.zero + @times.speed + @times.point
+  }
 }
 
 // The first shift is told the parts, and the later ones go by the log.

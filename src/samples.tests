@@ -22,6 +22,11 @@ pub fn setup_json_with(from: Str, to: Str) -> List<u8> {
   setup_json.replace(from, to)
 }
 
+// Returns the sample setup's JSON with a limit on how far apart zeros may be.
+pub fn setup_json_with_zeros_apart(minutes: Str) -> List<u8> {
+  setup_json_with(`"between_zeros"`, `"zeros_apart": ` + minutes + `, "between_zeros"`)
+}
+
 // Returns the time that's this many minutes into a test's campaign.
 pub fn minute(count: Int) -> LogTime {
   LogTime.parse(time.format(Moment.epoch() + 1m * count)) else panic("that's a time")

@@ -4,7 +4,7 @@ import json { Json }
 import ./plan_rules { rebuild_time }
 import ./problem { problem }
 import ./quantity { Label, Limit, Minutes, Span }
-import ./rules { are_same_parts }
+import ./rules { allowed_zero_gap, are_same_parts }
 
 pub data Setup {
   tolerance: Tolerance,
@@ -29,6 +29,19 @@ pub data Timing {
   speed: Span,  // To bring the wind to a new speed.
   point: Span,
   between_zeros: Span? = none,  // The longest that a plan keeps the wind on.
+  zeros_apart: Span? = none,    // How long after the zero before a point the one after it may be.
+}
+
+const usual_zeros_apart: Minutes = 720
+
+// Returns the time for one point and its zeros.
+pub fn Timing.shortest_run(self) -> Minutes { @zero + @speed + @point + @zero }
+
+// Returns the limit that's in force, whether or not the setup gives one.
+pub fn Timing.most_zeros_apart(self) -> Minutes {
+  claim result.units == allowed_zero_gap(self)
+
+  if @zeros_apart is some(limit) { limit } else { max(usual_zeros_apart, @shortest_run()) }
 }
 
 pub data Part { fit: Span, remove: Span }
@@ -60,6 +73,10 @@ pub fn Setup.check(self) {
 
   if @minutes.between_zeros is some(longest) and longest < @minutes.speed + @minutes.point {
     fail problem("between_zeros leaves no time to set a speed and measure a point")
+  }
+
+  if @minutes.most_zeros_apart() < @minutes.shortest_run() {
+    fail problem("zeros_apart leaves no time for two zeros, a speed change and a point")
   }
 
   for name, _ in @parts {

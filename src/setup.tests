@@ -1,4 +1,4 @@
-import ./samples { sample_setup, setup_json_with }
+import ./samples { sample_setup, setup_json_with, setup_json_with_zeros_apart }
 
 fn refusal(from: Str, to: Str) -> Text {
   _ = parse(setup_json_with(from, to)) catch e { return e.message }
@@ -28,4 +28,15 @@ test "a setup that contradicts itself is refused" {
   expect refusal("45", "4.4") == "between_zeros leaves no time to set a speed and measure a point"
   expect refusal("45", "4.5") == "accepted"
   expect Setup { ..sample_setup(), channels: Map() }.check() fails
+}
+
+test "zeros_apart has to allow the shortest run" {
+  expect parse(setup_json_with_zeros_apart("14.5")).minutes.most_zeros_apart() == 14.5
+  expect parse(setup_json_with_zeros_apart("14.4")) fails
+}
+
+test "without zeros_apart, the limit is 720 minutes or the shortest run" {
+  expect sample_setup().minutes.most_zeros_apart() == 720
+  expect parse(setup_json_with(`"zero": 5`, `"zero": 1000000`)).minutes.most_zeros_apart()
+    == 2_000_004.5
 }
