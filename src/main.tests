@@ -345,6 +345,50 @@ test "a misfit that an earlier version saved without a part spares nothing" with
   })
 }
 
+test "a zero from months later doesn't make a point done" with scenarios {
+  in_january(() => {
+    write_file(
+      "january.csv",
+      log_header + """
+        2027-01-04T08:30:00-05:00,zero,takeoff,0,,,0,0
+        2027-01-04T08:42:00-05:00,point,takeoff,40,0,0,,
+
+        """,
+    )
+    write_file("july.csv", log_header + "2027-07-04T08:00:00-04:00,zero,takeoff,0,,,0,0\n")
+    _ = output_of("load january january.csv")
+    expect output_of("load july july.csv").ends_with("Points: 0 done, 4 remaining, 0 waived.\n")
+    expect output_of("list").contains("but its zeros are more than 720.0 minutes apart\n")
+  })
+}
+
+test "zeros may be exactly 720 minutes apart, and drift is the reason if both apply"
+    with scenarios {
+  in_january(() => {
+    write_file(
+      "week.csv",
+      log_header + """
+        2027-01-04T08:00:00-05:00,zero,takeoff,0,,,0,0
+        2027-01-04T08:09:00-05:00,point,takeoff,40,0,0,,
+        2027-01-04T20:00:00-05:00,zero,takeoff,0,,,0,0
+        2027-01-04T20:09:00-05:00,point,takeoff,40,4,0,,
+        2027-01-05T08:00:01-05:00,zero,takeoff,0,,,0,0
+        2027-01-05T08:09:00-05:00,point,takeoff,40,8,0,,
+        2027-01-09T08:00:00-05:00,zero,takeoff,0,,,0,0.3
+
+        """,
+    )
+    expect output_of("load week week.csv") == """
+      Shift week has 7 readings.
+      time                       configuration  speed  alpha  beta  not counted because
+      2027-01-04T20:09:00-05:00  takeoff           40      4     0  its zeros are more than 720.0 minutes apart
+      2027-01-05T08:09:00-05:00  takeoff           40      8     0  the drag zero drifted by 0.3
+      Points: 1 done, 3 remaining, 0 waived.
+
+      """
+  })
+}
+
 test "a waived point keeps its reason until it's asked for again" with scenarios {
   after_monday(() => {
     expect output_of("waive L3 G2 --reason 'model buffets'")
