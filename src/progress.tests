@@ -1,4 +1,4 @@
-import ./quantity { Number }
+import ./quantity { Minutes, Number }
 import ./setup { Setup }
 import ./reading { Reading }
 import ./misfit { Misfit }
@@ -79,6 +79,7 @@ type Event =
   | early_zero(has_gear: Bool)
 
 type Moments = Int where 0 <= it <= 40
+type Gap = Int where 2 <= it <= 6  // How many readings later the next zero may be.
 type Blame = model | gear | gear_only
 data Wrong { from: Moments, length: Level, blame: Blame }
 
@@ -87,12 +88,20 @@ fn name_for(has_gear: Bool) -> Label {
 }
 
 // Counts in tenths, and takes its limits from the sample setup.
-fn model_is_done(events: [Event], wrongs: [Wrong], gear: Bool, speed: Int, alpha: Int) -> Bool {
+fn model_is_done(
+  events: [Event],
+  wrongs: [Wrong],
+  gap: Gap?,
+  gear: Bool,
+  speed: Int,
+  alpha: Int,
+) -> Bool {
   for first, opening in events {
     :take_zero(opening_gear, before) = opening else continue
     if opening_gear != gear { continue }
     var is_measured = false
     for last in first + 1..events.size {
+      if last - first > (if gap is some(most) { Int(most) } else { 72 }) { break }
       match events[last] {
         :early_zero(has_gear) => if has_gear != gear { break }
         :measure(has_gear, actual_speed, actual_alpha) => {
@@ -132,20 +141,26 @@ fn reading_for(event: Event) -> Reading {
   }
 }
 
-fn compare_with_model(events: [Event], wrongs: [Wrong]) {
+fn compare_with_model(events: [Event], wrongs: [Wrong], gap: Gap?) {
   var requests = List<Request>(), expected = List<State>()
   for gear in [false, true] {
     for speed in 0..3 {
       for alpha in 0..3 {
         requests.push(request("P{requests.size}", name_for(gear), tenths(5 * speed), tenths(alpha)))
         expected.push(
-          if model_is_done(events, wrongs, gear, speed, alpha) { :done } else { :remaining }
+          if model_is_done(events, wrongs, gap, gear, speed, alpha) { :done } else { :remaining }
         )
       }
     }
   }
 
   var campaign = campaign_of(requests, events.map(reading_for))
+  if gap is some(most) {
+    var setup = copy campaign.setup
+    setup.minutes.zeros_apart = Minutes(10 * most)
+    campaign.replace_setup(setup)
+  }
+
   for wrong in wrongs {
     _ = campaign.record_misfit(Misfit {
       from: minute(5 * wrong.from),
@@ -159,14 +174,19 @@ fn compare_with_model(events: [Event], wrongs: [Wrong]) {
   expect statuses(campaign).map(status => status.state()) == expected
 }
 
-test "the points that are done match a slow model" (events: List<Event>, wrongs: List<Wrong>) {
-  compare_with_model(events, wrongs.first_items(2))
+test "the points that are done match a slow model" (
+  events: List<Event>,
+  wrongs: List<Wrong>,
+  gap: Gap?,
+) {
+  compare_with_model(events, wrongs.first_items(2), gap)
 }
 
 // Generated readings seldom make a good run, so this starts from two and disturbs them.
 test "the model agrees on good runs with readings slipped in" (
   extras: List<(Moments, Event)>,
   wrong: Wrong?,
+  gap: Gap?,
 ) {
   var events = List<Event>()
   for gear in [false, true] {
@@ -179,5 +199,5 @@ test "the model agrees on good runs with readings slipped in" (
   }
 
   for (at, event) in extras.first_items(3) { events.insert(at % (events.size + 1), event) }
-  compare_with_model(events, if wrong is some(only) { [only] } else { [] })
+  compare_with_model(events, if wrong is some(only) { [only] } else { [] }, gap)
 }

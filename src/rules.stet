@@ -37,6 +37,8 @@ pub spec fn allowed_zero_gap(timing: Timing) -> Int {
   if timing.zeros_apart is some(limit) { limit.units } else { max(7200, least_run_time(timing)) }
 }
 
+pub spec fn micros_in(tenths: Int) -> Int { tenths * 6_000_000 }
+
 pub spec fn parts_in(configuration: Label, setup: Setup) -> [Label] {
   setup.configurations.get(configuration) else []
 }
@@ -105,17 +107,20 @@ pub spec fn is_done(campaign: Campaign, request: Request) -> Bool {
 }
 
 // Whatever the rules above say of positions, a measurement that counts has a zero earlier and later
-// by the clock, and wasn't made during a misfit, unless the user asked to spare its configuration.
+// by the clock, no further apart than the limit. It wasn't made during a misfit, unless the user
+// asked to spare its configuration.
 pub proof fn bad_data_never_counts(campaign: Campaign, at: Int, request: Request) {
   require satisfies(campaign, at, request)
 
   spec when = campaign.log[at].time.at
-  claim any zero in campaign.log {
-    is_zero_of(zero, request.configuration) and zero.time.at < when
-  }
-
-  claim any zero in campaign.log {
-    is_zero_of(zero, request.configuration) and zero.time.at > when
+  claim any before in campaign.log {
+    any after in campaign.log {
+      is_zero_of(before, request.configuration)
+        and is_zero_of(after, request.configuration)
+        and before.time.at < when < after.time.at
+        and after.time.at.micros() - before.time.at.micros()
+          <= micros_in(allowed_zero_gap(campaign.setup.minutes))
+    }
   }
 
   claim every misfit in campaign.misfits {
