@@ -3,7 +3,6 @@
 ## Open questions about the spec
 - **What makes a zero acceptable?** The spec gives no numbers, so the setup does. A point's two zeros may differ by at most each channel's `drift`, and a channel may also have an `offset` that neither may exceed.
 - **May a bad zero be passed over for a good one further away?** Not here. Only the nearest zero on each side counts, since a bad one shows that the balance moved. A "zero" logged with the wind on isn't a zero at all, and is passed over, even if it's barely above `wind_off_speed` and shows a large drift.
-- **May a point's zeros be in different shifts?** Here they may, even months apart, if they agree and no other configuration was logged between them.
 - **Does a repeated request need a measurement of its own?** Not here. One good measurement satisfies every request that it's within tolerance of. Yet a plan measures each request that remains, so it spends time on both.
 - **Is idle time better than a detour?** Not here. If the shift has no time for the next configuration on the shortest route, but has for a later one, the plan goes to the one of those that leaves the least rebuilding. It still builds each configuration only once, but the campaign can need more changeover time than if the crew had stopped early.
 - **Does a misfit show that the model was changed after the last reading?** Here it does if it starts after that reading, whatever its part, so `plan` asks what's on the model. If it had already started, and it spares the last reading's configuration, `plan` trusts the reading. If the model was rebuilt after all, the sheet lacks a changeover, and only its first line shows the mistake.
@@ -12,12 +11,12 @@
 - **Should a zero keep the channels that the setup doesn't name?** Not here. So a channel can be added only while every shift is empty. After one is dropped, loading the same file again needs `--replace`, which forgets that channel's values.
 
 ## Rules that must always hold
-1. A point is done only if it was measured within tolerance, between two acceptable zeros of the same configuration. If it was, I'm not asked to measure it again.
+1. A point is done only if it was measured within tolerance, between two acceptable zeros of the same configuration that are no further apart than the limit. If it was, I'm not asked to measure it again.
 2. Nothing measured during a misfit counts, unless I asked to spare its configuration.
 3. Every point that I requested is exactly one of done, remaining and waived.
 4. The planned shift fits in its minutes, with every changeover and zero counted.
 5. The plan finishes a configuration before it changes the model, and never builds one twice.
-6. If I follow the plan and the readings are good, every point in it becomes done.
+6. If I follow a plan on time and the readings are good, every point in it becomes done.
 7. A command that's refused or interrupted never leaves the campaign half changed, and two at once don't lose each other's work.
 
 ## Other rules
@@ -25,6 +24,8 @@
 - Numbers are exact to nine places, and a longer one in a CSV file is rounded. They're within a billion of 0, and a time is at most a million minutes, in tenths.
 - Readings are ordered by their times, whatever order the rows or shifts come in. Two with the same time are refused.
 - A new setup is refused if it drops a configuration that's in use, changes the parts of one that has readings, or adds a channel that a loaded zero lacks.
+- A point's zeros may be in different shifts. The limit on how far apart they are applies to campaigns that are already saved too. Times are compared to the microsecond.
+- That its zeros are too far apart is given as a measurement's reason only if there's no other, including that no requested point is within tolerance.
 - A misfit includes both of its ends, and spoils a point if it touches any time from the zero before the point to the zero after it. It also applies to readings that are loaded later.
 - A misfit that was saved with a part before there was `--spare-others` has that option. To make it spoil everything, record it again without the option. Misfits that differ only in that option are separate ones.
 - `list` shows a done point's earliest good measurement, and a remaining point's latest one within tolerance.

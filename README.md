@@ -68,7 +68,7 @@ Both are UTF-8, and may have any other columns. Cells are separated by commas, s
 These hold for every input on which the code returns. That it never crashes isn't proved.
 
 **Which points are done.** [src/rules.stet](src/rules.stet) has the exact words.
-- A point is done if and only if a reading in its configuration is within tolerance, and the nearest wind-off zeros on both sides of it are within their limits, with no other configuration logged and no misfit from one to the other. So nothing that was measured during a misfit counts, unless the misfit has `--spare-others` and the configuration isn't meant to have its part.
+- A point is done if and only if a reading in its configuration is within tolerance, and the nearest wind-off zeros on both sides of it are within their limits and at most `zeros_apart` minutes apart by their logged times, with no other configuration logged and no misfit from one to the other. So nothing that was measured during a misfit counts, unless the misfit has `--spare-others` and the configuration isn't meant to have its part.
 - Every other requested point is waived if it has a waiver, and otherwise remains.
 - A change that's accepted records just the points, readings, misfit or waivers that it was given. None drops or alters a requested point. A reading is lost only if its shift is replaced, a misfit only if it's withdrawn, and a waiver only by `unwaive`. A configuration that has readings keeps its parts. Reading those facts from the files and the command line, accepting every valid change, and printing the reports are only tested.
 
@@ -77,7 +77,7 @@ These hold for every input on which the code returns. That it never crashes isn'
 - It measures only points that remain, each once and with the wind at its own speed. Each configuration in it has at least one, starts and ends with a zero, and keeps to `between_zeros` and `zeros_apart`. That it adds no zero unless one of those needs it is only tested.
 - It starts with the fitted configuration if that has points remaining, finishes each configuration before it changes the model, and never comes back to one.
 - It leaves a configuration out only if the time that's spare at its end is too short to build that one and measure a point. So it isn't empty if any point fits. It stops partway through one only if what's spare is less than a zero, a speed change and a point together. That it stops at the very last point that fits is only tested, and zeros placed elsewhere might fit a few more.
-- Each point in it becomes done if its configuration's steps are logged in order with nothing else among them, the points are within tolerance, the zeros are wind-off and all within their limits of each other, and there's no misfit meanwhile ([src/plan_outcome.stet](src/plan_outcome.stet)).
+- Each point in it becomes done if its configuration's steps are logged in order with nothing else among them, the points are within tolerance, the zeros are wind-off, all within their limits of each other and each logged during its planned minutes, there's no misfit meanwhile, and the setup's `minutes` haven't changed ([src/plan_outcome.stet](src/plan_outcome.stet)).
 
 **The sheet.** [src/timetable_rules.stet](src/timetable_rules.stet) has the exact words.
 - Its lines have the plan's steps in order. Each has the minutes for what it says to do, and starts when those above it end. The total is their sum, and fits the shift.

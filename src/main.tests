@@ -389,6 +389,48 @@ test "zeros may be exactly 720 minutes apart, and drift is the reason if both ap
   })
 }
 
+test "a measurement that nobody asked for says so, however far apart its zeros" with scenarios {
+  in_january(() => {
+    write_file(
+      "week.csv",
+      log_header + """
+        2027-01-04T08:00:00-05:00,zero,takeoff,0,,,0,0
+        2027-01-04T08:09:00-05:00,point,takeoff,40,2,0,,
+        2027-01-09T08:00:00-05:00,zero,takeoff,0,,,0,0
+
+        """,
+    )
+    expect output_of("load week week.csv").contains("no requested point is within tolerance\n")
+  })
+}
+
+test "a tighter zeros_apart reopens a point, and the plan keeps to it" with scenarios {
+  after_january_4(() => {
+    write_file("new.json", setup_json_with_zeros_apart("16"))
+    expect output_of("setup new.json") == """
+      Set up 4 configurations.
+      Reopened T1: measured 2027-01-04T08:42:00-05:00 in monday, but its zeros are more than 16.0 minutes apart.
+      Points: 1 done, 3 remaining, 0 waived.
+
+      """
+    expect output_of("plan --minutes 60") == """
+      The model starts with takeoff, as it was at 2027-01-04T08:50:00-05:00.
+      start  minutes  configuration  step
+        0.0      5.0  takeoff        zero, wind off
+        5.0      3.0  takeoff        set speed 40
+        8.0      1.5  takeoff        measure T1: alpha 0, beta 0
+        9.5      1.5  takeoff        measure T2: alpha 4, beta 0
+       11.0      5.0  takeoff        zero, wind off
+       16.0      3.0  takeoff        set speed 40
+       19.0      1.5  takeoff        measure T3: alpha 8, beta 0
+       20.5      5.0  takeoff        zero, wind off
+      This takes 25.5 of 60.0 minutes, with 0.0 in changeovers.
+      Points: 3 planned, 0 left for later shifts.
+
+      """
+  })
+}
+
 test "a waived point keeps its reason until it's asked for again" with scenarios {
   after_monday(() => {
     expect output_of("waive L3 G2 --reason 'model buffets'")

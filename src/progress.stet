@@ -5,7 +5,7 @@ import ./quantity { Condition, Label }
 import ./request { Request }
 import ./rules { is_close, is_done, is_in_good_run, satisfies }
 import ./setup { Tolerance }
-import ./validity { Verdict }
+import ./validity { Fault, Verdict }
 
 // A measured point. `at` is its position in the log.
 pub data Measurement { at: Size, configuration: Label, condition: Condition, verdict: Verdict }
@@ -54,19 +54,38 @@ pub fn remaining(campaign: Campaign) -> List<Request> {
   points
 }
 
-// Returns the measurements of a shift that satisfy no request, in order of time.
-pub fn wasted(campaign: Campaign, shift: Label) -> List<Measurement> {
+// A measurement that satisfies no request, and why.
+pub data Waste { at: Size, configuration: Label, condition: Condition, reason: Reason }
+pub type Reason = spoiled(Fault) | not_requested
+
+// Returns what a shift wasted, in order of time.
+pub fn wasted(campaign: Campaign, shift: Label) -> List<Waste> {
   tolerance = campaign.setup.tolerance
   by_cell = campaign.requests.group_by(
     request => cell_of(request.configuration, request.condition, tolerance)
   )
-  measurements(campaign).filter(measured => {
-    if campaign.log[measured.at].shift != shift { return false }
-    if measured.verdict is :spoiled(_) { return true }
-    not cells_near(measured.configuration, measured.condition, tolerance).any(cell => {
-      by_cell.get(cell) is some(near)
-        and near.any(request => is_match(measured, request, tolerance))
-    })
+  measurements(campaign).filter_map(measured => {
+    Measurement { at, configuration, condition, verdict } = measured
+    if campaign.log[at].shift != shift { return none }
+    reason: Reason = match verdict {
+      // Zeros that are too far apart are the reason only if there's no other.
+      :good(_, _) | :spoiled(:zeros_apart(_)) if not is_requested(measured, by_cell, tolerance) =>
+        :not_requested
+      :good(_, _) => return none
+      :spoiled(fault) => :spoiled(fault)
+    }
+
+    Waste { at, configuration, condition, reason }
+  })
+}
+
+fn is_requested(
+  measured: Measurement,
+  by_cell: Map<Cell, List<Request>>,
+  tolerance: Tolerance,
+) -> Bool {
+  cells_near(measured.configuration, measured.condition, tolerance).any(cell => {
+    by_cell.get(cell) is some(near) and near.any(request => is_match(measured, request, tolerance))
   })
 }
 

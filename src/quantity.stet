@@ -13,6 +13,8 @@ pub type Minutes = Decimal(1)
 // The time that one job or one shift takes. The range leaves room to add them up.
 pub type Span = Minutes where 0 <= it <= 1_000_000
 
+pub fn duration_of(minutes: Minutes) -> Duration { 6s * minutes.units }
+
 // A name or a reason, which is safe to print in a report.
 pub type Label = Text where is_label(it), "must be one line of text, and not blank"
 

@@ -96,9 +96,9 @@ pub fn shift(campaign: Campaign, name: Label) -> Text {
   for measured in wasted {
     var row: List<Text> = ["{campaign.log[measured.at].time}", measured.configuration]
     row += cells(measured.condition)
-    row.push(match measured.verdict {
+    row.push(match measured.reason {
       :spoiled(fault) => fault.describe()
-      :good(_, _) => "no requested point is within tolerance"
+      :not_requested => "no requested point is within tolerance"
     })
 
     rows.push(row)

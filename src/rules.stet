@@ -55,8 +55,12 @@ pub spec fn applies_to(misfit: Misfit, configuration: Label, setup: Setup) -> Bo
     }
 }
 
-// The readings at `opening` and `closing` are acceptable zeros with no other between them, and the
-// model was rightly built in one configuration from the first to the second.
+pub spec fn are_near_in_time(before: Reading, after: Reading, timing: Timing) -> Bool {
+  after.time.at.micros() - before.time.at.micros() <= micros_in(allowed_zero_gap(timing))
+}
+
+// The readings at `opening` and `closing` are acceptable zeros, near enough in time and with no
+// other between them, and the model was rightly built in one configuration from one to the other.
 pub spec fn is_good_run(
   log: [Reading],
   opening: Int,
@@ -72,6 +76,7 @@ pub spec fn is_good_run(
     and log[opening].kind is :zero(before)
     and log[closing].kind is :zero(after)
     and are_acceptable(before, after, setup)
+    and are_near_in_time(log[opening], log[closing], setup.minutes)
     and every misfit in misfits {
       if applies_to(misfit, log[closing].configuration, setup) {
         misfit.to.at < log[opening].time.at or log[closing].time.at < misfit.from.at

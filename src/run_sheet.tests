@@ -1,8 +1,11 @@
 // A crew works from the printed sheet alone, in a tunnel whose parts, times and points are drawn.
 // It knows a build of the model as a number with a bit for each part, and counts time in tenths.
+import time
+import ./log_time { LogTime }
 import ./quantity { Condition, Number, Value }
+import ./reading
 import ./request { Request }
-import ./samples { log_of, point, sample_setup, zero }
+import ./samples { point, sample_setup, zero }
 import ./setup { Part, Timing }
 
 const part_names: List<Label> = ["flap", "gear", "tail fin"]
@@ -37,8 +40,9 @@ fn parts_in(build: Int) -> List<Label> {
 
 fn Times.longest_wind(self) -> Int? { @extra_wind.map(extra => @speed + @point + extra) }
 
+// This is never 0, since nobody can log three readings with different times in no time at all.
 fn Times.longest_run(self) -> Int {
-  if @extra_run is some(extra) { @zero + @speed + @point + @zero + extra } else { 7200 }
+  if @extra_run is some(extra) { max(@zero + @speed + @point + @zero + extra, 1) } else { 7200 }
 }
 
 // Says whether the wind may be on for this long between two zeros.
@@ -99,6 +103,15 @@ type Crew {
   wind_time: Int = 0,              // Since the last zero.
   last_run: (Value, Int)? = none,  // The speed and the wind's time at this visit's last point.
   changing: Int = 0,
+  worked: Int = 0,  // In all shifts, up to the job in hand.
+}
+
+// Logs a reading, this far into the job. The log's clock is a hair slow, which leaves room to give
+// each reading a time of its own, even if jobs take no time.
+fn Crew.log(edit self, reading: Reading, tenths: Int) {
+  moment = Moment.epoch() + (6s - 1ms) * (@worked + tenths) + 1us * @readings.size
+  stamp = LogTime.parse("{time.Timestamp.of(moment)}") else panic("that's a time")
+  @readings.push(Reading { ..reading, time: stamp })
 }
 
 // Each job returns the time that it takes.
@@ -121,7 +134,8 @@ fn Crew.change(edit self, orders: Str) -> Int {
 }
 
 fn Crew.take_zero(edit self) -> Int {
-  @readings.push(zero(name_of(@build)))
+  // A run's zeros are furthest apart if the first is logged at once, and the second at the end.
+  @log(zero(name_of(@build)), if @wind is none { 0 } else { @times.zero })
   @wind = none
   @wind_time = 0
   @times.zero
@@ -149,7 +163,7 @@ fn Crew.measure(edit self, order: Str) -> Int {
     expect not @times.allows(last_time + running)
   }
 
-  @readings.push(point(name_of(@build), speed, condition.alpha, condition.beta))
+  @log(point(name_of(@build), speed, condition.alpha, condition.beta), @times.point)
   @wind_time += @times.point
   expect @times.allows(@wind_time)
   @last_run = (speed, @wind_time)
@@ -180,6 +194,7 @@ fn Crew.follow(edit self, sheet: Str, available: Int) -> Int {
     tenths = @obey(words[3..].join(" "))
     expect words[..3].join(" ") == "{minutes(clock)} {minutes(tenths)} {name_of(@build)}"
     clock += tenths
+    @worked += tenths
   }
 
   expect clock <= available and @wind is none and @to_do.size < count_before
@@ -240,7 +255,7 @@ fn work_campaign(times: Times, wanted: [Wanted], start: Build, length: Int) -> C
     available = max(length, needed)
     spare = crew.follow(crew.sheet(campaign, available), available)
     expect crew.least_for_another() is not some(least) or spare < least
-    campaign.load_shift("day", log_of(crew.readings), true)
+    campaign.load_shift("day", reading.in_order(crew.readings), true)
     expect progress.remaining(campaign).all(each => crew.to_do.has(each))
   }
 

@@ -1,7 +1,7 @@
 // Decides which measurements can be trusted. The log is cut into runs at its zeros, and all the
 // points of a run stand or fall together.
 import ./misfit { Misfit }
-import ./quantity { Label, Number, show }
+import ./quantity { Label, Minutes, Number, duration_of, show }
 import ./reading { Log, Reading, Zero }
 import ./rules { are_acceptable, is_good_run, is_wind_off_zero }
 import ./setup { Setup }
@@ -16,6 +16,7 @@ pub type Fault =
   | misfit(reason: Label)
   | offset(channel: Label, value: Number)
   | drift(channel: Label, amount: Number)
+  | zeros_apart(limit: Minutes)
 
 pub fn Fault.describe(self) -> Text {
   match self {
@@ -25,6 +26,7 @@ pub fn Fault.describe(self) -> Text {
     :misfit(reason) => "a part was wrongly fitted ({reason})"
     :offset(channel, value) => "the {channel} zero read {show(value)}"
     :drift(channel, amount) => "the {channel} zero drifted by {show(amount)}"
+    :zeros_apart(limit) => "its zeros are more than {limit} minutes apart"
   }
 }
 
@@ -112,6 +114,13 @@ fn judge_run(log: Log, opening: Size, closing: Size, setup: Setup, misfits: [Mis
   (:zero(before), :zero(after)) =
     (log[opening].kind, log[closing].kind) else panic("a run is between two zeros")
   if balance_fault(before, after, setup) is some(fault) { return :spoiled(fault) }
+
+  // This comes last, since it's the reason only if there's no other.
+  limit = setup.minutes.most_zeros_apart()
+  if log[closing].time.at - log[opening].time.at > duration_of(limit) {
+    return :spoiled(:zeros_apart(limit))
+  }
+
   :good(opening, closing)
 }
 

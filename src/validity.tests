@@ -1,10 +1,14 @@
 import ./samples { log_of, minute, point, sample_setup, zero }
 
 // Returns the verdict on each point, in words.
-fn verdicts(readings: [Reading], misfits: [Misfit] = []) -> List<Text> {
+fn verdicts(
+  readings: [Reading],
+  misfits: [Misfit] = [],
+  setup: Setup = sample_setup(),
+) -> List<Text> {
   log = log_of(readings)
   var words = List<Text>()
-  for at, verdict in judge(log, sample_setup(), misfits) {
+  for at, verdict in judge(log, setup, misfits) {
     if log[at].kind is not :point(_) { continue }
     words.push(match verdict {
       :good(opening, closing) => "{opening} to {closing}"
@@ -69,4 +73,17 @@ test "a misfit of one part can spare the configurations without it" {
     == ["0 to 2", misfitted]
   expect verdicts(runs, [loose(0, 50, "gear")]) == [misfitted, misfitted]
   expect verdicts(runs, [loose(0, 50)]) == [misfitted, misfitted]
+}
+
+test "zeros that are too far apart are the reason only if there's no other" {
+  var setup = sample_setup()
+  setup.minutes.zeros_apart = 20
+  run = [zero(), point(), zero()]
+  expect verdicts(run, [], setup) == ["0 to 2"]
+  setup.minutes.zeros_apart = 19.9
+  expect verdicts(run, [], setup) == ["its zeros are more than 19.9 minutes apart"]
+  expect verdicts(run, [loose(5, 5)], setup) == [misfitted]
+  expect verdicts([zero(lift: 6), point(), zero(lift: 6)], [], setup) == ["the lift zero read 6"]
+  expect verdicts([zero(), point(), zero("landing")], [], setup)
+    == ["the model changed between its zeros"]
 }

@@ -38,7 +38,7 @@ def write_files(configurations, speeds, alphas, betas, drift):
             "tolerance": {"speed": 0.4, "alpha": 0.1, "beta": 0.1},
             "wind_off_speed": 0.3,
             "channels": {"lift": {"drift": 0.5}},
-            "minutes": {"zero": 5, "speed": 3, "point": 1},
+            "minutes": {"zero": 5, "speed": 3, "point": 1, "zeros_apart": 51201},
             "parts": {name: {"fit": 10, "remove": 5} for name in names},
             "configurations": {name: [name] for name in names},
         }, file)
