@@ -431,6 +431,23 @@ test "a tighter zeros_apart reopens a point, and the plan keeps to it" with scen
   })
 }
 
+const cut_short =
+  "the file doesn't end with a line break, so it may be cut short: add a line break if it's whole"
+
+test "a log that's cut short in its last number is refused" with scenarios {
+  in_january(() => {
+    cut = log_header + """
+      2027-01-04T08:30:00-05:00,zero,takeoff,0,,,0,0.1
+      2027-01-04T08:42:00-05:00,point,takeoff,40,0,0,,
+      2027-01-04T08:50:00-05:00,zero,takeoff,0,,,0,0.3
+      """
+    write_file("monday.csv", cut)
+    expect_refusal("load monday monday.csv", "monday.csv: {cut_short}")
+    write_file("monday.csv", cut + "9\n")
+    expect output_of("load monday monday.csv").contains("the drag zero drifted by 0.29\n")
+  })
+}
+
 test "a waived point keeps its reason until it's asked for again" with scenarios {
   after_monday(() => {
     expect output_of("waive L3 G2 --reason 'model buffets'")
