@@ -1,4 +1,4 @@
-import ./samples { sample_setup }
+import ./samples { monday_csv, sample_setup }
 
 fn parse_rows(rows: [Str]) -> Log {
   text = "time,kind,configuration,speed,alpha,beta,lift,drag\n" + rows.join("\n")
@@ -35,4 +35,20 @@ test "a row has to have all that its kind needs" {
   expect refusal(["2025-03-03T08:00:00Z,point,cruise,40,,0,,"]).starts_with("line 2: alpha must")
   expect refusal(["2025-03-03T08:00:00Z,tare,cruise,0,,,0,0"])
     == "line 2: kind must be point or zero"
+}
+
+test "wherever a log is cut, it's refused or its readings are the first of the whole file's" {
+  line_break = each("\n", "\r\n")
+  source = monday_csv.replace("\n", line_break)
+  whole = parse_shift(source, "monday", sample_setup())
+  header_size = source.find_bytes(line_break) else panic("the log has lines")
+  for size in header_size..=source.size {
+    part = source[..size]
+    if size == header_size or part.ends_with("\n") {
+      row_count = max(part.count(byte => byte == '\n') - 1, 0)
+      expect parse_shift(part, "monday", sample_setup()) == whole[..row_count]
+    } else {
+      expect parse_shift(part, "monday", sample_setup()) fails
+    }
+  }
 }
