@@ -6,7 +6,6 @@
 - **Does a repeated request need a measurement of its own?** Not here. One good measurement satisfies every request that it's within tolerance of. Yet a plan measures each request that remains, so it spends time on both.
 - **Is idle time better than a detour?** Not here. If the shift has no time for the next configuration on the shortest route, but has for a later one, the plan goes to the one of those that leaves the least rebuilding. It still builds each configuration only once, but the campaign can need more changeover time than if the crew had stopped early.
 - **Does a misfit show that the model was changed after the last reading?** Here it does if it starts after that reading, whatever its part, so `plan` asks what's on the model. If it had already started, and it spares the last reading's configuration, `plan` trusts the reading. If the model was rebuilt after all, the sheet lacks a changeover, and only its first line shows the mistake.
-- **Should a log whose last line has no line break be refused?** Not here, since some programs write them so. But a file that's cut short in its last number is then accepted, and a zero of 0.39 that's read as 0.3 can make spoiled points done.
 - **Should a plan take a zero early to save time?** Not here. It takes one when `between_zeros` or `zeros_apart` requires it. With the example's times, 20 points at each of two speeds would fit in 81 minutes with a zero between the speeds, but the plan fits 38.
 - **Should a zero keep the channels that the setup doesn't name?** Not here. So a channel can be added only while every shift is empty. After one is dropped, loading the same file again needs `--replace`, which forgets that channel's values.
 
@@ -22,6 +21,7 @@
 ## Other rules
 - A requested point can't be changed or removed. Waive it, and request another.
 - Numbers are exact to nine places, and a longer one in a CSV file is rounded. They're within a billion of 0, and a time is at most a million minutes, in tenths.
+- If a log of several lines has a mistake and no final line break, the refusal gives both, since a cut may be the cause.
 - Readings are ordered by their times, whatever order the rows or shifts come in. Two with the same time are refused.
 - A new setup is refused if it drops a configuration that's in use, changes the parts of one that has readings, or adds a channel that a loaded zero lacks.
 - A point's zeros may be in different shifts. The limit on how far apart they are applies to campaigns that are already saved too. Times are compared to the microsecond.

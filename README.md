@@ -60,7 +60,7 @@ The campaign is kept in campaign.json, or the file that `--campaign` names. Ever
 
 **Requested points** are CSV, with the columns `id`, `configuration`, `speed`, `alpha` and `beta`.
 
-**A shift's log** is CSV, with `time`, `kind`, `configuration`, `speed`, `alpha`, `beta` and a column for each channel. `kind` is `point` or `zero`. A zero needs no angles, and a point needs no channels. A time has seconds and an offset, as in `2025-03-03T08:15:00-05:00`.
+**A shift's log** is CSV, with `time`, `kind`, `configuration`, `speed`, `alpha`, `beta` and a column for each channel. `kind` is `point` or `zero`. A zero needs no angles, and a point needs no channels. A time has seconds and an offset, as in `2025-03-03T08:15:00-05:00`. A log that has readings has to end with a line break, since otherwise it may have been copied while it was being written. A file that's cut exactly at the end of a line can't be detected.
 
 Both are UTF-8, and may have any other columns. Cells are separated by commas, semicolons, tabs or bars. A file that's separated by semicolons may use decimal commas.
 
@@ -84,12 +84,12 @@ These hold for every input on which the code returns. That it never crashes isn'
 - Removing and fitting just the parts that the lines name leaves the model in each line's configuration. Turning the lines into text is only tested.
 - The model is taken to start with the parts that `--fitted` or `--parts` names, or else those of the last reading. That reading is trusted if and only if it wasn't taken during a misfit that spoils its configuration, and no misfit of any kind starts after it. Choosing among the three by the options is only tested.
 
-**Files.** A command writes only by a single update of the campaign's file, and `status`, `list` and `plan` write nothing. That an update is all or nothing is only tested.
+**Files.** No readings are taken from a log that doesn't end with a line break. A command writes only by a single update of the campaign's file, and `status`, `list` and `plan` write nothing. That an update is all or nothing is only tested.
 
 ## What's only tested
 - The sheet's text, its counts of points and its total for changeovers, and the shortest useful shift. A simulated crew reads the printed sheets and works whole campaigns from them, with drawn parts, times, speeds and angles.
 - That each changeover leaves the least rebuilding of those that the shift has time for, and the order of points in each configuration. Beyond 16 configurations, it's only a good order.
-- Reading the files, that a saved campaign reads back exactly, and the text of the reports. After drawn lists of commands, the states, counts and reopened points are compared with a model's.
+- Reading the files, including a log that's cut at any byte, that a saved campaign reads back exactly, and the text of the reports. After drawn lists of commands, the states, counts and reopened points are compared with a model's.
 - That a refusal, a crash or a failing disk leaves the old campaign or the new one, and that two commands at once lose nothing.
 - Size: 51,200 points in up to 256 configurations, whichever speeds and angles they're spread over. Each command takes under a second, unless hundreds of requests are within tolerance of each other.
 

@@ -164,6 +164,7 @@ test "a drifted zero that's loaded late reopens the points around it" with scena
         time,kind,configuration,speed,alpha,beta,lift,drag
         2025-03-03T09:40:00-05:00,zero,takeoff,0,,,0.35,0
         2025-03-03T09:42:00-05:00,zero,takeoff,7,,,9,9
+
         """,
     )
 

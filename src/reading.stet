@@ -29,7 +29,25 @@ pub fn in_order(take readings: List<Reading>) -> Log {
   readings
 }
 
+const cut_short =
+  "the file doesn't end with a line break, so it may be cut short: add a line break if it's whole"
+
+// A log that's copied while it's being written can end partway through a number, which would still
+// read as one.
 pub fn parse_shift(source: [u8], shift: Label, setup: Setup) -> Log {
+  claim if succeeds { result.is_empty() or source.ends_with("\n") }
+
+  is_ended = source.ends_with("\n")
+  readings = parse_readings(source, shift, setup) catch e {
+    // A cut can also be what's wrong with a row. A file of one line has only a header.
+    fail if is_ended or not source.has('\n') { e } else { problem("{e.message}; {cut_short}") }
+  }
+
+  if not (is_ended or readings.is_empty()) { fail problem(cut_short) }
+  readings
+}
+
+fn parse_readings(source: [u8], shift: Label, setup: Setup) -> Log {
   var readings = List<Reading>()
   sheet.each_row(source, setup.log_columns(), row => {
     time = LogTime.parse(row.text("time")) else fail problem("time {log_time.expected}")

@@ -1,12 +1,13 @@
 import ./samples { monday_csv, sample_setup }
 
-fn parse_rows(rows: [Str]) -> Log {
-  text = "time,kind,configuration,speed,alpha,beta,lift,drag\n" + rows.join("\n")
-  parse_shift(text, "night", sample_setup())
-}
+const header = "time,kind,configuration,speed,alpha,beta,lift,drag"
 
-fn refusal(rows: [Str]) -> Text {
-  _ = parse_rows(rows) catch e { return e.message }
+fn file_of(rows: [Str]) -> Text { "{header}\n{rows.join("\n")}\n" }
+fn parse_rows(rows: [Str]) -> Log { parse_shift(file_of(rows), "night", sample_setup()) }
+fn refusal(rows: [Str]) -> Text { refusal_of(file_of(rows)) }
+
+fn refusal_of(source: [u8]) -> Text {
+  _ = parse_shift(source, "night", sample_setup()) catch e { return e.message }
   "accepted"
 }
 
@@ -49,6 +50,21 @@ test "wherever a log is cut, it's refused or its readings are the first of the w
       expect parse_shift(part, "monday", sample_setup()) == whole[..row_count]
     } else {
       expect parse_shift(part, "monday", sample_setup()) fails
+      is_past_header = part.has('\n')
+      expect refusal_of(part).ends_with(cut_short) == is_past_header
     }
   }
+}
+
+test "only a log with no readings needs no line break" {
+  expect refusal_of(header + each("", "\n  ", "\n,,,,,,,", ",\"two\nlines\"")) == "accepted"
+  expect refusal_of("time,kind") == "there's no column called configuration"
+  expect refusal_of(file_of(["2025-03-03T08:00:00Z,zero,cruise,0,,,0,0"]) + "  ") == cut_short
+}
+
+test "a log that's cut inside a quoted cell or a character is refused" {
+  start = "{header},note\n2025-03-03T08:00:00Z,zero,cruise,0,,,0,0,"
+  expect refusal_of(start + "\"gear").ends_with(cut_short)
+  expect refusal_of(start + "\"gear\n") != "accepted"
+  expect refusal_of(concat([start, "é".bytes[..1]])).ends_with(cut_short)
 }
