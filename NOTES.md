@@ -1,13 +1,7 @@
 # Notes
 
 ## Open questions about the spec
-- **What makes a zero acceptable?** The spec gives no numbers, so the setup does. A point's two zeros may differ by at most each channel's `drift`, and a channel may also have an `offset` that neither may exceed.
-- **May a bad zero be passed over for a good one further away?** Not here. Only the nearest zero on each side counts, since a bad one shows that the balance moved. A "zero" logged with the wind on isn't a zero at all, and is passed over, even if it's barely above `wind_off_speed` and shows a large drift.
-- **Does a repeated request need a measurement of its own?** Not here. One good measurement satisfies every request that it's within tolerance of. Yet a plan measures each request that remains, so it spends time on both.
-- **Is idle time better than a detour?** Not here. If the shift has no time for the next configuration on the shortest route, but has for a later one, the plan goes to the one of those that leaves the least rebuilding. It still builds each configuration only once, but the campaign can need more changeover time than if the crew had stopped early.
-- **Does a misfit show that the model was changed after the last reading?** Here it does if it starts after that reading, whatever its part, so `plan` asks what's on the model. If it had already started, and it spares the last reading's configuration, `plan` trusts the reading. If the model was rebuilt after all, the sheet lacks a changeover, and only its first line shows the mistake.
-- **Should a plan take a zero early to save time?** Not here. It takes one when `between_zeros` or `zeros_apart` requires it. With the example's times, 20 points at each of two speeds would fit in 81 minutes with a zero between the speeds, but the plan fits 38.
-- **Should a zero keep the channels that the setup doesn't name?** Not here. So a channel can be added only while every shift is empty. After one is dropped, loading the same file again needs `--replace`, which forgets that channel's values.
+None.
 
 ## Rules that must always hold
 1. A point is done only if it was measured within tolerance, between two acceptable zeros of the same configuration that are no further apart than the limit. If it was, I'm not asked to measure it again.
@@ -24,11 +18,17 @@
 - If a log of several lines has a mistake and no final line break, the refusal gives both, since a cut may be the cause.
 - Readings are ordered by their times, whatever order the rows or shifts come in. Two with the same time are refused.
 - A new setup is refused if it drops a configuration that's in use, changes the parts of one that has readings, or adds a channel that a loaded zero lacks.
+- A zero keeps only the channels that the setup names. After one is dropped, loading the same file again needs `--replace`, which forgets that channel's values.
+- Only the nearest zero on each side of a point counts, so a bad one isn't passed over for a good one further away. A "zero" logged with the wind on is passed over, even if it's barely above `wind_off_speed` and shows a large drift.
 - A point's zeros may be in different shifts. The limit on how far apart they are applies to campaigns that are already saved too. Times are compared to the microsecond.
 - That its zeros are too far apart is given as a measurement's reason only if there's no other, including that no requested point is within tolerance.
 - A misfit includes both of its ends, and spoils a point if it touches any time from the zero before the point to the zero after it. It also applies to readings that are loaded later.
 - A misfit that was saved with a part before there was `--spare-others` has that option. To make it spoil everything, record it again without the option. Misfits that differ only in that option are separate ones.
+- `plan` trusts a last reading that an already open misfit spares. If the model was rebuilt after all, the sheet lacks a changeover, and only its first line shows the mistake.
+- One good measurement satisfies every request that it's within tolerance of. Yet a plan measures each request that remains, even a repeated one.
 - `list` shows a done point's earliest good measurement, and a remaining point's latest one within tolerance.
 - A waived point that has a good measurement is done. If that's later spoiled, it's waived again.
 - Of the changes that the shift has time for, each is the one that takes the least changeover time for the whole rest of the campaign, if at most 16 others have points remaining. With more, it's a good order that may not be the best. Ties go by the setup's order.
+- A detour beats idle time. If the shift has no time for the next configuration on the shortest route, but has for a later one, the plan goes there, though the campaign can then need more changeover time than if the crew had stopped early.
+- A plan takes no zero early, even where that would fit more points.
 - A plan makes no changeover unless there's time for a point after it. It takes a configuration's points in rising order of speed, beta and alpha, and sets the speed again after each zero.
