@@ -26,15 +26,17 @@ conditions = [
     f"{speed},{alpha},{beta}" for speed in (20, 40, 60, 80) for beta in (0, 5) for alpha in range(25)
 ]
 
+setup = {
+    "tolerance": {"speed": 0.5, "alpha": 0.1, "beta": 0.1},
+    "wind_off_speed": 0.3,
+    "channels": {name: {"drift": 0.5} for name in channels},
+    "minutes": {"zero": 5, "speed": 3, "point": 1, "between_zeros": 45},
+    "parts": parts,
+    "configurations": configurations,
+}
+
 with open("setup.json", "w") as file:
-    json.dump({
-        "tolerance": {"speed": 0.5, "alpha": 0.1, "beta": 0.1},
-        "wind_off_speed": 0.3,
-        "channels": {name: {"drift": 0.5} for name in channels},
-        "minutes": {"zero": 5, "speed": 3, "point": 1, "between_zeros": 45},
-        "parts": parts,
-        "configurations": configurations,
-    }, file)
+    json.dump(setup, file)
 
 with open("points.csv", "w") as file:
     print("id,configuration,speed,alpha,beta", file=file)
@@ -67,3 +69,17 @@ expect("1 waived", "waive", "c255-0", "--reason", "optional")
 expect("0 waived", "unwaive", "c255-0")
 expect("51200  48000       3200       0", "status")
 expect("the yaw zero drifted by 1", "list")
+expect(
+    "0 done, 51200 remaining", "misfit", "--part", "part-0", "--reason", "left on",
+    "--from", "2025-01-01T00:00:00Z", "--to", "2026-01-01T00:00:00Z",
+)
+expect("48000 done, 3200 remaining", "withdraw", "2")
+
+# Each run in the log takes 201 minutes.
+setup["minutes"]["zeros_apart"] = 200
+with open("setup.json", "w") as file:
+    json.dump(setup, file)
+
+expect("0 done, 51200 remaining", "setup", "setup.json")
+expect("its zeros are more than 200.0 minutes apart", "load", "all", "log.csv")
+expect("51200 planned, 0 left", "plan", "--minutes", "1000000", "--fitted", "c0")
