@@ -89,7 +89,8 @@ These hold for every input on which the code returns. That it never crashes isn'
 ## What's only tested
 - The sheet's text, its counts of points and its total for changeovers, and the shortest useful shift. A simulated crew reads the printed sheets and works whole campaigns from them, with drawn parts, times, speeds and angles.
 - That each changeover leaves the least rebuilding of those that the shift has time for, and the order of points in each configuration. Beyond 16 configurations, it's only a good order.
-- Reading the files, including a log that's cut at any byte, that a saved campaign reads back exactly, and the text of the reports. After drawn lists of commands, the states, counts and reopened points are compared with a model's.
+- Reading the files, including a log that's cut at any byte. That a saved campaign reads back exactly, and that a misfit that was saved before there was `--spare-others` keeps its meaning.
+- The text of the reports, and which reason they give. After drawn lists of commands, the states, counts and reopened points are compared with a model's.
 - That a refusal, a crash or a failing disk leaves the old campaign or the new one, and that two commands at once lose nothing.
 - Size: 51,200 points in up to 256 configurations, whichever speeds and angles they're spread over. Each command takes under a second, unless hundreds of requests are within tolerance of each other.
 
