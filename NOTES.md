@@ -7,13 +7,17 @@ None.
 1. A point is done only if it was measured within tolerance, between two acceptable zeros of the same configuration that are no further apart than the limit. If it was, I'm not asked to measure it again.
 2. Nothing measured during a misfit counts, unless I asked to spare its configuration.
 3. Every point that I requested is exactly one of done, remaining and waived.
-4. The planned shift fits in its minutes, with every changeover and zero counted.
-5. The plan finishes a configuration before it changes the model, and never builds one twice.
-6. If I follow a plan on time and the readings are good, every point in it becomes done.
+4. Every planned or booked shift fits in its minutes, with every changeover and zero counted.
+5. The plan finishes a configuration before it changes the model, and never builds one twice. With `--booked`, it's finished once its kept points are.
+6. If I follow a plan for any shift on time and the readings are good, every point in it becomes done.
 7. A command that's refused or interrupted never leaves the campaign half changed, and two at once don't lose each other's work.
+8. Less important points never cost me a more important one: whatever would be kept if all past some priority were waived is still kept.
+9. The forecast measures every kept point exactly once and no other, and its first shift is the one that `plan --booked` prints.
 
 ## Other rules
-- A requested point can't be changed or removed. Waive it, and request another.
+- A requested point can't be removed, and only its priority can be changed. Otherwise waive it, and request another.
+- A priority is written in digits alone, so `2.0` is refused. A blank gives no priority, so a point that's in a file twice, once with a blank, has the priority of its other row.
+- Whether `list` has a `priority` column goes by all the points, including those that `--only` hides.
 - Numbers are exact to nine places, and a longer one in a CSV file is rounded. They're within a billion of 0, and a time is at most a million minutes, in tenths.
 - If a log of several lines has a mistake and no final line break, the refusal gives both, since a cut may be the cause.
 - Readings are ordered by their times, whatever order the rows or shifts come in. Two with the same time are refused.
@@ -32,3 +36,8 @@ None.
 - A detour beats idle time. If the shift has no time for the next configuration on the shortest route, but has for a later one, the plan goes there, though the campaign can then need more changeover time than if the crew had stopped early.
 - A plan takes no zero early, even where that would fit more points.
 - A plan makes no changeover unless there's time for a point after it. It takes a configuration's points in rising order of speed, beta and alpha, and sets the speed again after each zero.
+- An entry of `--booked` may have spaces around it, and may be 0.
+- Fewer points don't always fit where more do, since the route changes with them. Where there are several places at which one more of a configuration's points wouldn't fit, the cut is at one of them, which may not be the last.
+- A forecast measures each kept request, even one that an earlier shift's measurement would satisfy too.
+- What's kept is worked out afresh by each command, so it can change after a shift is loaded.
+- `plan` and `forecast` need to know the starting model even when no points remain.
