@@ -5,7 +5,7 @@ import ./misfit { Misfit }
 import ./problem { problem }
 import ./quantity { Label }
 import ./reading { Log }
-import ./request { Request }
+import ./request { Priority, Request }
 import ./rules { are_same_parts, parts_in }
 import ./setup { Setup, has_same_parts }
 
@@ -16,15 +16,16 @@ pub type Campaign {
   pub readonly misfits: List<Misfit> = [],          // Users know these by their positions, from 1.
   pub readonly waivers: Map<Label, Label> = Map(),  // The reason for each, by the point's id.
 }
-  // No change loses or alters a requested point.
+  // No change loses a requested point, or alters anything but its priority.
   claim every method {
-    @requests.size >= (old @requests).size
-      and every at, request in old @requests { @requests[at] == request }
+    @requests.size >= (old @requests).size and every at, request in old @requests {
+      @requests[at] == Request { ..request, priority: @requests[at].priority }
+    }
   }
 
   // Each kind of fact changes only by its own commands.
   claim every method except [replace_setup] { identical(@setup, old @setup) }
-  claim every method except [add_requests] { @requests == old @requests }
+  claim every method except [add_requests, set_priorities] { @requests == old @requests }
   claim every method except [load_shift] { identical(@log, old @log) }
   claim every method except [record_misfit, withdraw_misfit] { @misfits == old @misfits }
   claim every method except [waive, unwaive] { identical(@waivers, old @waivers) }
@@ -83,23 +84,39 @@ pub fn Campaign.replace_setup(edit self, take setup: Setup) {
   @setup = setup
 }
 
-// Adds the points that are new, so a list that has grown can be given again.
+// Adds the points that are new, so a list that has grown can be given again. A known point keeps
+// its own priority.
 pub fn Campaign.add_requests(edit self, requests: [Request]) {
   claim if succeeds {
-    every request in requests { @requests.has(request) }
+    every request in requests {
+      any saved in @requests { saved == Request { ..request, priority: saved.priority } }
+    }
   }
 
+  claim every at, request in old @requests { @requests.get(at) == request }
   claim every request in @requests { (old @requests).has(request) or requests.has(request) }
 
   var known = Map.of(@requests, request => (request.id, request))
   for request in requests {
     if known.get(request.id) is some(earlier) {
-      if earlier == request { continue }
+      if earlier.is_same_point(request) { continue }
       fail problem("there's already a different point called {request.id}")
     }
 
     known[request.id] = request
     @requests.push(request)
+  }
+}
+
+// `priorities` is by the points' ids.
+pub fn Campaign.set_priorities(edit self, priorities: Map<Label, Priority>) {
+  claim @requests.size == (old @requests).size
+  claim every at, request in old @requests {
+    @requests[at].priority == (priorities.get(request.id) else request.priority)
+  }
+
+  for edit request in @requests {
+    if priorities.get(request.id) is some(priority) { request.priority = priority }
   }
 }
 

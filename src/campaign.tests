@@ -6,11 +6,12 @@ test "a campaign reads back exactly as it was saved" (
   condition: Condition,
   lift: Value,
   name: Label,
+  priority: Priority,
   spares_others: Bool,
   is_withdrawn: Bool,
 ) {
   var campaign = campaign_of(
-    [Request { id: name, configuration: "cruise", condition }],
+    [Request { id: name, configuration: "cruise", condition, priority }],
     [zero(lift: lift), point("cruise", condition.speed, condition.alpha, condition.beta)],
   )
 
@@ -42,6 +43,7 @@ test "a saved campaign whose facts contradict each other is refused" {
 
   (from, to, complaint) = each(
     (`"id":"B"`, `"id":"A"`, "point A is requested twice"),
+    (`"priority":1`, `"priority":0`, "priority"),
     ("T00:10:00Z", "T00:00:00Z", "log"),
     ("T00:00:00Z", "T00:20:00Z", "log"),
     ("T00:40:00Z", "T00:29:00Z", "a misfit can't end before it starts"),

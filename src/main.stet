@@ -24,7 +24,7 @@ data Options {
 
 type Command =
   | setup(file: cli.File)  // start a campaign from a JSON setup, or replace its setup
-  | request(file: cli.File)  // add the requested points in a CSV file
+  | request(file: cli.File)  // add the points in a CSV file, or change their priorities
   | load(shift: Label, file: cli.File, Load)  // add a shift's readings from a CSV file
   | misfit(Period)  // reopen the points that were measured with a part wrongly fitted
   | withdraw(misfit: Int)  // take back a misfit, by its number
@@ -94,9 +94,11 @@ fn set_up(path: Path, file: cli.File) -> Text {
 fn add_requests(path: Path, file: cli.File) -> Text {
   source = io.read(file.path())
   store.change(path, (edit campaign) => {
-    count_before = campaign.requests.size
-    campaign.add_requests(in_file(file, () => request.parse(source, campaign.setup)))
-    "Added {(campaign.requests.size - count_before).with_noun("point", "points")}.\n"
+    before = campaign.requests.map(point => point.priority)
+    requested = in_file(file, () => request.parse(source, campaign.setup))
+    campaign.add_requests(requested.points)
+    campaign.set_priorities(requested.priorities)
+    report.requests(campaign, before)
   })
 }
 

@@ -561,6 +561,86 @@ test "an empty plan says why" with scenarios {
   })
 }
 
+const priority_header = "id,configuration,speed,alpha,beta,priority\n"
+
+// A campaign as it was saved before points had priorities. C0 is done, and L4 is waived.
+const saved_without_priorities = `{"setup":SETUP,"requests":[`
+  + `{"id":"C0","configuration":"cruise","condition":{"speed":40,"alpha":-4,"beta":0}},`
+  + `{"id":"C1","configuration":"cruise","condition":{"speed":40,"alpha":0,"beta":0}},`
+  + `{"id":"C2","configuration":"cruise","condition":{"speed":40,"alpha":4,"beta":0}},`
+  + `{"id":"L4","configuration":"landing","condition":{"speed":40,"alpha":20,"beta":0}}],"log":[`
+  + `{"time":"2027-01-04T08:00:00-05:00","shift":"monday","configuration":"cruise",`
+  + `"kind":{"zero":{"speed":0,"channels":{"lift":0,"drag":0}}}},`
+  + `{"time":"2027-01-04T08:09:00-05:00","shift":"monday","configuration":"cruise",`
+  + `"kind":{"point":{"speed":40,"alpha":-4,"beta":0}}},`
+  + `{"time":"2027-01-04T08:14:00-05:00","shift":"monday","configuration":"cruise",`
+  + `"kind":{"zero":{"speed":0,"channels":{"lift":0,"drag":0}}}}],`
+  + `"misfits":[],"waivers":{"L4":"model buffets"}}`
+
+// Runs a test on that campaign, once it has been given more points and three priorities.
+fn with_priorities(scene: fn()) {
+  with_files(() => {
+    write_file("campaign.json", saved_without_priorities.bytes.replace("SETUP", setup_json))
+    write_file(
+      "points.csv",
+      priority_header + """
+        C0,cruise,40,-4,0,2
+        C1,cruise,40,0,0,
+        C2,cruise,40,4,0,3
+        L4,landing,40,20,0,1
+        C3,cruise,60,0,0,3
+        C4,cruise,60,4,0,3
+        T1,takeoff,40,0,0,2
+        T2,takeoff,40,8,0,2
+        L1,landing,40,0,0,1
+        L2,landing,40,8,0,
+        L3,landing,40,16,0,2
+        G1,gear-down,40,0,0,3
+        G2,gear-down,40,0,5,3
+
+        """,
+    )
+
+    expect output_of("request points.csv") == """
+      Added 9 points.
+      Changed the priority of 2 points.
+      Points: 1 done, 11 remaining, 1 waived.
+
+      """
+    scene()
+  })
+}
+
+test "a known point keeps its priority until it's given another" with scenarios {
+  with_priorities(() => {
+    counts = "Points: 1 done, 11 remaining, 1 waived.\n"
+    saved = read_file("campaign.json")
+    expect output_of("request points.csv") == "Added 0 points.\n{counts}"
+    write_file("more.csv", priority_header + "C2,cruise,40,4,0,\n")
+    expect output_of("request more.csv") == "Added 0 points.\n{counts}"
+    write_file("more.csv", "id,configuration,speed,alpha,beta\nC2,cruise,40,4,0\n")
+    expect output_of("request more.csv") == "Added 0 points.\n{counts}"
+    expect read_file("campaign.json") == saved
+
+    write_file("more.csv", priority_header + "C2,cruise,40,4,0,1\nC2,cruise,40,4,0,1\n")
+    expect output_of("request more.csv")
+      == "Added 0 points.\nChanged the priority of 1 point.\n{counts}"
+  })
+}
+
+test "a file with a mistake changes no priority" with scenarios {
+  with_priorities(() => {
+    write_file("bad.csv", priority_header + "C1,cruise,40,0,0,2\nC9,cruise,40,12,0,10\n")
+    expect_refusal(
+      "request bad.csv",
+      "bad.csv: line 3: priority must be a whole number from 1 to 9, but is \"10\"",
+    )
+
+    write_file("bad.csv", priority_header + "C1,cruise,40,0,0,2\nC2,cruise,40,5,0,1\n")
+    expect_refusal("request bad.csv", "there's already a different point called C2")
+  })
+}
+
 // Every command that saves, and one that reads.
 table Use  | arguments: Str {
   setup    | "setup tight.json"
@@ -577,7 +657,7 @@ table Use  | arguments: Str {
 fn mid_campaign(scene: fn()) {
   after_monday(() => {
     write_file("tight.json", setup_json_with(`"drift": 0.5`, `"drift": 0.1`))
-    write_file("more.csv", concat([points_csv, "C5,cruise,80,0,0\n"]))
+    write_file("more.csv", priority_header + "C5,cruise,80,0,0,\nG1,gear-down,40,0,0,2\n")
     write_file("tuesday.csv", monday_csv.replace("03-03", "03-04").replace("1.3,", "0.5,"))
     _ = output_of("misfit --from 2025-03-03T14:35:00Z --to 2025-03-03T14:40:00Z --reason bent")
     _ = output_of("waive G2 --reason optional")

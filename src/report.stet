@@ -3,6 +3,7 @@ import unicode
 import ./campaign { Campaign }
 import ./progress { Measurement, State, Status }
 import ./quantity { Condition, Label, show }
+import ./request { Priority }
 import ./validity
 
 // Counts the points of each configuration, and lists the misfits.
@@ -76,6 +77,18 @@ fn describe(campaign: Campaign, measured: Measurement) -> Text {
   reading = campaign.log[measured.at]
   when = "measured {reading.time} in {reading.shift}"
   if measured.verdict is :spoiled(fault) { "{when}, but {fault.describe()}" } else { when }
+}
+
+// Says what a file of requests has done. `before` has the priorities of the points that were known.
+pub fn requests(campaign: Campaign, before: [Priority]) -> Text {
+  var changed = 0
+  for at, priority in before {
+    if campaign.requests[at].priority != priority { changed += 1 }
+  }
+
+  added = "Added {(campaign.requests.size - before.size).with_noun("point", "points")}.\n"
+  if changed == 0 { return added }
+  added + "Changed the priority of {changed.with_noun("point", "points")}.\n"
 }
 
 // Says which of a shift's readings were of no use, and why.

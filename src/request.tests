@@ -17,7 +17,8 @@ test "columns are found by name, however a spreadsheet wrote them" {
   )
 
   condition = Condition { speed: 40, alpha: -2.5, beta: 0 }
-  expect parse(text, sample_setup()) == [Request { id: "P1", configuration: "cruise", condition }]
+  points: List<Request> = [Request { id: "P1", configuration: "cruise", condition }]
+  expect parse(text, sample_setup()) == RequestFile { points, priorities: Map() }
 }
 
 test "other columns may share a name, but one that's needed may not" {
@@ -42,4 +43,31 @@ test "only a number is taken for one" {
   cell = each("", "fast", "NaN", "inf", "1e300", "1000000001")
   expect refusal("{header}P1,cruise,{cell},0,0")
     == "line 2: speed must be a number within a billion of 0, but is \"{cell}\""
+}
+
+const priority_header = "id,configuration,speed,alpha,beta,priority\n"
+
+// Returns a file that has point P1 once for each of these priorities.
+fn file_with(cells: [Str]) -> Text {
+  priority_header + cells.map(cell => "P1,cruise,40,0,0,{cell}\n").join("")
+}
+
+fn priority_from(cells: [Str]) -> Priority? {
+  parse(file_with(cells), sample_setup()).priorities.get("P1")
+}
+
+test "a priority is a whole number from 1 to 9, or blank" {
+  for number in 1..=9 { expect priority_from([" {number} "]) == number }
+  expect priority_from([each("", "  ")]) is none
+  cell = each("0", "10", "-1", "1.5", "2.0", "high", "1 2", "99999999999999999999")
+  expect refusal(file_with([cell]))
+    == "line 2: priority must be a whole number from 1 to 9, but is \"{cell}\""
+}
+
+test "a point can't be given two priorities, and a blank isn't one" {
+  expect refusal(file_with(["1", "", "3"])) == "line 4: point P1 is given priority 3, but also 1"
+  expect priority_from(["2", "2"]) == 2
+  expect priority_from(["2", ""]) == 2 and priority_from(["", "2"]) == 2
+  expect refusal("id,priority,configuration,speed,alpha,beta,priority\n")
+    == "two columns are called priority"
 }

@@ -3,16 +3,27 @@ import csv
 import ./problem { Problem, problem }
 import ./quantity { Condition, Label, Number, Value }
 
-pub type Row { reader: csv.Reader, positions: Map<Text, Size>, has_decimal_commas: Bool }
+pub type Row { reader: csv.Reader, positions: Map<Text, Size?>, has_decimal_commas: Bool }
 
 // Passes on each row that isn't empty. The header needs each of `columns` once, and may have any
-// others.
-pub fn each_row(source: [u8], columns: [Text], handle: fn(Row) fails Problem) {
+// others. If it lacks one of `optional_columns`, that one's cells are blank.
+pub fn each_row(
+  source: [u8],
+  columns: [Text],
+  optional_columns: [Text] = [],
+  handle: fn(Row) fails Problem,
+) {
   text = source.utf8() else fail problem("it isn't UTF-8 text")
   separator = separator_of(text, columns)
   var reader = csv.reader(text, separator)
   header = read_header(edit reader) catch e { fail problem("{e}") }
-  positions = Map.of(columns, column => (column, position_of(column, header)))
+  var positions = Map<Text, Size?>()
+  for column in columns {
+    position = position_of(column, header) else fail problem("there's no column called {column}")
+    positions[column] = position
+  }
+
+  for column in optional_columns { positions[column] = position_of(column, header) }
 
   // A spreadsheet in French separates cells with semicolons, and writes 1.5 as 1,5.
   var row = Row { reader, positions, has_decimal_commas: separator == ';' }
@@ -41,14 +52,14 @@ fn read_header(edit reader: csv.Reader) -> List<Text> {
   if reader.next() { reader.row.map(name => Text(name.trim())) } else { [] }
 }
 
-fn position_of(column: Text, header: [Text]) -> Size {
+fn position_of(column: Text, header: [Text]) -> Size? {
   if header.count(name => name == column) > 1 { fail problem("two columns are called {column}") }
-  header.find(column) else fail problem("there's no column called {column}")
+  header.find(column)
 }
 
 pub fn Row.text(self, column: Str) -> Str {
   position = @positions.get(column) else panic("each_row is given every column that's read")
-  @reader.row[position].trim()
+  if position is some(at) { @reader.row[at].trim() } else { "" }
 }
 
 pub fn Row.label(self, column: Str) -> Label {
