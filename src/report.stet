@@ -47,18 +47,22 @@ fn count_row(name: Str, states: [State]) -> List<Text> {
 
 // Lists the points, or only those in one state.
 pub fn list(campaign: Campaign, only: State?) -> Text {
-  var rows: List<List<Text>> = [["id", "configuration", "speed", "alpha", "beta", "state", "note"]]
+  has_priorities = campaign.requests.any(request => request.priority != 1)
+  var numbers: List<Text> = ["speed", "alpha", "beta"]
+  if has_priorities { numbers.push("priority") }
+  var rows: List<List<Text>> = [["id", "configuration"] + numbers + ["state", "note"]]
   for at, standing in progress.statuses(campaign) {
     if only is some(state) and standing.state() != state { continue }
     request = campaign.requests[at]
     var row: List<Text> = [request.id, request.configuration]
     row += cells(request.condition)
+    if has_priorities { row.push("{request.priority}") }
     row.push(standing.state().name)
     row.push(note(campaign, standing))
     rows.push(row)
   }
 
-  unicode.format_table(rows, [:left, :left, :right, :right, :right])
+  unicode.format_table(rows, [:left, :left] + numbers.map(_ => unicode.Align.right))
 }
 
 fn cells(condition: Condition) -> List<Text> {
