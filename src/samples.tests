@@ -1,7 +1,8 @@
 // What the tests share.
 import time
+import ./booking { Booking }
 import ./log_time { LogTime }
-import ./quantity { Condition, Label, Value }
+import ./quantity { Condition, Label, Span, Value }
 import ./reading { Kind, Log, Reading, Zero }
 import ./campaign { Campaign }
 import ./request { Request }
@@ -77,4 +78,12 @@ pub fn campaign_of(requests: [Request], readings: [Reading]) -> Campaign {
   campaign.add_requests(requests)
   campaign.load_shift("day", log_of(readings), false)
   campaign
+}
+
+pub fn booking_of(
+  shifts: [Span],
+  fitted: Label = "cruise",
+  setup: Setup = sample_setup(),
+) -> Booking {
+  Booking { shifts, fitted: setup.parts_of(fitted), setup }
 }
