@@ -222,7 +222,7 @@ fn configurations_in_order(
 }
 
 // Each speed is set only once, and alpha is swept upward at each beta.
-fn in_sweep_order(points: [Request]) -> List<Request> {
+pub fn in_sweep_order(points: [Request]) -> List<Request> {
   points.sorted_by(point => (point.condition.speed, point.condition.beta, point.condition.alpha))
 }
 
