@@ -8,7 +8,7 @@ import ./log_time { LogTime }
 import ./misfit { Misfit }
 import ./progress { State }
 import ./problem { Problem, problem }
-import ./quantity { Label, Span }
+import ./quantity { Label, Minutes, Span }
 import ./reading
 import ./report
 import ./request
@@ -59,10 +59,31 @@ data Listing {
 }
 
 data Shift {
-  minutes: Span,   // how long the shift is
+  minutes: Span?,  // how long the shift is
+  // or the minutes of every shift that's left, to keep the points that matter most
+  booked: Booked?,
   fitted: Label?,  // the configuration on the model, if it isn't that of the last reading
   parts: Text?,    // or the parts on the model, with commas between them
-} where fitted is none or parts is none, "--fitted and --parts can't be used together"
+}
+  where fitted is none or parts is none, "--fitted and --parts can't be used together",
+    minutes is none or booked is none, "--minutes and --booked can't be used together",
+    minutes is not none or booked is not none, "--minutes or --booked is needed"
+
+data Booked { shifts: List<Span> }
+
+Booked is Shown {
+  fn text(self) -> Text { @shifts.map(minutes => "{minutes}").join(",") }
+}
+
+Booked is FromText {
+  misfit = "must be minutes from 0 to 1000000, in tenths, with commas between them"
+
+  fn read(text: Str) -> Booked? {
+    var shifts = List<Span>()
+    for entry in text.split(',') { shifts.push(try Span.of(try Minutes.read(entry.trim()))) }
+    Booked { shifts }
+  }
+}
 
 Options is cli.Cli { campaign as "-c --campaign FILE", command as "COMMAND" }
 Load is cli.Cli
@@ -71,7 +92,10 @@ Waiver is cli.Cli
 Listing is cli.Cli { only as "--only" }
 
 Shift is cli.Cli {
-  minutes as "--minutes N", fitted as "--fitted NAME", parts as "--parts LIST"
+  minutes as "--minutes N",
+  booked as "--booked LIST",
+  fitted as "--fitted NAME",
+  parts as "--parts LIST"
 }
 
 // No command has another way to write, so none can leave the campaign half changed.
@@ -147,7 +171,11 @@ fn plan_shift(campaign: Campaign, shift: Shift) -> Text {
     (none, none) => Start.of_last_reading(campaign)
   }
 
-  run_sheet.write(campaign, start, shift.minutes)
+  match (shift.minutes, shift.booked) {
+    (some(minutes), _) => run_sheet.write(campaign, start, minutes)
+    (none, some(booked)) => run_sheet.write_booked(campaign, start, booked.shifts)
+    (none, none) => panic("the command line has one of them")
+  }
 }
 
 fn run(options: Options) -> Text {

@@ -555,6 +555,7 @@ test "an empty plan says why" with scenarios {
   with_files(() => {
     _ = output_of("setup setup.json")
     expect output_of("plan --minutes 480 --fitted cruise") == "No points remain.\n"
+    expect output_of("plan --booked 480 --fitted cruise") == "No points remain.\n"
     _ = output_of("request points.csv")
     expect output_of("plan --minutes 49 --parts ''")
       == "The model starts with no parts.\nNo point fits in 49.0 minutes. The shortest useful shift is 49.5.\n"
@@ -672,6 +673,100 @@ test "list has a priority column only while some point's isn't 1" with scenarios
     write_file("more.csv", priority_header + "G1,gear-down,40,0,0,1\n")
     _ = output_of("request more.csv")
     expect output_of("list") == plain and not plain.contains("priority")
+  })
+}
+
+test "a booked plan changes the model once the kept points are finished" with scenarios {
+  with_priorities(() => {
+    saved = read_file("campaign.json")
+    expect output_of("plan --booked 110,25") == """
+      The model starts with cruise, as it was at 2027-01-04T08:14:00-05:00.
+      start  minutes  configuration  step
+        0.0      5.0  cruise         zero, wind off
+        5.0      3.0  cruise         set speed 40
+        8.0      1.5  cruise         measure C1: alpha 0, beta 0
+        9.5      1.5  cruise         measure C2: alpha 4, beta 0
+       11.0      3.0  cruise         set speed 60
+       14.0      1.5  cruise         measure C3: alpha 0, beta 0
+       15.5      5.0  cruise         zero, wind off
+       20.5     75.0  landing        change: remove flap-0, fit flap-20, fit gear
+       95.5      5.0  landing        zero, wind off
+      100.5      3.0  landing        set speed 40
+      103.5      1.5  landing        measure L1: alpha 0, beta 0
+      105.0      5.0  landing        zero, wind off
+      This takes 110.0 of 110.0 minutes, with 75.0 in changeovers.
+      Points: 4 planned, 2 left for later shifts, 5 left out.
+
+      """
+    expect read_file("campaign.json") == saved
+  })
+}
+
+test "a booked plan fills the time that more important points can't use" with scenarios {
+  with_priorities(() => {
+    expect output_of("plan --booked 21") == """
+      The model starts with cruise, as it was at 2027-01-04T08:14:00-05:00.
+      start  minutes  configuration  step
+        0.0      5.0  cruise         zero, wind off
+        5.0      3.0  cruise         set speed 40
+        8.0      1.5  cruise         measure C1: alpha 0, beta 0
+        9.5      1.5  cruise         measure C2: alpha 4, beta 0
+       11.0      3.0  cruise         set speed 60
+       14.0      1.5  cruise         measure C3: alpha 0, beta 0
+       15.5      5.0  cruise         zero, wind off
+      This takes 20.5 of 21.0 minutes, with 0.0 in changeovers.
+      Points: 3 planned, 0 left for later shifts, 8 left out.
+
+      """
+    expect output_of("plan --booked 30,91 --fitted gear-down") == """
+      The model starts with gear-down.
+      start  minutes  configuration  step
+        0.0     10.0  cruise         change: remove gear
+       10.0      5.0  cruise         zero, wind off
+       15.0      3.0  cruise         set speed 40
+       18.0      1.5  cruise         measure C1: alpha 0, beta 0
+       19.5      1.5  cruise         measure C2: alpha 4, beta 0
+       21.0      5.0  cruise         zero, wind off
+      This takes 26.0 of 30.0 minutes, with 10.0 in changeovers.
+      Points: 2 planned, 2 left for later shifts, 7 left out.
+
+      """
+  })
+}
+
+test "a booked plan says if its shift is empty" with scenarios {
+  with_priorities(() => {
+    heading = "The model starts with takeoff.\nNothing is planned for this shift.\n"
+    expect output_of("plan --booked '10, 120,120,60' --fitted takeoff")
+      == heading + "Points: 0 planned, 11 left for later shifts, 0 left out.\n"
+    expect output_of("plan --booked 0 --fitted takeoff")
+      == heading + "Points: 0 planned, 0 left for later shifts, 11 left out.\n"
+  })
+}
+
+test "a plan by minutes ignores priorities" with scenarios {
+  after_monday(() => {
+    plain = output_of("plan --minutes 100")
+    write_file("more.csv", priority_header + "L1,landing,40,0,0,9\nG1,gear-down,40,0,0,2\n")
+    _ = output_of("request more.csv")
+    expect output_of("plan --minutes 100") == plain
+  })
+}
+
+// Runs a command line that's wrong, and returns the complaint.
+fn complaint_of(arguments: Str) -> Text {
+  result = run_command(arguments)
+  expect (result.exit_code, result.stdout) == (2, "")
+  result.stderr
+}
+
+test "a plan needs either its minutes or valid booked shifts" with scenarios {
+  after_monday(() => {
+    expect complaint_of("plan").contains("--minutes or --booked is needed")
+    expect complaint_of("plan --minutes 60 --booked 60").contains("can't be used together")
+    for list in ["", " ", "60,", ",60", "60,,60", "60,x", "-1", "60,1.25", "1000000.1", "60 60"] {
+      expect complaint_of("plan --booked '{list}'").contains("--booked must be minutes")
+    }
   })
 }
 

@@ -1,5 +1,6 @@
 // The sheet that the next shift works from.
 import unicode
+import ./booking { Booking }
 import ./campaign { Campaign }
 import ./plan
 import ./problem { problem }
@@ -10,6 +11,7 @@ import ./rules
 import ./setup { Setup }
 import ./timetable { Job, Line }
 import ./timetable_rules { are_timed, can_be_followed, planned_work, time_of, work_in }
+import ./triage
 
 // What's on the model as the shift starts, and the words for it.
 pub data Start { parts: List<Label>, description: Text }
@@ -81,6 +83,10 @@ pub fn Start.of_last_reading(campaign: Campaign) -> Start {
   Start { ..start, description: "{last.configuration}, as it was at {last.time}" }
 }
 
+pub fn Start.heading(self) -> Text { "The model starts with {@description}.\n" }
+
+pub const nothing_remains = "No points remain.\n"
+
 pub fn write(campaign: Campaign, start: Start, available: Span) -> Text {
   // The planner is given just the points that remain, and this shift's model and minutes.
   claim before plan.next_shift(points, fitted, minutes, given_setup) {
@@ -102,32 +108,59 @@ pub fn write(campaign: Campaign, start: Start, available: Span) -> Text {
   }
 
   remaining = progress.remaining(campaign)
-  if remaining.is_empty() { return "No points remain.\n" }
+  if remaining.is_empty() { return nothing_remains }
 
   setup = campaign.setup
   visits = plan.next_shift(remaining, start.parts, available, setup)
-  heading = "The model starts with {start.description}.\n"
   if visits.is_empty() {
     changeover = remaining
         .map(point => setup.changeover(start.parts, setup.parts_of(point.configuration)))
         .min()
       else panic("some point remains")
     needed = changeover + setup.minutes.shortest_run()
-    return heading
+    return start.heading()
       + "No point fits in {available} minutes. The shortest useful shift is {needed}.\n"
   }
 
   lines = timetable.lay_out(visits, start.parts, setup)
-  heading + table_of(lines) + totals(lines, timetable.end_of(lines), available, remaining.size)
+  start.heading()
+    + table_of(lines)
+    + total(lines, timetable.end_of(lines), available)
+    + "Points: {point_counts(lines, remaining.size)}.\n"
 }
 
-fn totals(lines: [Line], used: Minutes, available: Span, remaining_count: Int) -> Text {
+// Writes the sheet for the first of the booked shifts, with only the points that are kept.
+pub fn write_booked(campaign: Campaign, start: Start, shifts: [Span]) -> Text {
+  require shifts.size > 0
+
+  remaining = progress.remaining(campaign)
+  if remaining.is_empty() { return nothing_remains }
+
+  setup = campaign.setup
+  kept = triage.kept_points(remaining, Booking { shifts, fitted: start.parts, setup })
+  lines =
+    timetable.lay_out(plan.next_shift(kept, start.parts, shifts[0], setup), start.parts, setup)
+  work = if lines.is_empty() {
+    "Nothing is planned for this shift.\n"
+  } else {
+    table_of(lines) + total(lines, timetable.end_of(lines), shifts[0])
+  }
+
+  start.heading()
+    + work
+    + "Points: {point_counts(lines, kept.size)}, {remaining.size - kept.size} left out.\n"
+}
+
+fn total(lines: [Line], used: Minutes, available: Span) -> Text {
   proved require used.units == time_of(lines) <= available.units
 
   changing = lines.filter(line => line.job is :change(_)).sum(line => line.minutes)
-  planned = lines.count(line => line.job is :step(:measure(_)))
   "This takes {used} of {available} minutes, with {changing} in changeovers.\n"
-    + "Points: {planned} planned, {remaining_count - planned} left for later shifts.\n"
+}
+
+fn point_counts(lines: [Line], to_measure: Int) -> Text {
+  planned = lines.count(line => line.job is :step(:measure(_)))
+  "{planned} planned, {to_measure - planned} left for later shifts"
 }
 
 fn table_of(lines: [Line]) -> Text {
