@@ -4,6 +4,7 @@ import cli
 import io
 import system
 import ./campaign { Campaign }
+import ./forecast
 import ./log_time { LogTime }
 import ./misfit { Misfit }
 import ./progress { State }
@@ -33,6 +34,7 @@ type Command =
   | status  // count each configuration's points
   | list(Listing)  // list the points, and why each stands as it does
   | plan(Shift)  // print the next shift's sequence
+  | forecast(Forecast)  // show what the booked shifts will measure, and what's left out
 
 data Load {
   replace: Bool,  // correct a shift that's already loaded
@@ -69,6 +71,12 @@ data Shift {
     minutes is none or booked is none, "--minutes and --booked can't be used together",
     minutes is not none or booked is not none, "--minutes or --booked is needed"
 
+data Forecast {
+  booked: Booked,  // the minutes of every shift that's left, with commas between them
+  fitted: Label?,  // the configuration on the model, if it isn't that of the last reading
+  parts: Text?,    // or the parts on the model, with commas between them
+} where fitted is none or parts is none, "--fitted and --parts can't be used together"
+
 data Booked { shifts: List<Span> }
 
 Booked is Shown {
@@ -96,6 +104,10 @@ Shift is cli.Cli {
   booked as "--booked LIST",
   fitted as "--fitted NAME",
   parts as "--parts LIST"
+}
+
+Forecast is cli.Cli {
+  booked as "--booked LIST", fitted as "--fitted NAME", parts as "--parts LIST"
 }
 
 // No command has another way to write, so none can leave the campaign half changed.
@@ -164,13 +176,16 @@ fn unwaive(path: Path, ids: [Label]) -> Text {
   })
 }
 
-fn plan_shift(campaign: Campaign, shift: Shift) -> Text {
-  start = match (shift.fitted, shift.parts) {
+fn starting_model(campaign: Campaign, fitted: Label?, parts: Text?) -> Start {
+  match (fitted, parts) {
     (some(name), _) => Start.of_configuration(name, campaign.setup)
     (none, some(list)) => Start.of_parts(list, campaign.setup)
     (none, none) => Start.of_last_reading(campaign)
   }
+}
 
+fn plan_shift(campaign: Campaign, shift: Shift) -> Text {
+  start = starting_model(campaign, shift.fitted, shift.parts)
   match (shift.minutes, shift.booked) {
     (some(minutes), _) => run_sheet.write(campaign, start, minutes)
     (none, some(booked)) => run_sheet.write_booked(campaign, start, booked.shifts)
@@ -178,9 +193,16 @@ fn plan_shift(campaign: Campaign, shift: Shift) -> Text {
   }
 }
 
+fn forecast_shifts(campaign: Campaign, options: Forecast) -> Text {
+  start = starting_model(campaign, options.fitted, options.parts)
+  forecast.write(campaign, start, options.booked.shifts)
+}
+
 fn run(options: Options) -> Text {
   claim store.change.calls.size <= 1
-  claim if options.command is :status | :list(_) | :plan(_) { store.change never called }
+  claim if options.command is :status | :list(_) | :plan(_) | :forecast(_) {
+    store.change never called
+  }
 
   path: Path = if options.campaign is some(file) { file.path() } else { "campaign.json" }
   match options.command {
@@ -194,6 +216,7 @@ fn run(options: Options) -> Text {
     :status => report.status(store.read(path))
     :list(listing) => report.list(store.read(path), listing.only)
     :plan(shift) => plan_shift(store.read(path), shift)
+    :forecast(given) => forecast_shifts(store.read(path), given)
   }
 }
 

@@ -556,6 +556,7 @@ test "an empty plan says why" with scenarios {
     _ = output_of("setup setup.json")
     expect output_of("plan --minutes 480 --fitted cruise") == "No points remain.\n"
     expect output_of("plan --booked 480 --fitted cruise") == "No points remain.\n"
+    expect output_of("forecast --booked 480 --fitted cruise") == "No points remain.\n"
     _ = output_of("request points.csv")
     expect output_of("plan --minutes 49 --parts ''")
       == "The model starts with no parts.\nNo point fits in 49.0 minutes. The shortest useful shift is 49.5.\n"
@@ -766,6 +767,77 @@ test "a plan needs either its minutes or valid booked shifts" with scenarios {
     expect complaint_of("plan --minutes 60 --booked 60").contains("can't be used together")
     for list in ["", " ", "60,", ",60", "60,,60", "60,x", "-1", "60,1.25", "1000000.1", "60 60"] {
       expect complaint_of("plan --booked '{list}'").contains("--booked must be minutes")
+    }
+  })
+}
+
+test "the forecast shows each shift, and what's left out" with scenarios {
+  with_priorities(() => {
+    saved = read_file("campaign.json")
+    expect output_of("forecast --booked 110,25") == """
+      The model starts with cruise, as it was at 2027-01-04T08:14:00-05:00.
+      shift  minutes   used  points  configurations
+          1    110.0  110.0       4  cruise, landing
+          2     25.0   16.0       2  landing
+      priority  remaining  kept  left out
+             1          3     3         0
+             2          3     1         2
+             3          5     2         3
+      Left out of cruise: C4.
+      Left out of takeoff: T1, T2.
+      Left out of gear-down: G1, G2.
+
+      """
+    expect output_of("forecast --booked 10,120,120,60 --fitted takeoff") == """
+      The model starts with takeoff.
+      shift  minutes   used  points  configurations
+          1     10.0    0.0       0
+          2    120.0   48.5       5  takeoff, landing
+          3    120.0  108.0       6  gear-down, cruise
+          4     60.0    0.0       0
+      priority  remaining  kept  left out
+             1          3     3         0
+             2          3     3         0
+             3          5     5         0
+
+      """
+    expect read_file("campaign.json") == saved
+  })
+}
+
+test "the forecast has only priorities that remain, and ids in the order requested" with scenarios {
+  with_priorities(() => {
+    write_file("more.csv", priority_header + "C9,cruise,20,0,0,9\n")
+    _ = output_of("request more.csv")
+    _ = output_of("waive T1 T2 L3 --reason optional")
+    expect output_of("forecast --booked 14.5 --parts flap-0") == """
+      The model starts with flap-0.
+      shift  minutes  used  points  configurations
+          1     14.5  14.5       1  cruise
+      priority  remaining  kept  left out
+             1          3     1         2
+             3          5     0         5
+             9          1     0         1
+      Left out of cruise: C2, C3, C4, C9.
+      Left out of landing: L1, L2.
+      Left out of gear-down: G1, G2.
+
+      """
+  })
+}
+
+test "the forecast is refused where a booked plan is" with scenarios {
+  with_campaign(() => {
+    expect complaint_of("forecast").contains("--booked is needed")
+    for (options, exit_code) in [
+      ("60", 1),
+      ("60 --fitted x", 1),
+      ("60 --parts slat", 1),
+      ("60 --fitted cruise --parts gear", 2),
+      ("60,,60 --fitted cruise", 2),
+    ] {
+      result = run_command("forecast --booked {options}")
+      expect result.exit_code == exit_code and result == run_command("plan --booked {options}")
     }
   })
 }

@@ -24,13 +24,13 @@ pub fn Step.minutes(self, timing: Timing) -> Minutes {
   }
 }
 
-fn Visit.minutes(self, timing: Timing) -> Minutes {
+pub fn Visit.minutes(self, timing: Timing) -> Minutes {
   claim result.units == @changeover.units + work_time(@steps, timing)
 
   @changeover + @steps.sum(step => step.minutes(timing))
 }
 
-fn point_count(steps: [Step]) -> Int { steps.count(step => step is :measure(_)) }
+pub fn point_count(steps: [Step]) -> Int { steps.count(step => step is :measure(_)) }
 
 // Returns how long the wind may be on between two zeros. A zero may be logged at any moment of its
 // step, so both of them count in full toward `zeros_apart`.

@@ -1,0 +1,60 @@
+// The report on what the booked shifts will get done, and what they'll leave out.
+import unicode
+import ./booking { Booking }
+import ./campaign { Campaign }
+import ./plan { Visit }
+import ./progress
+import ./quantity { Span }
+import ./request { Request }
+import ./run_sheet { Start }
+import ./setup { Setup }
+import ./triage
+
+pub fn write(campaign: Campaign, start: Start, shifts: [Span]) -> Text {
+  remaining = progress.remaining(campaign)
+  if remaining.is_empty() { return run_sheet.nothing_remains }
+
+  booking = Booking { shifts, fitted: start.parts, setup: campaign.setup }
+  kept = triage.kept_points(remaining, booking)
+  kept_set = Set.of(kept)
+  left_out = remaining.filter(point => not kept_set.has(point))
+  start.heading()
+    + shift_table(booking.schedule(kept).plans, booking)
+    + priority_table(kept, left_out)
+    + left_out_lines(left_out, campaign.setup)
+}
+
+fn shift_table(plans: [List<Visit>], booking: Booking) -> Text {
+  var rows: List<List<Text>> = [["shift", "minutes", "used", "points", "configurations"]]
+  for at, visits in plans {
+    used = visits.sum(visit => visit.minutes(booking.setup.minutes))
+    points = visits.sum(visit => plan.point_count(visit.steps))
+    configurations = visits.map(visit => visit.configuration).join(", ")
+    rows.push(["{at + 1}", "{booking.shifts[at]}", "{used}", "{points}", configurations])
+  }
+
+  unicode.format_table(rows, [:right, :right, :right, :right])
+}
+
+fn priority_table(kept: [Request], left_out: [Request]) -> Text {
+  var rows: List<List<Text>> = [["priority", "remaining", "kept", "left out"]]
+  for priority in 1..=9 {
+    kept_count = kept.count(point => point.priority == priority)
+    left_count = left_out.count(point => point.priority == priority)
+    if kept_count + left_count == 0 { continue }
+    rows.push(["{priority}", "{kept_count + left_count}", "{kept_count}", "{left_count}"])
+  }
+
+  unicode.format_table(rows, [:right, :right, :right, :right])
+}
+
+fn left_out_lines(left_out: [Request], setup: Setup) -> Text {
+  by_configuration = left_out.group_by(point => point.configuration)
+  var text = ""
+  for name, _ in setup.configurations {
+    points = by_configuration.get(name) else continue
+    text += "Left out of {name}: {points.map(point => point.id).join(", ")}.\n"
+  }
+
+  text
+}
