@@ -1,10 +1,11 @@
 // A crew works from the printed sheet alone, in a tunnel whose parts, times and points are drawn.
 // It knows a build of the model as a number with a bit for each part, and counts time in tenths.
 import time
+import ./forecast
 import ./log_time { LogTime }
 import ./quantity { Condition, Number, Value }
 import ./reading
-import ./request { Request }
+import ./request { Priority, Request }
 import ./samples { point, sample_setup, zero }
 import ./setup { Part, Timing }
 
@@ -156,7 +157,8 @@ fn Crew.measure(edit self, order: Str) -> Int {
   speed = @wind else panic("the wind is off")
   condition = Condition { speed, alpha: number(alpha), beta: number(beta) }
   at = @to_do.find_where(each => each.id == id) else panic("that point doesn't remain")
-  expect @to_do.remove(at) == Request { id, configuration: name_of(@build), condition }
+  asked = @to_do.remove(at)
+  expect (asked.configuration, asked.condition) == (name_of(@build), condition)
   if @last_run is some((last_speed, last_time)) and @readings.last()?.kind is some(:zero(_)) {
     // A zero in the middle of a configuration's work is there only because this point needed it.
     running = @times.point + if speed == last_speed { 0 } else { @times.speed }
@@ -307,4 +309,66 @@ test "no order of the configurations needs less rebuilding than the sheet's" (
   wanted = builds.map(build => Wanted { build, speed: 1, alpha: 1, beta: 1 })
   expect work_campaign(times, wanted, start, 100_000).changing
     == least_rebuilding(times, start, builds.map(build => Int(build)))
+}
+
+type Lengths = List<Tenths> where 1 <= it.size <= 4
+
+// Returns the ids on a forecast's last lines.
+fn left_out_in(report: Str) -> List<Label> {
+  lines = report.lines().filter(line => line.starts_with("Left out of "))
+  lines.flat_map(line => line.words().list()[4..].map(word => Label(word.trim_chars(endings))))
+}
+
+const endings = ascii_set(",.")
+
+// Once what's left out is waived, the ordinary sheets have to bear out each row of the forecast.
+test "a crew that works the booked shifts does just what the forecast says" (
+  times: Times,
+  wanted: AllWanted,
+  priorities: [Priority; 5],
+  start: Build,
+  lengths: Lengths,
+) {
+  // A measurement would also satisfy a repeat of its point, which a forecast doesn't count on.
+  var campaign = campaign_for(times, Set.of(wanted).keys())
+  if campaign.requests.is_empty() { return }
+  for at, request in copy campaign.requests {
+    campaign.set_priorities(Map.of_pairs([(request.id, priorities[at % 5])]))
+  }
+
+  scale = each(1, 5)
+  shifts = lengths.map(length => Span(minutes(scale * length)))
+  model = Start.of_parts(parts_in(start).join(","), campaign.setup)
+  report = forecast.write(campaign, model, shifts)
+  booked_sheet = write_booked(campaign, model, shifts)
+  left_out = left_out_in(report)
+  campaign.waive(left_out, "no time")
+
+  var crew = Crew { times, build: start, built: [start] }
+  for at, length in lengths {
+    crew.to_do = progress.remaining(campaign)
+    count_before = crew.to_do.size
+    sheet = crew.sheet(campaign, scale * length)
+    is_empty = sheet.contains("No point")
+    used = if is_empty { 0 } else { scale * length - crew.follow(sheet, scale * length) }
+    planned = count_before - crew.to_do.size
+    work = sheet.lines().filter(line => line.contains("  measure "))
+    var names = work.map(line => line.words().list()[2])
+    names.dedup()
+    expect report.lines()[2 + at].words().list().join(" ")
+      == "{at + 1} {shifts[at]} {minutes(used)} {planned} {names.join(", ")}".trim()
+    if at == 0 and is_empty {
+      expect booked_sheet
+        == model.heading()
+          + "Nothing is planned for this shift.\n"
+          + "Points: 0 planned, {count_before} left for later shifts, {left_out.size} left out.\n"
+    } else if at == 0 {
+      expect booked_sheet == sheet.replace("shifts.", "shifts, {left_out.size} left out.")
+    }
+
+    campaign.load_shift("day", reading.in_order(crew.readings), true)
+  }
+
+  expect progress.statuses(campaign).map(status => status is :done(_))
+    == campaign.requests.map(request => not left_out.has(request.id))
 }
