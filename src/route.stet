@@ -47,12 +47,15 @@ fn Costs.exact_route(self) -> List<Size> {
   // For each set that's left and each place, the least time to finish, and the stop to go to next.
   var best = List.filled(set_count * places, (Minutes(0), Size(0)))
   for left in 1..set_count {
-    for from in 0..places {
-      var choice: (Bool, Minutes, Size)? = none
-      for to in 0..@stop_count {
-        if (left & (1 << to)) == 0 { continue }
+    // A route is at the start while every stop is left, and after that at one that isn't.
+    var origins = if left == set_count - 1 { 1 << @start() } else { (set_count - 1) ^ left }
+    while origins != 0 {
+      from = take_lowest(edit origins)
+      var choice: (Bool, Minutes, Size)? = none, untried = left
+      while untried != 0 {
+        to = take_lowest(edit untried)
         total = @minutes[from][to] + best[(left ^ (1 << to)) * places + to].0
-        option = (@is_too_far(from, to), total, Size(to))
+        option = (@is_too_far(from, to), total, to)
         if choice is not some(least) or option < least { choice = option }
       }
 
@@ -71,6 +74,13 @@ fn Costs.exact_route(self) -> List<Size> {
   }
 
   route
+}
+
+// Removes the lowest place from a set that isn't empty, and returns it.
+fn take_lowest(edit set: Int) -> Size {
+  lowest = set.trailing_zeros()
+  set &= set - 1
+  lowest
 }
 
 // Goes to the nearest stop each time, and then moves short stretches for as long as that helps.
