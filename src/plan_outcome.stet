@@ -1,5 +1,7 @@
 // Joins the planner to the rules on what's done: following a plan gets its points done. None of
 // this runs.
+import ./booking { Booking }
+import ./booking_rules { model_left, points_left }
 import ./campaign { Campaign }
 import ./plan { Step, Visit }
 import ./plan_rules { has_right_speeds, has_short_runs, time_since_zero, wind_after, work_time }
@@ -96,6 +98,39 @@ pub proof fn planned_points_get_done(
       aimed_point_is_done(aims_of(visit.steps, setup.minutes), point, later, start, began)
     }
   }
+}
+
+// The same holds in each booked shift, which is the one at position `at`.
+pub proof fn booked_points_get_done(
+  booking: Booking,
+  points: [Request],
+  at: Int,
+  visit: Visit,
+  later: Campaign,
+  start: Int,
+  began: Moment,
+) {
+  spec timing = booking.setup.minutes
+
+  require least_run_time(timing) <= allowed_zero_gap(timing) and later.setup.minutes == timing
+  require booking.schedule(points).plans.get(at) is some(visits) and visits.has(visit)
+  require went_well(aims_of(visit.steps, timing), visit.configuration, later, start, began)
+
+  claim every step in visit.steps {
+    if step is :measure(point) { is_done(later, point) }
+  }
+
+  earlier = booking.schedule(points).plans[..at]
+  planned_points_get_done(
+    points_left(points, earlier),
+    model_left(earlier, booking.fitted, booking.setup),
+    booking.shifts[at],
+    booking.setup,
+    visit,
+    later,
+    start,
+    began,
+  )
 }
 
 proof fn aims_follow_steps(steps: [Step], timing: Timing) {
