@@ -30,3 +30,7 @@ pub spec fn model_left(plans: [List<Visit>], fitted: [Label], setup: Setup) -> [
   last = plans.last() else return fitted
   model_after(last, model_left(plans[..plans.size - 1], fitted, setup), setup)
 }
+
+pub spec fn is_among(chosen: [Request], points: [Request]) -> Bool {
+  every point: Request { chosen.count_of(point) <= points.count_of(point) }
+}
