@@ -1,16 +1,38 @@
 // The report on what the booked shifts will get done, and what they'll leave out.
 import unicode
 import ./booking { Booking }
+import ./booking_rules { times_measured }
 import ./campaign { Campaign }
 import ./plan { Visit }
 import ./progress
 import ./quantity { Span }
 import ./request { Request }
-import ./run_sheet { Start }
+import ./run_sheet { Start, is_choice_for }
 import ./setup { Setup }
 import ./triage
 
 pub fn write(campaign: Campaign, start: Start, shifts: [Span]) -> Text {
+  claim before triage.kept_points(points, given) {
+    is_choice_for(points, given, campaign, start, shifts)
+  }
+
+  // The shifts that are shown measure every kept point once, and no other.
+  claim before shift_table(plans, _) {
+    last triage.kept_points returned chosen
+      and (every point in chosen { times_measured(point, plans) > 0 })
+      and every point: Request { times_measured(point, plans) <= chosen.count_of(point) }
+  }
+
+  // They're the booked shifts' plans for those points, and the first is the one on the sheet.
+  claim before shift_table(plans, shown) {
+    last triage.kept_points(_, given) returned chosen
+      and identical(shown, given)
+      and plans == given.schedule(chosen).plans
+      and if shifts.size > 0 {
+        plans[0] == plan.next_shift(chosen, start.parts, shifts[0], campaign.setup)
+      }
+  }
+
   remaining = progress.remaining(campaign)
   if remaining.is_empty() { return run_sheet.nothing_remains }
 

@@ -7,6 +7,7 @@ import ./problem { problem }
 import ./progress
 import ./quantity { Label, Minutes, Span, show }
 import ./reading { Reading }
+import ./request { Request }
 import ./rules
 import ./setup { Setup }
 import ./timetable { Job, Line }
@@ -129,9 +130,38 @@ pub fn write(campaign: Campaign, start: Start, available: Span) -> Text {
     + "Points: {point_counts(lines, remaining.size)}.\n"
 }
 
+// The choice is made from just the points that remain, for these shifts and this model.
+pub spec fn is_choice_for(
+  points: [Request],
+  booking: Booking,
+  campaign: Campaign,
+  start: Start,
+  shifts: [Span],
+) -> Bool {
+  points == campaign.requests.filter(
+    request => not rules.is_done(campaign, request) and not campaign.waivers.has(request.id)
+  )
+    and booking.shifts == shifts
+    and booking.fitted == start.parts
+    and identical(booking.setup, campaign.setup)
+}
+
 // Writes the sheet for the first of the booked shifts, with only the points that are kept.
 pub fn write_booked(campaign: Campaign, start: Start, shifts: [Span]) -> Text {
   require shifts.size > 0
+  claim before triage.kept_points(points, booking) {
+    is_choice_for(points, booking, campaign, start, shifts)
+  }
+
+  // The lines that are printed are the first shift's plan for the kept points.
+  claim before table_of(printed) {
+    last triage.kept_points returned chosen
+      and work_in(printed)
+        == planned_work(plan.next_shift(chosen, start.parts, shifts[0], campaign.setup))
+      and are_timed(printed, campaign.setup)
+      and can_be_followed(printed, start.parts, campaign.setup)
+      and time_of(printed) <= shifts[0].units
+  }
 
   remaining = progress.remaining(campaign)
   if remaining.is_empty() { return nothing_remains }
