@@ -97,7 +97,12 @@ pub fn Campaign.add_requests(edit self, requests: [Request]) {
   claim every request in @requests { (old @requests).has(request) or requests.has(request) }
 
   var known = Map.of(@requests, request => (request.id, request))
-  for request in requests {
+  for at, request in requests {
+    invariant every id, saved in known { saved.id == id and @requests.has(saved) }
+    invariant every given in requests[..at] {
+      known.get(given.id) is some(saved) and saved.is_same_point(given)
+    }
+
     if known.get(request.id) is some(earlier) {
       if earlier.is_same_point(request) { continue }
       fail problem("there's already a different point called {request.id}")
