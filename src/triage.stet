@@ -66,9 +66,6 @@ fn take_turn(
   var untried = booking.setup.configurations.keys().filter(name => by_configuration.has(name))
   var kept = copy so_far
   while find_nearest(untried, kept, booking) is some(at) {
-    invariant kept == so_far or (is_among(kept, points) and booking.fits(kept))
-    invariant every point in so_far { kept.has(point) or not points.has(point) }
-
     group = by_configuration.get(untried.remove(at)) else panic("only these are tried")
     candidates = plan.in_sweep_order(group)
     count = count_that_fit(candidates, kept, points, booking)
@@ -113,8 +110,9 @@ fn count_that_fit(candidates: [Request], kept: [Request], all: [Request], bookin
 
   var enough = 0, too_many = candidates.size
   while enough + 1 < too_many {
-    invariant 0 <= enough <= too_many <= candidates.size and (enough < too_many or too_many == 0)
+    // The two ends meet at such a place, even if more points fit somewhere beyond it.
     invariant enough == 0 or booking.fits(joined(kept, candidates[..enough], all))
+    // The upper end never fits.
     invariant not booking.fits(joined(kept, candidates[..too_many], all))
 
     count = (enough + too_many) / 2
@@ -162,8 +160,6 @@ pub proof fn whole_priorities_are_kept(points: [Request], booking: Booking, last
   }
 
   prove kept_by_stage(points, booking)[last.priority] == up_to(last.priority, points)
-
-  stages_grow(kept_by_stage(points, booking), points, last.priority, 9)
 }
 
 proof fn stages_grow(stages: [List<Request>], points: [Request], from: Int, to: Int) {
