@@ -1,6 +1,6 @@
 # tunnel
 
-Tracks a wind tunnel campaign's valid measurements across shifts. It remembers which requested points are done, reopens those spoiled by drifting zeros or a wrongly fitted part, and prints the next shift's sequence with as little rebuilding of the model as it can find.
+Tracks a wind tunnel campaign's valid measurements across shifts. It remembers which requested points are done, reopens those spoiled by drifting zeros or a wrongly fitted part, and prints the next shift's sequence with as little rebuilding of the model as it can find. When the booked time is short, it keeps the points that matter most.
 
 Build it with `stet release -o out/tunnel`, and put out/ on your PATH. Then, from this folder:
 
@@ -37,14 +37,35 @@ The campaign is kept in campaign.json, or the file that `--campaign` names. Ever
 |-|-|
 | Change a limit or a time, and judge every reading again | `setup FILE` again |
 | Add a channel after readings are loaded | Empty every shift as below, run `setup FILE`, and `load` each shift again |
-| Add points | `request FILE` again |
+| Add points, or change their priorities | `request FILE` again |
 | Correct a shift, or empty it with a file that has only a header | `load SHIFT FILE --replace` |
 | Spoil all that was measured in a period | `misfit`. `--part` only records which part was wrong |
 | Spoil only the configurations that are meant to have one bad part | `misfit` with `--part` and `--spare-others`. Don't use this for a part that was left on |
 | Take back a misfit or a waiver | `withdraw NUMBER` or `unwaive ID...` |
-| Plan when the model isn't as it was at the last reading | `plan` with `--fitted CONFIGURATION`, or `--parts flap-0,gear` |
+| Plan when the model isn't as it was at the last reading | `plan` or `forecast` with `--fitted CONFIGURATION`, or `--parts flap-0,gear` |
 
-`plan` needs one of those two options before the first reading, and when there's been no reading since a misfit, unless the last reading was taken during it in a configuration that it spares. It changes nothing. The exit code is 1 if a command is refused, 2 for a bad command line or a file that can't be used, and 3 if the command worked but its output was lost.
+`plan` and `forecast` need one of those two options before the first reading, and when there's been no reading since a misfit, unless the last reading was taken during it in a configuration that it spares. They change nothing. The exit code is 1 if a command is refused, 2 for a bad command line or a file that can't be used, and 3 if the command worked but its output was lost.
+
+## When the booked time is short
+`plan --minutes` ignores priorities. In its place, `--booked` gives the minutes of every shift that's left, in order. If T1 and T2 have priority 2 in the campaign above, and C4 has 3, then `tunnel forecast --booked 50,80` prints:
+
+    The model starts with landing, as it was at 2025-03-03T10:22:00-05:00.
+    shift  minutes  used  points  configurations
+        1     50.0  16.0       2  landing
+        2     80.0  76.0       2  gear-down
+    priority  remaining  kept  left out
+           1          4     4         0
+           2          2     0         2
+           3          1     0         1
+    Left out of cruise: C4.
+    Left out of takeoff: T1, T2.
+
+`tunnel plan --booked 50,80` prints the sheet for the first of those shifts, with only the kept points. So it may change the model once a configuration's kept points are finished. Points that are left out still remain, and nothing is saved.
+
+Some points *fit* if the usual plans, given only those points, measure them all in the booked shifts, each starting with the model as the last one left it. All remaining points of priorities 1 to N are kept, for the largest N at which they fit. Then each later priority has its turn:
+1. All its remaining points are kept, if they fit along with those already kept.
+2. Failing that, each of its configurations is tried once. Next is always the one with the shortest changeover from the starting model, or from any configuration with kept points. Ties go by the setup's order.
+3. All that configuration's points of that priority are kept if they fit too. Otherwise the first ones are, in the order that a plan measures them, up to a place where one more wouldn't fit.
 
 ## The files
 **The setup** is JSON, as in [example/setup.json](example/setup.json). Use any units, as long as every file uses the same ones.
@@ -58,7 +79,7 @@ The campaign is kept in campaign.json, or the file that `--campaign` names. Ever
 | `parts` | The minutes to `fit` and to `remove` each part. A changeover is the sum for the parts that differ |
 | `configurations` | The parts that each has on the model |
 
-**Requested points** are CSV, with the columns `id`, `configuration`, `speed`, `alpha` and `beta`.
+**Requested points** are CSV, with the columns `id`, `configuration`, `speed`, `alpha` and `beta`. They may have a `priority`, from 1, the most important, to 9. With a blank or no such column, a new point gets 1 and a known one keeps its own. A file can't give one point two priorities. `list` shows them if any isn't 1.
 
 **A shift's log** is CSV, with `time`, `kind`, `configuration`, `speed`, `alpha`, `beta` and a column for each channel. `kind` is `point` or `zero`. A zero needs no angles, and a point needs no channels. A time has seconds and an offset, as in `2025-03-03T08:15:00-05:00`. A log that has readings has to end with a line break, since otherwise it may have been copied while it was being written. A file that's cut exactly at the end of a line can't be detected.
 
@@ -70,29 +91,37 @@ These hold for every input on which the code returns. That it never crashes isn'
 **Which points are done.** [src/rules.stet](src/rules.stet) has the exact words.
 - A point is done if and only if a reading in its configuration is within tolerance, and the nearest wind-off zeros on both sides of it are within their limits and at most `zeros_apart` minutes apart by their logged times, with no other configuration logged and no misfit from one to the other. So nothing that was measured during a misfit counts, unless the misfit has `--spare-others` and the configuration isn't meant to have its part.
 - Every other requested point is waived if it has a waiver, and otherwise remains.
-- A change that's accepted records just the points, readings, misfit or waivers that it was given. None drops or alters a requested point. A reading is lost only if its shift is replaced, a misfit only if it's withdrawn, and a waiver only by `unwaive`. A configuration that has readings keeps its parts. Reading those facts from the files and the command line, accepting every valid change, and printing the reports are only tested.
+- A change that's accepted records just the points, priorities, readings, misfit or waivers that it was given. None drops a requested point, or alters anything but its priority. A reading is lost only if its shift is replaced, a misfit only if it's withdrawn, and a waiver only by `unwaive`. A configuration that has readings keeps its parts. Reading those facts from the files and the command line, accepting every valid change, and printing the reports are only tested.
 
-**The plan.** [src/plan_rules.stet](src/plan_rules.stet) has the exact words.
+**The plan.** [src/plan_rules.stet](src/plan_rules.stet) has the exact words. For a booked shift, the points that remain here are the kept ones that no earlier shift measures.
 - Its changeovers, zeros, speed changes and points add up to no more than the shift's minutes. Each changeover is the time to remove and fit the parts that differ.
 - It measures only points that remain, each once and with the wind at its own speed. Each configuration in it has at least one, starts and ends with a zero, and keeps to `between_zeros` and `zeros_apart`. That it adds no zero unless one of those needs it is only tested.
 - It starts with the fitted configuration if that has points remaining, finishes each configuration before it changes the model, and never comes back to one.
 - It leaves a configuration out only if the time that's spare at its end is too short to build that one and measure a point. So it isn't empty if any point fits. It stops partway through one only if what's spare is less than a zero, a speed change and a point together. That it stops at the very last point that fits is only tested, and zeros placed elsewhere might fit a few more.
 - Each point in it becomes done if its configuration's steps are logged in order with nothing else among them, the points are within tolerance, the zeros are wind-off, all within their limits of each other and each logged during its planned minutes, there's no misfit meanwhile, and the setup's `minutes` haven't changed ([src/plan_outcome.stet](src/plan_outcome.stet)).
 
+**The booked shifts.** The claims in [src/triage.stet](src/triage.stet), [src/booking.stet](src/booking.stet) and [src/forecast.stet](src/forecast.stet) have the exact words.
+- Only remaining points are kept, and they fit. If all those of priorities 1 to N fit, they're all kept. Which others are kept, by the three steps above, is only tested.
+- Whatever would be kept if all the points past some priority were waived is still kept.
+- The forecast's shifts measure every kept point exactly once, and no other. The first has the same plan as the sheet of `plan --booked`. Turning them into the forecast's text is only tested.
+- Each shift has the usual plan, from the model as the last one left it. So it fits its minutes with all changeovers and zeros, and following it gets its points done, on the terms above.
+
 **The sheet.** [src/timetable_rules.stet](src/timetable_rules.stet) has the exact words.
 - Its lines have the plan's steps in order. Each has the minutes for what it says to do, and starts when those above it end. The total is their sum, and fits the shift.
 - Removing and fitting just the parts that the lines name leaves the model in each line's configuration. Turning the lines into text is only tested.
 - The model is taken to start with the parts that `--fitted` or `--parts` names, or else those of the last reading. That reading is trusted if and only if it wasn't taken during a misfit that spoils its configuration, and no misfit of any kind starts after it. Choosing among the three by the options is only tested.
 
-**Files.** No readings are taken from a log that doesn't end with a line break. A command writes only by a single update of the campaign's file, and `status`, `list` and `plan` write nothing. That an update is all or nothing is only tested.
+**Files.** No readings are taken from a log that doesn't end with a line break. A command writes only by a single update of the campaign's file, and `status`, `list`, `plan` and `forecast` write nothing. That an update is all or nothing is only tested.
 
 ## What's only tested
 - The sheet's text, its counts of points and its total for changeovers, and the shortest useful shift. A simulated crew reads the printed sheets and works whole campaigns from them, with drawn parts, times, speeds and angles.
+- The forecast's rows and what it lists as left out, which the same crew bears out by working the booked shifts. The kept points are compared with a model that follows the three steps, on drawn campaigns.
 - That each changeover leaves the least rebuilding of those that the shift has time for, and the order of points in each configuration. Beyond 16 configurations, it's only a good order.
-- Reading the files, including a log that's cut at any byte. That a saved campaign reads back exactly, and that a misfit that was saved before there was `--spare-others` keeps its meaning.
+- Reading the files, including a log that's cut at any byte. That a saved campaign reads back exactly, that points that were saved without a priority have 1, and that a misfit that was saved before there was `--spare-others` keeps its meaning.
 - The text of the reports, and which reason they give. After drawn lists of commands, the states, counts and reopened points are compared with a model's.
 - That a refusal, a crash or a failing disk leaves the old campaign or the new one, and that two commands at once lose nothing.
-- Size: 51,200 points in up to 256 configurations, whichever speeds and angles they're spread over. Each command takes under a second, unless hundreds of requests are within tolerance of each other.
+- Size: 51,200 points in up to 256 configurations, whichever speeds and angles they're spread over. Each command takes under a second, unless hundreds of requests are within tolerance of each other, or `--booked` has to leave points out.
+- Size with `--booked`: 2,000 points in 12 configurations, with three priorities and ten shifts, take under two seconds. Measured by hand, 17 configurations take up to about ten seconds, and 51,200 points in 256 take a minute.
 
 ## What's checked as it runs
 The proofs rely on these, which are checked each time a campaign is read or saved:
