@@ -41,4 +41,4 @@ None.
 - A forecast measures each kept request, even one that an earlier shift's measurement would satisfy too.
 - What's kept is worked out afresh by each command, so it can change after a shift is loaded.
 - `plan` and `forecast` need to know the starting model even when no points remain.
-- A point that was left out isn't tried again, even if the less important points that are kept after it would bring its configuration within reach. The exception is when all the points up to their priority fit.
+- A point that was left out isn't tried again, even if the less important points that are kept after it would bring its configuration within reach. It is kept after all only if all the points up to some later priority fit.
