@@ -112,6 +112,7 @@ fn count_that_fit(candidates: [Request], kept: [Request], all: [Request], bookin
   while enough + 1 < too_many {
     // The two ends meet at such a place, even if more points fit somewhere beyond it.
     invariant enough == 0 or booking.fits(joined(kept, candidates[..enough], all))
+
     // The upper end never fits.
     invariant not booking.fits(joined(kept, candidates[..too_many], all))
 
