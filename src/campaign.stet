@@ -1,10 +1,11 @@
 // All that's remembered about a campaign. It holds only facts, and which points are done is worked
 // out from them each time, so that it can't go stale.
 import json { Json }
+import ./log_time { LogTime }
 import ./misfit { Misfit }
 import ./problem { problem }
 import ./quantity { Label }
-import ./reading { Log }
+import ./reading { Log, Strikes }
 import ./request { Priority, Request }
 import ./rules { are_same_parts, parts_in }
 import ./setup { Setup, has_same_parts }
@@ -15,6 +16,7 @@ pub type Campaign {
   pub readonly log: Log = [],
   pub readonly misfits: List<Misfit> = [],          // Users know these by their positions, from 1.
   pub readonly waivers: Map<Label, Label> = Map(),  // The reason for each, by the point's id.
+  pub readonly strikes: Strikes = Map(),
 }
   // No change loses a requested point, or alters anything but its priority.
   claim every method {
@@ -29,6 +31,7 @@ pub type Campaign {
   claim every method except [load_shift] { identical(@log, old @log) }
   claim every method except [record_misfit, withdraw_misfit] { @misfits == old @misfits }
   claim every method except [waive, unwaive] { identical(@waivers, old @waivers) }
+  claim every method except [strike, unstrike] { identical(@strikes, old @strikes) }
 
 Campaign is Json { is_saved = true }
 
@@ -197,4 +200,30 @@ pub fn Campaign.unwaive(edit self, ids: [Label]) {
   for id in Set.of(ids) {
     if @waivers.swap_remove(id) is none { fail problem("there's no waiver for {id}") }
   }
+}
+
+// Returns the reading's position in the log. Striking it again changes just the reason.
+pub fn Campaign.strike(edit self, time: LogTime, reason: Label) -> Size {
+  claim succeeds == any entry in @log { entry.time.at == time.at }
+  claim if succeeds {
+    result < @log.size and @log[result].time.at == time.at and every moment: Moment {
+      @strikes.get(moment)
+        == if moment == time.at { some(reason) } else { (old @strikes).get(moment) }
+    }
+  }
+
+  at = @log.find_where(entry => entry.time.at == time.at)
+    else fail problem("there's no reading at {time}")
+  @strikes[time.at] = reason
+  at
+}
+
+// This needs no reading, since a strike outlasts the one that it was made for.
+pub fn Campaign.unstrike(edit self, time: LogTime) {
+  claim succeeds == (old @strikes).has(time.at)
+  claim every moment: Moment {
+    @strikes.get(moment) == if moment == time.at { none } else { (old @strikes).get(moment) }
+  }
+
+  if @strikes.swap_remove(time.at) is none { fail problem("there's no strike at {time}") }
 }

@@ -1,5 +1,6 @@
 import ./log_time { LogTime }
 import ./quantity { Condition, Value }
+import ./reading { Reading }
 import ./samples { campaign_of, minute, point, zero }
 
 test "a campaign reads back exactly as it was saved" (
@@ -26,7 +27,28 @@ test "a campaign reads back exactly as it was saved" (
   })
 
   campaign.waive([name], name)
+  _ = campaign.strike(minute(10), name)
   expect Campaign.decode(campaign.encode()) == campaign
+}
+
+test "a strike at any time that a log can have reads back, and can be taken back" {
+  text = each(
+    "1969-03-03T08:00:00.000001-03:30",
+    "2016-12-31T23:59:60Z",
+    "0000-01-01T00:00:00Z",
+    "9999-12-31T23:59:59.999999999Z",
+  )
+
+  time = LogTime.parse(text) else panic("these are all times")
+  var unstruck = campaign_of([], [])
+  unstruck.load_shift("day", [Reading { ..point(), time }], false)
+  var struck = copy unstruck
+  expect struck.strike(time, "tape") == 0
+
+  var saved = Campaign.decode(struck.encode())
+  expect saved == struck
+  saved.unstrike(time)
+  expect saved == unstruck
 }
 
 // The proofs take these for granted, so a file that was edited by hand mustn't get past them.

@@ -12,6 +12,9 @@ pub data Zero { speed: Value, channels: Map<Label, Value> }
 // The readings of every shift. No two have the same time, so it's clear what lies between what.
 pub type Log = List<Reading> where every i in 1..it.size { it[i - 1].time.at < it[i].time.at }
 
+// The reason for each strike, by its time. It applies to whichever reading has that time, if any.
+pub type Strikes = Map<Moment, Label>
+
 pub fn in_order(take readings: List<Reading>) -> Log {
   claim if succeeds { is_permutation(result, old readings) }
 
