@@ -9,8 +9,8 @@ import ./quantity { Condition, Label, Span }
 import ./reading { Reading }
 import ./request { Request }
 import ./rules {
-  allowed_zero_gap, applies_to, are_acceptable, is_close, is_done, is_good_run, is_wind_off_zero,
-  least_run_time, micros_in, satisfies,
+  allowed_zero_gap, applies_to, are_acceptable, is_close, is_done, is_good_run, is_struck,
+  is_wind_off_zero, least_run_time, micros_in, satisfies,
 }
 import ./setup { Setup, Timing }
 
@@ -40,8 +40,8 @@ pub spec fn is_as_aimed(reading: Reading, aim: Aim, began: Moment, setup: Setup)
   }
 }
 
-// From position `start`, the log has a reading for each aim, the zeros among them agree, and no
-// part was wrongly fitted meanwhile.
+// From position `start`, the log has a reading for each aim, none is struck, the zeros among them
+// agree, and no part was wrongly fitted meanwhile.
 pub spec fn went_well(
   aims: [Aim],
   configuration: Label,
@@ -54,6 +54,7 @@ pub spec fn went_well(
   0 <= start < end <= log.size
     and (every at in start..end {
       log[at].configuration == configuration
+        and not is_struck(log[at], campaign.strikes)
         and is_as_aimed(log[at], aims[at - start], began, campaign.setup)
     })
     and (every first in start..end {
@@ -206,6 +207,7 @@ proof fn aimed_point_is_done(
     start + closing,
     campaign.setup,
     campaign.misfits,
+    campaign.strikes,
   )
   prove satisfies(campaign, start + at, point)
 }

@@ -109,16 +109,16 @@ spec fn is_from_log(measured: Measurement, campaign: Campaign) -> Bool {
 fn measurements(campaign: Campaign) -> List<Measurement> {
   claim are_all_measurements(result, campaign)
 
-  verdicts = validity.judge(campaign.log, campaign.setup, campaign.misfits)
+  verdicts = validity.judge(campaign.log, campaign.setup, campaign.misfits, campaign.strikes)
   var all = List<Measurement>()
   for at, reading in campaign.log {
     :point(condition) = reading.kind else continue
-    all.push(Measurement {
-      at,
-      configuration: reading.configuration,
-      condition,
-      verdict: verdicts[at],
-    })
+    verdict: Verdict = match campaign.strikes.get(reading.time.at) {
+      some(reason) => :spoiled(:struck(reason))
+      none => verdicts[at]
+    }
+
+    all.push(Measurement { at, configuration: reading.configuration, condition, verdict })
   }
 
   all

@@ -49,6 +49,20 @@ test "a point that's done has its earliest good measurement" {
   expect statuses(campaign) is [:done(measured)] and measured.at == 2
 }
 
+test "a struck point satisfies nothing, and that's the reason ahead of any other" {
+  var campaign = campaign_of([request("P")], [point(), zero(), point(), point(alpha: 9), zero()])
+  for at in [0, 20, 30] { _ = campaign.strike(minute(at), "tape") }
+  expect statuses(campaign) is [:remaining(some(attempt))] and attempt.at == 2
+  struck: Reason = :spoiled(:struck("tape"))
+  expect wasted(campaign, "day").map(waste => waste.reason) == [struck, struck, struck]
+}
+
+test "a repeat takes the place of a struck point" {
+  var campaign = campaign_of([request("P")], [zero(), point(), point(), zero()])
+  _ = campaign.strike(minute(10), "tape")
+  expect statuses(campaign) is [:done(measured)] and measured.at == 2
+}
+
 // The measurements are on and just beyond each limit, wherever the grid's cells happen to end.
 test "a match is found at any condition and tolerance" (wanted: [i32; 3], limits: [u8; 3]) {
   value = wanted.map(units => Number.units(units))
@@ -77,6 +91,7 @@ type Event =
   | measure(has_gear: Bool, speed: Level, alpha: Level)
   | take_zero(has_gear: Bool, lift: Level)
   | early_zero(has_gear: Bool)
+  | struck(Event)
 
 type Moments = Int where 0 <= it <= 40
 type Gap = Int where 2 <= it <= 6  // How many readings later the next zero may be.
@@ -103,6 +118,7 @@ fn model_is_done(
     for last in first + 1..events.size {
       if last - first > (if gap is some(most) { Int(most) } else { 72 }) { break }
       match events[last] {
+        :struck(_) => {}
         :early_zero(has_gear) => if has_gear != gear { break }
         :measure(has_gear, actual_speed, actual_alpha) => {
           if has_gear != gear { break }
@@ -138,6 +154,7 @@ fn reading_for(event: Event) -> Reading {
     :measure(has_gear, speed, alpha) => point(name_for(has_gear), tenths(5 * speed), tenths(alpha))
     :take_zero(has_gear, lift) => zero(name_for(has_gear), lift: tenths(lifts[lift]))
     :early_zero(has_gear) => zero(name_for(has_gear), speed: 1)
+    :struck(taken) => reading_for(taken)
   }
 }
 
@@ -159,6 +176,10 @@ fn compare_with_model(events: [Event], wrongs: [Wrong], gap: Gap?) {
     var setup = copy campaign.setup
     setup.minutes.zeros_apart = Minutes(10 * most)
     campaign.replace_setup(setup)
+  }
+
+  for at, event in events {
+    if event is :struck(_) { _ = campaign.strike(minute(10 * at), "tape") }
   }
 
   for wrong in wrongs {
@@ -185,6 +206,7 @@ test "the points that are done match a slow model" (
 // Generated readings seldom make a good run, so this starts from two and disturbs them.
 test "the model agrees on good runs with readings slipped in" (
   extras: List<(Moments, Event)>,
+  strike: Moments?,
   wrong: Wrong?,
   gap: Gap?,
 ) {
@@ -199,5 +221,6 @@ test "the model agrees on good runs with readings slipped in" (
   }
 
   for (at, event) in extras.first_items(3) { events.insert(at % (events.size + 1), event) }
+  if strike is some(at) and at < events.size { events[at] = :struck(events[at]) }
   compare_with_model(events, if wrong is some(only) { [only] } else { [] }, gap)
 }

@@ -3,7 +3,7 @@
 import ./campaign { Campaign }
 import ./misfit { Misfit }
 import ./quantity { Condition, Label, Number }
-import ./reading { Reading, Zero }
+import ./reading { Reading, Strikes, Zero }
 import ./request { Request }
 import ./setup { Channel, Setup, Timing, Tolerance }
 
@@ -13,6 +13,12 @@ pub spec fn is_within(a: Number, b: Number, limit: Number) -> Bool {
 
 pub spec fn is_wind_off_zero(reading: Reading, setup: Setup) -> Bool {
   reading.kind is :zero(zero) and is_within(zero.speed, 0, setup.wind_off_speed)
+}
+
+pub spec fn is_struck(reading: Reading, strikes: Strikes) -> Bool { strikes.has(reading.time.at) }
+
+pub spec fn is_usable_zero(reading: Reading, setup: Setup, strikes: Strikes) -> Bool {
+  is_wind_off_zero(reading, setup) and not is_struck(reading, strikes)
 }
 
 pub spec fn is_steady(before: Zero, after: Zero, name: Label, channel: Channel) -> Bool {
@@ -61,18 +67,22 @@ pub spec fn are_near_in_time(before: Reading, after: Reading, timing: Timing) ->
 
 // The readings at `opening` and `closing` are acceptable zeros, near enough in time and with no
 // other between them, and the model was rightly built in one configuration from one to the other.
+// Struck readings play no part.
 pub spec fn is_good_run(
   log: [Reading],
   opening: Int,
   closing: Int,
   setup: Setup,
   misfits: [Misfit],
+  strikes: Strikes,
 ) -> Bool {
   0 <= opening < closing < log.size
-    and is_wind_off_zero(log[opening], setup)
-    and is_wind_off_zero(log[closing], setup)
-    and (every at in opening + 1..closing { not is_wind_off_zero(log[at], setup) })
-    and (every at in opening..closing { log[at].configuration == log[closing].configuration })
+    and is_usable_zero(log[opening], setup, strikes)
+    and is_usable_zero(log[closing], setup, strikes)
+    and (every at in opening + 1..closing { not is_usable_zero(log[at], setup, strikes) })
+    and (every at in opening..closing {
+      is_struck(log[at], strikes) or log[at].configuration == log[closing].configuration
+    })
     and log[opening].kind is :zero(before)
     and log[closing].kind is :zero(after)
     and are_acceptable(before, after, setup)
@@ -85,9 +95,11 @@ pub spec fn is_good_run(
 }
 
 pub spec fn is_in_good_run(campaign: Campaign, at: Int) -> Bool {
-  any opening in 0..at {
+  not is_struck(campaign.log[at], campaign.strikes) and any opening in 0..at {
     any closing in at..campaign.log.size {
-      is_good_run(campaign.log, opening, closing, campaign.setup, campaign.misfits)
+      is_good_run(
+        campaign.log, opening, closing, campaign.setup, campaign.misfits, campaign.strikes,
+      )
     }
   }
 }

@@ -2,14 +2,15 @@
 // points of a run stand or fall together.
 import ./misfit { Misfit }
 import ./quantity { Label, Minutes, Number, duration_of, show }
-import ./reading { Log, Reading, Zero }
-import ./rules { are_acceptable, is_good_run, is_wind_off_zero }
+import ./reading { Log, Reading, Strikes, Zero }
+import ./rules { are_acceptable, is_good_run, is_usable_zero, is_wind_off_zero }
 import ./setup { Setup }
 
 // A good run has the positions in the log of the zeros around it.
 pub type Verdict = good(opening: Size, closing: Size) | spoiled(Fault)
 
 pub type Fault =
+  | struck(reason: Label)
   | no_zero_before
   | no_zero_after
   | model_changed
@@ -20,6 +21,7 @@ pub type Fault =
 
 pub fn Fault.describe(self) -> Text {
   match self {
+    :struck(reason) => "it was struck ({reason})"
     :no_zero_before => "no zero before it"
     :no_zero_after => "no zero after it"
     :model_changed => "the model changed between its zeros"
@@ -44,36 +46,46 @@ pub spec fn is_right(
   log: [Reading],
   setup: Setup,
   misfits: [Misfit],
+  strikes: Strikes,
 ) -> Bool {
   match verdict {
     :good(opening, closing) =>
-      opening < at <= closing and is_good_run(log, opening, closing, setup, misfits)
+      opening < at <= closing and is_good_run(log, opening, closing, setup, misfits, strikes)
     :spoiled(_) => every opening in 0..at {
-      every closing in at..log.size { not is_good_run(log, opening, closing, setup, misfits) }
+      every closing in at..log.size {
+        not is_good_run(log, opening, closing, setup, misfits, strikes)
+      }
     }
   }
 }
 
-spec fn are_right(verdicts: [Verdict], log: [Reading], setup: Setup, misfits: [Misfit]) -> Bool {
-  every at, verdict in verdicts { is_right(verdict, at, log, setup, misfits) }
+spec fn are_right(
+  verdicts: [Verdict],
+  log: [Reading],
+  setup: Setup,
+  misfits: [Misfit],
+  strikes: Strikes,
+) -> Bool {
+  every at, verdict in verdicts { is_right(verdict, at, log, setup, misfits, strikes) }
 }
 
 // Returns, for each reading, the verdict on its run. A zero is part of the run that it closes.
-pub fn judge(log: Log, setup: Setup, misfits: [Misfit]) -> List<Verdict> {
-  claim are_right(result, log, setup, misfits) and result.size == log.size
+// Struck readings have no effect on any run.
+pub fn judge(log: Log, setup: Setup, misfits: [Misfit], strikes: Strikes) -> List<Verdict> {
+  claim are_right(result, log, setup, misfits, strikes) and result.size == log.size
 
   var verdicts = List<Verdict>(), last_zero: Size? = none
   for at, reading in log {
     invariant match last_zero {
-      some(zero) => verdicts.size == zero + 1 and is_wind_off_zero(log[zero], setup)
+      some(zero) => verdicts.size == zero + 1 and is_usable_zero(log[zero], setup, strikes)
       none => verdicts.size == 0
     }
 
-    invariant every later in verdicts.size..at { not is_wind_off_zero(log[later], setup) }
+    invariant every later in verdicts.size..at { not is_usable_zero(log[later], setup, strikes) }
 
-    if not is_zero(reading, setup) { continue }
+    if not is_zero(reading, setup) or strikes.has(reading.time.at) { continue }
     verdict: Verdict = if last_zero is some(opening) {
-      judge_run(log, opening, at, setup, misfits)
+      judge_run(log, opening, at, setup, misfits, strikes)
     } else {
       :spoiled(:no_zero_before)
     }
@@ -89,11 +101,19 @@ pub fn judge(log: Log, setup: Setup, misfits: [Misfit]) -> List<Verdict> {
   verdicts
 }
 
-fn judge_run(log: Log, opening: Size, closing: Size, setup: Setup, misfits: [Misfit]) -> Verdict {
+fn judge_run(
+  log: Log,
+  opening: Size,
+  closing: Size,
+  setup: Setup,
+  misfits: [Misfit],
+  strikes: Strikes,
+) -> Verdict {
   require opening < closing < log.size
-  proved require is_wind_off_zero(log[opening], setup) and is_wind_off_zero(log[closing], setup)
-  proved require every at in opening + 1..closing { not is_wind_off_zero(log[at], setup) }
-  claim if is_good_run(log, opening, closing, setup, misfits) {
+  proved require is_usable_zero(log[opening], setup, strikes)
+    and is_usable_zero(log[closing], setup, strikes)
+  proved require every at in opening + 1..closing { not is_usable_zero(log[at], setup, strikes) }
+  claim if is_good_run(log, opening, closing, setup, misfits, strikes) {
     result == :good(opening, closing)
   } else {
     result is :spoiled(_)
@@ -101,7 +121,9 @@ fn judge_run(log: Log, opening: Size, closing: Size, setup: Setup, misfits: [Mis
 
   configuration = log[closing].configuration
   for at in opening..closing {
-    if log[at].configuration != configuration { return :spoiled(:model_changed) }
+    if log[at].configuration != configuration and not strikes.has(log[at].time.at) {
+      return :spoiled(:model_changed)
+    }
   }
 
   // Even a misfit that misses the points means that the model changed between their zeros.

@@ -5,10 +5,12 @@ fn verdicts(
   readings: [Reading],
   misfits: [Misfit] = [],
   setup: Setup = sample_setup(),
+  struck: [Int] = [],
 ) -> List<Text> {
   log = log_of(readings)
+  strikes: Strikes = Map.of(struck, at => (log[at].time.at, Label("tape")))
   var words = List<Text>()
-  for at, verdict in judge(log, setup, misfits) {
+  for at, verdict in judge(log, setup, misfits, strikes) {
     if log[at].kind is not :point(_) { continue }
     words.push(match verdict {
       :good(opening, closing) => "{opening} to {closing}"
@@ -50,6 +52,20 @@ test "zeros don't vouch across a model change, even one that's undone" {
   expect verdicts([zero("landing"), point(), zero()]) == [changed]
   expect verdicts([zero(), point(), zero("landing"), zero()]) == [changed]
   expect verdicts([zero(), point(), point("landing"), zero()]) == [changed, changed]
+}
+
+test "a struck zero gives way to the next nearest, which has to pass in its turn" {
+  runs = [zero(), point(), zero(lift: 2), point(), zero(), zero(lift: 1), zero("landing")]
+  expect verdicts(runs, struck: [2]) == ["0 to 4", "0 to 4"]
+  expect verdicts(runs, struck: [4, 2])[0] == "the lift zero drifted by 1"
+  expect verdicts(runs, struck: [2, 4, 5])[0] == "the model changed between its zeros"
+  expect verdicts(runs, struck: [2, 4, 5, 6])[0] == "no zero after it"
+  expect verdicts(runs, struck: [0])[0] == "no zero before it"
+}
+
+test "a struck reading doesn't show a model change" {
+  stray = each(point("landing"), zero("landing"), zero("landing", speed: 1))
+  expect verdicts([zero(), point(), stray, zero()], struck: [2])[0] == "0 to 3"
 }
 
 fn loose(from: Int, to: Int, part: Label? = none) -> Misfit {
