@@ -64,14 +64,16 @@ spec fn is_still_built(reading: Reading, campaign: Campaign) -> Bool {
 
 // A wrong guess would leave a changeover out of the plan, so this fails if there's any doubt.
 pub fn Start.of_last_reading(campaign: Campaign) -> Start {
-  claim succeeds == (campaign.log.last() is some(latest) and is_still_built(latest, campaign))
+  spec unstruck = campaign.log.filter(reading => not rules.is_struck(reading, campaign.strikes))
+  claim succeeds == (unstruck.last() is some(latest) and is_still_built(latest, campaign))
   claim if succeeds {
-    campaign.log.last() is some(latest)
+    unstruck.last() is some(latest)
       and campaign.setup.configurations.get(latest.configuration) == result.parts
   }
 
   advice = "so say what's on the model with --fitted or --parts"
-  last = campaign.log.last() else fail problem("there are no readings yet, {advice}")
+  last = campaign.log.last_where(reading => not campaign.strikes.has(reading.time.at))
+    else fail problem("there are no readings yet, {advice}")
   for misfit in campaign.misfits {
     // A later misfit of any part shows that the model has been worked on since.
     is_later = not misfit.is_withdrawn and misfit.from.at > last.time.at

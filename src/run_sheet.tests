@@ -3,10 +3,12 @@
 import time
 import ./forecast
 import ./log_time { LogTime }
+import ./misfit { Misfit }
+import ./problem { Problem }
 import ./quantity { Condition, Number, Value }
 import ./reading
 import ./request { Priority, Request }
-import ./samples { point, sample_setup, zero }
+import ./samples { minute, point, sample_setup, zero }
 import ./setup { Part, Timing }
 
 const part_names: List<Label> = ["flap", "gear", "tail fin"]
@@ -371,4 +373,25 @@ test "a crew that works the booked shifts does just what the forecast says" (
 
   expect progress.statuses(campaign).map(status => status is :done(_))
     == campaign.requests.map(request => not left_out.has(request.id))
+}
+
+test "the model starts as it was at the last reading that isn't struck" {
+  var campaign = samples.campaign_of([], [zero(), point("landing"), zero("takeoff")])
+  _ = campaign.strike(minute(20), "leaned on")
+  expect Start.of_last_reading(campaign).description == "landing, as it was at {minute(10)}"
+
+  // Nor does a struck reading show that the model was put right.
+  _ = campaign.record_misfit(Misfit {
+    from: minute(12),
+    to: minute(15),
+    part: none,
+    reason: "loose",
+  })
+
+  expect Start.of_last_reading(campaign) fails Problem { message }
+    and message.starts_with("there's no reading since a part was wrongly fitted")
+
+  for at in [0, 10] { _ = campaign.strike(minute(at), "leaned on") }
+  expect Start.of_last_reading(campaign) fails Problem { message }
+    and message.starts_with("there are no readings yet")
 }
