@@ -29,6 +29,8 @@ type Command =
   | load(shift: Label, file: cli.File, Load)  // add a shift's readings from a CSV file
   | misfit(Period)  // reopen the points that were measured with a part wrongly fitted
   | withdraw(misfit: Int)  // take back a misfit, by its number
+  | strike(time: LogTime, Strike)  // strike out the one reading that was taken at a time
+  | unstrike(time: LogTime)  // take back a strike
   | waive(points: Ids, Waiver)  // give up points, so that they aren't planned
   | unwaive(points: Ids)  // ask for waived points again
   | status  // count each configuration's points
@@ -49,6 +51,10 @@ data Period {
 }
   where from.at <= to.at, "--to is before --from",
     part is not none or not spare_others, "--spare-others needs --part"
+
+data Strike {
+  reason: Label,  // what was wrong with it
+}
 
 type Ids = List<Label> where it.size > 0
 
@@ -96,6 +102,7 @@ Booked is FromText {
 Options is cli.Cli { campaign as "-c --campaign FILE", command as "COMMAND" }
 Load is cli.Cli
 Period is cli.Cli { from as "--from TIME", to as "--to TIME" }
+Strike is cli.Cli
 Waiver is cli.Cli
 Listing is cli.Cli { only as "--only" }
 
@@ -162,6 +169,20 @@ fn withdraw_misfit(path: Path, number: Int) -> Text {
   })
 }
 
+fn strike(path: Path, time: LogTime, reason: Label) -> Text {
+  store.change(path, (edit campaign) => {
+    at = campaign.strike(time, reason)
+    report.strike(campaign.log[at], reason)
+  })
+}
+
+fn unstrike(path: Path, time: LogTime) -> Text {
+  store.change(path, (edit campaign) => {
+    campaign.unstrike(time)
+    ""
+  })
+}
+
 fn waive(path: Path, ids: [Label], reason: Label) -> Text {
   store.change(path, (edit campaign) => {
     campaign.waive(ids, reason)
@@ -211,6 +232,8 @@ fn run(options: Options) -> Text {
     :load(shift, file, load) => load_shift(path, shift, file, load.replace)
     :misfit(period) => record_misfit(path, period)
     :withdraw(number) => withdraw_misfit(path, number)
+    :strike(time, given) => strike(path, time, given.reason)
+    :unstrike(time) => unstrike(path, time)
     :waive(ids, waiver) => waive(path, ids, waiver.reason)
     :unwaive(ids) => unwaive(path, ids)
     :status => report.status(store.read(path))

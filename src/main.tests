@@ -842,6 +842,167 @@ test "the forecast is refused where a booked plan is" with scenarios {
   })
 }
 
+// C1 is measured twice, and the zero at 09:45 spoils T1 and T2.
+const bad_zero_csv = log_header + """
+  2027-01-04T08:00:00-05:00,zero,cruise,0,,,0.1,0
+  2027-01-04T08:09:00-05:00,point,cruise,40,0,0,,
+  2027-01-04T08:11:00-05:00,point,cruise,40,4,0,,
+  2027-01-04T08:13:00-05:00,point,cruise,40,8,0,,
+  2027-01-04T08:15:00-05:00,point,cruise,40,0,0,,
+  2027-01-04T08:20:00-05:00,zero,cruise,0,,,0.2,0
+  2027-01-04T09:30:00-05:00,zero,takeoff,0,,,0,0
+  2027-01-04T09:39:00-05:00,point,takeoff,40,0,0,,
+  2027-01-04T09:45:00-05:00,zero,takeoff,0,,,2,0
+  2027-01-04T09:54:00-05:00,point,takeoff,40,4,0,,
+  2027-01-04T10:00:00-05:00,zero,takeoff,0,,,0.1,0
+  2027-01-04T10:09:00-05:00,point,takeoff,40,8,0,,
+  2027-01-04T10:15:00-05:00,zero,takeoff,0,,,0.2,0
+
+  """
+
+// Runs a test with that log loaded, in a campaign as it was saved before there were strikes.
+fn after_bad_zero(scene: fn()) {
+  with_files(() => {
+    write_file(
+      "points.csv",
+      """
+        id,configuration,speed,alpha,beta
+        C1,cruise,40,0,0
+        C2,cruise,40,4,0
+        C3,cruise,40,8,0
+        T1,takeoff,40,0,0
+        T2,takeoff,40,4,0
+        T3,takeoff,40,8,0
+        """,
+    )
+
+    write_file("monday.csv", bad_zero_csv)
+    for command in ["setup setup.json", "request points.csv", "load monday monday.csv"] {
+      _ = output_of(command)
+    }
+
+    saved = read_file("campaign.json") else panic("the test has a campaign")
+    expect saved.contains(`,"strikes":[]`)
+    write_file("campaign.json", saved.replace(`,"strikes":[]`, ""))
+    scene()
+  })
+}
+
+test "points and zeros can be struck out, and a strike taken back" with scenarios {
+  after_bad_zero(() => {
+    write_file("corrected.csv", bad_zero_csv.replace("takeoff,0,,,0.2", "takeoff,0,,,0.3"))
+    expect output_of("strike 2027-01-04T13:11:00+00:00 --reason 'tape lifted'") == """
+      Struck the point at 2027-01-04T08:11:00-05:00 in monday (tape lifted).
+      Reopened C2: measured 2027-01-04T08:11:00-05:00 in monday, but it was struck (tape lifted).
+      Points: 3 done, 3 remaining, 0 waived.
+
+      """
+    expect output_of("strike 2027-01-04T09:45:00-05:00 --reason 'leaned on'") == """
+      Struck the zero at 2027-01-04T09:45:00-05:00 in monday (leaned on).
+      Points: 5 done, 1 remaining, 0 waived.
+
+      """
+    expect output_of("strike 2027-01-04T08:09:00-05:00 --reason 'flow unsettled'") == """
+      Struck the point at 2027-01-04T08:09:00-05:00 in monday (flow unsettled).
+      Points: 5 done, 1 remaining, 0 waived.
+
+      """
+    expect output_of("load monday corrected.csv --replace") == """
+      Shift monday has 13 readings.
+      time                       configuration  speed  alpha  beta  not counted because
+      2027-01-04T08:09:00-05:00  cruise            40      0     0  it was struck (flow unsettled)
+      2027-01-04T08:11:00-05:00  cruise            40      4     0  it was struck (tape lifted)
+      Points: 5 done, 1 remaining, 0 waived.
+
+      """
+    expect_refusal(
+      "strike 2027-01-04T08:12:00-05:00 --reason 'tape lifted'",
+      "there's no reading at 2027-01-04T08:12:00-05:00",
+    )
+    expect output_of("status") == """
+      configuration  requested  done  remaining  waived
+      cruise                 3     2          1       0
+      takeoff                3     3          0       0
+      landing                0     0          0       0
+      gear-down              0     0          0       0
+      total                  6     5          1       0
+      Struck the point at 2027-01-04T08:09:00-05:00 in monday (flow unsettled).
+      Struck the point at 2027-01-04T08:11:00-05:00 in monday (tape lifted).
+      Struck the zero at 2027-01-04T09:45:00-05:00 in monday (leaned on).
+
+      """
+    expect output_of("strike 2027-01-04T08:00:00-05:00 --reason 'balance cold'") == """
+      Struck the zero at 2027-01-04T08:00:00-05:00 in monday (balance cold).
+      Reopened C1: measured 2027-01-04T08:15:00-05:00 in monday, but no zero before it.
+      Reopened C3: measured 2027-01-04T08:13:00-05:00 in monday, but no zero before it.
+      Points: 3 done, 3 remaining, 0 waived.
+
+      """
+    expect output_of("unstrike 2027-01-04T09:45:00-05:00") == """
+      Reopened T1: measured 2027-01-04T09:39:00-05:00 in monday, but the lift zero drifted by 2.
+      Reopened T2: measured 2027-01-04T09:54:00-05:00 in monday, but the lift zero drifted by -1.9.
+      Points: 1 done, 5 remaining, 0 waived.
+
+      """
+  })
+}
+
+test "striking a reading again changes just the reason" with scenarios {
+  after_bad_zero(() => {
+    _ = output_of("misfit {all_monday} --reason loose")
+    status = output_of("status")
+    list = output_of("list")
+    _ = output_of("strike 2027-01-04T08:11:00-05:00 --reason tape")
+    line = "Struck the point at 2027-01-04T08:11:00-05:00 in monday (gust).\n"
+    expect output_of("strike 2027-01-04T13:11:00Z --reason gust")
+      == line + "Points: 3 done, 3 remaining, 0 waived.\n"
+    expect output_of("status").ends_with("(loose).\n" + line)
+    expect output_of("list").contains("08:11:00-05:00 in monday, but it was struck (gust)\n")
+
+    expect output_of("unstrike 2027-01-04T14:11:00+01:00")
+      == "Points: 4 done, 2 remaining, 0 waived.\n"
+    expect (output_of("status"), output_of("list")) == (status, list)
+  })
+}
+
+test "a strike belongs to its time, whichever reading has it" with scenarios {
+  after_bad_zero(() => {
+    time = "2027-01-04T08:11:00-05:00"
+    _ = output_of("strike {time} --reason tape")
+    write_file("empty.csv", log_header)
+    _ = output_of("load monday empty.csv --replace")
+    expect not output_of("status").contains("Struck")
+    expect_refusal("strike {time} --reason gust", "there's no reading at {time}")
+
+    write_file("other.csv", log_header + "2027-01-04T13:11:00Z,zero,landing,0,,,0,0\n")
+    expect output_of("load other other.csv")
+      == "Shift other has 1 reading.\nPoints: 0 done, 6 remaining, 0 waived.\n"
+    expect output_of("status")
+      .ends_with("Struck the zero at 2027-01-04T13:11:00Z in other (tape).\n")
+
+    _ = output_of("load other empty.csv --replace")
+    expect output_of("unstrike {time}") == "Points: 0 done, 6 remaining, 0 waived.\n"
+    expect_refusal("unstrike {time}", "there's no strike at {time}")
+    expect output_of("load monday monday.csv").ends_with("Points: 4 done, 2 remaining, 0 waived.\n")
+  })
+}
+
+test "a misfit's count of readings includes struck ones" with scenarios {
+  after_bad_zero(() => {
+    _ = output_of("strike 2027-01-04T08:11:00-05:00 --reason tape")
+    expect output_of("misfit {morning} --reason loose").contains("for 5 readings")
+  })
+}
+
+test "a strike needs a time with its offset, and a reason" with scenarios {
+  after_bad_zero(() => {
+    expect complaint_of("strike 2027-01-04T08:11:00 --reason tape").contains("with its offset")
+    expect complaint_of("unstrike 08:11").contains("with its offset")
+    expect complaint_of("strike 2027-01-04T08:11:00-05:00").contains("--reason is needed")
+    expect complaint_of("strike 2027-01-04T08:11:00-05:00 --reason ' '").contains("not blank")
+  })
+}
+
 // Every command that saves, and one that reads.
 table Use  | arguments: Str {
   setup    | "setup tight.json"
@@ -849,6 +1010,8 @@ table Use  | arguments: Str {
   load     | "load tuesday tuesday.csv"
   misfit   | "misfit --from 2025-03-03T13:00:00Z --to 2025-03-03T14:00:00Z --reason loose"
   withdraw | "withdraw 1"
+  strike   | "strike 2025-03-03T08:09:00-05:00 --reason tape"
+  unstrike | "unstrike 2025-03-03T08:11:00-05:00"
   waive    | "waive G1 L3 --reason buffet"
   unwaive  | "unwaive G2"
   plan     | "plan --minutes 480"
@@ -861,6 +1024,7 @@ fn mid_campaign(scene: fn()) {
     write_file("more.csv", priority_header + "C5,cruise,80,0,0,\nG1,gear-down,40,0,0,2\n")
     write_file("tuesday.csv", monday_csv.replace("03-03", "03-04").replace("1.3,", "0.5,"))
     _ = output_of("misfit --from 2025-03-03T14:35:00Z --to 2025-03-03T14:40:00Z --reason bent")
+    _ = output_of("strike 2025-03-03T08:11:00-05:00 --reason gust")
     _ = output_of("waive G2 --reason optional")
     scene()
   })

@@ -3,10 +3,11 @@ import unicode
 import ./campaign { Campaign }
 import ./progress { Measurement, State, Status }
 import ./quantity { Condition, Label, show }
+import ./reading { Reading }
 import ./request { Priority }
 import ./validity
 
-// Counts the points of each configuration, and lists the misfits.
+// Counts the points of each configuration, and lists the misfits and the struck readings.
 pub fn status(campaign: Campaign) -> Text {
   var states = Map<Label, List<State>>()
   for name, _ in campaign.setup.configurations { states[name] = [] }
@@ -24,7 +25,16 @@ pub fn status(campaign: Campaign) -> Text {
     if not recorded.is_withdrawn { text += misfit(campaign, at + 1) }
   }
 
+  for reading in campaign.log {
+    if campaign.strikes.get(reading.time.at) is some(reason) { text += strike(reading, reason) }
+  }
+
   text
+}
+
+pub fn strike(reading: Reading, reason: Label) -> Text {
+  kind = if reading.kind is :zero(_) { "zero" } else { "point" }
+  "Struck the {kind} at {reading.time} in {reading.shift} ({reason}).\n"
 }
 
 // The count of readings helps to show a mistake in the times or the part.
