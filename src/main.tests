@@ -1065,6 +1065,13 @@ test "a damaged file is read or refused, and never crashes a command" (position:
 type Slot = Int where 0 <= it <= 2
 type Run = good | drifted | off_target | empty
 
+// The readings of a run.
+table Taken | minute: Int {
+  opening   | 10
+  point     | 20
+  closing   | 30
+}
+
 table Blame | options: Str {
   model     | ""
   flap      | " --part flap-20"
@@ -1076,6 +1083,8 @@ type Action =
   | load(Slot, Run)
   | misfit(Slot, Blame)
   | withdraw(Slot)
+  | strike(Slot, Taken)
+  | unstrike(Slot, Taken)
   | waive(Slot)
   | unwaive(Slot)
   | allow_drift(Bool)
@@ -1087,6 +1096,7 @@ type Model {
   requested: List<Slot> = [],
   runs: [Run; 3] = [:empty, :empty, :empty],
   misfits: List<ModelMisfit> = [],
+  struck: Set<(Slot, Taken)> = Set(),
   is_waived: [Bool; 3] = [false; 3],
   allows_drift: Bool = false,
 }
@@ -1100,7 +1110,8 @@ fn Model.state(self, slot: Slot) -> Text {
       and not each.is_withdrawn
       and (slot > 0 or each.blame is not :flap_only)
   )
-  if is_good and not is_spoiled {
+  is_struck = Taken.all.any(taken => @struck.has((slot, taken)))
+  if is_good and not is_spoiled and not is_struck {
     "done"
   } else if @is_waived[slot] {
     "waived"
@@ -1118,6 +1129,14 @@ fn Model.apply(edit self, action: Action) -> Bool {
     :withdraw(at) => {
       if at >= @misfits.size { return false }
       @misfits[at].is_withdrawn = true
+    }
+    :strike(slot, taken) => {
+      if @runs[slot] is :empty { return false }
+      @struck.add((slot, taken))
+    }
+    :unstrike(slot, taken) => {
+      if not @struck.has((slot, taken)) { return false }
+      @struck.swap_remove((slot, taken))
     }
     :waive(slot) => {
       if not @requested.has(slot) { return false }
@@ -1140,6 +1159,8 @@ fn shift_csv(slot: Slot, run: Run) -> Text {
     + "{row.replace("MM", "30")},zero,0,,,{if run is :drifted { 1 } else { 0 }},0\n"
 }
 
+fn time_of(slot: Slot, taken: Taken) -> Text { "2025-03-03T0{slot}:{taken.minute}:00Z" }
+
 // Writes any file that the action needs, and returns its command.
 fn prepare(action: Action) -> Text {
   match action {
@@ -1156,6 +1177,8 @@ fn prepare(action: Action) -> Text {
       "misfit {period} --reason bent{blame.options}"
     }
     :withdraw(at) => "withdraw {at + 1}"
+    :strike(slot, taken) => "strike {time_of(slot, taken)} --reason tape"
+    :unstrike(slot, taken) => "unstrike {time_of(slot, taken)}"
     :waive(slot) => "waive P{slot} --reason optional"
     :unwaive(slot) => "unwaive P{slot}"
     :allow_drift(is_allowed) => {
@@ -1185,6 +1208,16 @@ fn Model.check_reports(self) {
   }
 
   expect rows[5] == @status_row("total", @requested)
+  var strikes = List<Text>()
+  for slot in 0..3 {
+    for taken in Taken.all {
+      if @runs[slot] is :empty or not @struck.has((slot, taken)) { continue }
+      kind = if taken is :point { "point" } else { "zero" }
+      strikes.push("Struck the {kind} at {time_of(slot, taken)} in s{slot} (tape).")
+    }
+  }
+
+  expect rows[6 + @misfits.count(each => not each.is_withdrawn)..] == strikes
   sheet = output_of("plan --minutes 480 --fitted cruise")
   for slot in @requested {
     expect sheet.contains("measure P{slot}:") == (@state(slot) == "remaining")

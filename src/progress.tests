@@ -2,6 +2,7 @@ import ./quantity { Minutes, Number }
 import ./setup { Setup }
 import ./reading { Reading }
 import ./misfit { Misfit }
+import ./run_sheet { Start }
 import ./samples { campaign_of, log_of, minute, point, request, zero }
 
 fn state_after(readings: [Reading]) -> State {
@@ -158,6 +159,20 @@ fn reading_for(event: Event) -> Reading {
   }
 }
 
+// Striking readings leaves the same points done, and the same model, as deleting them from the log.
+fn compare_with_deleting(campaign: Campaign) {
+  var deleted = copy campaign
+  unstruck = campaign.log.filter(reading => not campaign.strikes.has(reading.time.at))
+  deleted.load_shift("day", unstruck, true)
+  expect remaining(campaign) == remaining(deleted)
+  expect starting_model(campaign) == starting_model(deleted)
+}
+
+fn starting_model(campaign: Campaign) -> Text {
+  start = Start.of_last_reading(campaign) catch e { return e.message }
+  start.description
+}
+
 fn compare_with_model(events: [Event], wrongs: [Wrong], gap: Gap?) {
   var requests = List<Request>(), expected = List<State>()
   for gear in [false, true] {
@@ -193,6 +208,7 @@ fn compare_with_model(events: [Event], wrongs: [Wrong], gap: Gap?) {
   }
 
   expect statuses(campaign).map(status => status.state()) == expected
+  compare_with_deleting(campaign)
 }
 
 test "the points that are done match a slow model" (

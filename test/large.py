@@ -75,6 +75,24 @@ expect(
 )
 expect("48000 done, 3200 remaining", "withdraw", "2")
 
+# This is the first point, and then the zero before it.
+expect("47999 done", "strike", "2025-01-01T00:02:00Z", "--reason", "tape")
+expect("47800 done", "strike", "2025-01-01T00:01:00Z", "--reason", "cold")
+expect("47999 done", "unstrike", "2025-01-01T00:01:00Z")
+
+# Striking every reading by a command of its own would take hours.
+with open("campaign.json") as file:
+    campaign = json.load(file)
+
+campaign["strikes"] = [[reading["time"], "tape"] for reading in campaign["log"]]
+with open("struck.json", "w") as file:
+    json.dump(campaign, file)
+
+expect(f"Struck the zero at {clock:%Y-%m-%dT%H:%M:%S}", "status", "-c", "struck.json")
+expect("it was struck (tape)", "load", "all", "log.csv", "--replace", "-c", "struck.json")
+expect("0 done, 51200 remaining", "unstrike", clock.isoformat(), "-c", "struck.json")
+expect("51200 planned, 0 left", "plan", "--minutes", "1000000", "-c", "struck.json")
+
 # Each run in the log takes 201 minutes.
 setup["minutes"]["zeros_apart"] = 200
 with open("setup.json", "w") as file:
