@@ -125,15 +125,18 @@ pub spec fn is_done(campaign: Campaign, request: Request) -> Bool {
 
 // Whatever the rules above say of positions, a measurement that counts has a zero earlier and later
 // by the clock, no further apart than the limit. It wasn't made during a misfit, unless the user
-// asked to spare its configuration.
+// asked to spare its configuration. Neither it nor those zeros are struck.
 pub proof fn bad_data_never_counts(campaign: Campaign, at: Int, request: Request) {
   require satisfies(campaign, at, request)
 
   spec when = campaign.log[at].time.at
+  claim not campaign.strikes.has(when)
   claim any before in campaign.log {
     any after in campaign.log {
       is_zero_of(before, request.configuration)
         and is_zero_of(after, request.configuration)
+        and not campaign.strikes.has(before.time.at)
+        and not campaign.strikes.has(after.time.at)
         and before.time.at < when < after.time.at
         and after.time.at.micros() - before.time.at.micros()
           <= micros_in(allowed_zero_gap(campaign.setup.minutes))

@@ -1,0 +1,133 @@
+// What striking a reading does to the points, and what it can't do. None of this runs.
+import ./campaign { Campaign }
+import ./request { Request }
+import ./rules { is_done, is_good_run, is_in_good_run, is_struck, satisfies }
+
+spec fn has_same_setup_and_misfits(a: Campaign, b: Campaign) -> Bool {
+  identical(a.setup, b.setup) and a.misfits == b.misfits
+}
+
+// `after` is `before` with one more time struck.
+spec fn is_struck_from(after: Campaign, before: Campaign, time: Moment) -> Bool {
+  has_same_setup_and_misfits(after, before)
+    and identical(after.log, before.log)
+    and every moment: Moment {
+      after.strikes.has(moment) == (moment == time or before.strikes.has(moment))
+    }
+}
+
+// Striking a point never reopens a request that another reading satisfies.
+pub proof fn other_readings_still_count(
+  before: Campaign,
+  after: Campaign,
+  struck: Int,
+  other: Int,
+  request: Request,
+) {
+  require 0 <= struck < before.log.size and before.log[struck].kind is :point(_)
+  require is_struck_from(after, before, before.log[struck].time.at)
+  require other != struck and satisfies(before, other, request)
+  claim is_done(after, request)
+
+  prove satisfies(after, other, request)
+}
+
+// `unmade` is the campaign as it would be had the strike at `time` not been made, and `after` is
+// what `unstrike` leaves of `struck`.
+pub proof fn unstriking_leaves_no_trace(
+  unmade: Campaign,
+  struck: Campaign,
+  after: Campaign,
+  time: Moment,
+  request: Request,
+) {
+  require is_struck_from(struck, unmade, time) and not unmade.strikes.has(time)
+  require is_struck_from(struck, after, time) and not after.strikes.has(time)
+  claim is_done(after, request) == is_done(unmade, request)
+}
+
+// `without` lacks the struck reading at `gone`, and has the same strikes on the others.
+spec fn is_deleted_from(without: Campaign, campaign: Campaign, gone: Int) -> Bool {
+  0 <= gone < campaign.log.size
+    and is_struck(campaign.log[gone], campaign.strikes)
+    and has_same_setup_and_misfits(without, campaign)
+    and identical(without.log, campaign.log[..gone] + campaign.log[gone + 1..])
+    and every reading in without.log {
+      is_struck(reading, without.strikes) == is_struck(reading, campaign.strikes)
+    }
+}
+
+// The same points are done as if a struck reading had never been taken.
+pub proof fn struck_is_as_never_taken(
+  campaign: Campaign,
+  without: Campaign,
+  gone: Int,
+  request: Request,
+) {
+  require is_deleted_from(without, campaign, gone)
+  claim is_done(campaign, request) == is_done(without, request)
+
+  prove every at in 0..without.log.size {
+    if satisfies(without, at, request) { satisfies(campaign, restored(at, gone), request) }
+  } by {
+    verdicts_agree(campaign, without, gone, at)
+  }
+
+  prove every at in 0..campaign.log.size {
+    if satisfies(campaign, at, request) { satisfies(without, moved(at, gone), request) }
+  } by {
+    verdicts_agree(campaign, without, gone, moved(at, gone))
+  }
+}
+
+// Where a reading is once the one at `gone` is deleted, and the reverse.
+spec fn moved(at: Int, gone: Int) -> Int {
+  if at < gone { at } else { at - 1 }
+}
+
+spec fn restored(at: Int, gone: Int) -> Int {
+  if at < gone { at } else { at + 1 }
+}
+
+spec fn has_good_run(campaign: Campaign, opening: Int, closing: Int) -> Bool {
+  is_good_run(campaign.log, opening, closing, campaign.setup, campaign.misfits, campaign.strikes)
+}
+
+proof fn verdicts_agree(campaign: Campaign, without: Campaign, gone: Int, at: Int) {
+  require is_deleted_from(without, campaign, gone) and 0 <= at < without.log.size
+  claim is_in_good_run(without, at) == is_in_good_run(campaign, restored(at, gone))
+
+  prove every opening in 0..at {
+    every closing in at..without.log.size {
+      if has_good_run(without, opening, closing) {
+        has_good_run(campaign, restored(opening, gone), restored(closing, gone))
+      }
+    }
+  } by {
+    runs_agree(campaign, without, gone, opening, closing)
+  }
+
+  prove every opening in 0..restored(at, gone) {
+    every closing in restored(at, gone)..campaign.log.size {
+      if has_good_run(campaign, opening, closing) {
+        has_good_run(without, moved(opening, gone), moved(closing, gone))
+      }
+    }
+  } by {
+    runs_agree(campaign, without, gone, moved(opening, gone), moved(closing, gone))
+  }
+}
+
+proof fn runs_agree(campaign: Campaign, without: Campaign, gone: Int, opening: Int, closing: Int) {
+  require is_deleted_from(without, campaign, gone)
+  claim has_good_run(without, opening, closing)
+    == has_good_run(campaign, restored(opening, gone), restored(closing, gone))
+
+  prove every at in 0..without.log.size {
+    identical(without.log[at], campaign.log[restored(at, gone)])
+  }
+
+  prove every at in 0..campaign.log.size {
+    at == gone or identical(campaign.log[at], without.log[moved(at, gone)])
+  }
+}
