@@ -67,12 +67,6 @@ pub proof fn struck_is_as_never_taken(
   require is_deleted_from(without, campaign, gone)
   claim is_done(campaign, request) == is_done(without, request)
 
-  prove every at in 0..without.log.size {
-    if satisfies(without, at, request) { satisfies(campaign, restored(at, gone), request) }
-  } by {
-    verdicts_agree(campaign, without, gone, at)
-  }
-
   prove every at in 0..campaign.log.size {
     if satisfies(campaign, at, request) { satisfies(without, moved(at, gone), request) }
   } by {
@@ -122,12 +116,4 @@ proof fn runs_agree(campaign: Campaign, without: Campaign, gone: Int, opening: I
   require is_deleted_from(without, campaign, gone)
   claim has_good_run(without, opening, closing)
     == has_good_run(campaign, restored(opening, gone), restored(closing, gone))
-
-  prove every at in 0..without.log.size {
-    identical(without.log[at], campaign.log[restored(at, gone)])
-  }
-
-  prove every at in 0..campaign.log.size {
-    at == gone or identical(campaign.log[at], without.log[moved(at, gone)])
-  }
 }
