@@ -39,12 +39,24 @@ The campaign is kept in campaign.json, or the file that `--campaign` names. Ever
 | Add a channel after readings are loaded | Empty every shift as below, run `setup FILE`, and `load` each shift again |
 | Add points, or change their priorities | `request FILE` again |
 | Correct a shift, or empty it with a file that has only a header | `load SHIFT FILE --replace` |
+| Strike out one bad point or zero, or change the reason | `strike TIME --reason TEXT` |
 | Spoil all that was measured in a period | `misfit`. `--part` only records which part was wrong |
 | Spoil only the configurations that are meant to have one bad part | `misfit` with `--part` and `--spare-others`. Don't use this for a part that was left on |
-| Take back a misfit or a waiver | `withdraw NUMBER` or `unwaive ID...` |
+| Take back a misfit, a strike or a waiver | `withdraw NUMBER`, `unstrike TIME` or `unwaive ID...` |
 | Plan when the model isn't as it was at the last reading | `plan` or `forecast` with `--fitted CONFIGURATION`, or `--parts flap-0,gear` |
 
-`plan` and `forecast` need one of those two options before the first reading, and when there's been no reading since a misfit, unless the last reading was taken during it in a configuration that it spares. They change nothing. The exit code is 1 if a command is refused, 2 for a bad command line or a file that can't be used, and 3 if the command worked but its output was lost.
+`plan` and `forecast` need one of those two options before the first reading, and when there's been no reading since a misfit, unless the last reading was taken during it in a configuration that it spares. Struck readings don't count for this. They change nothing. The exit code is 1 if a command is refused, 2 for a bad command line or a file that can't be used, and 3 if the command worked but its output was lost.
+
+## When one reading is bad
+`tunnel strike 2025-03-03T13:11:00Z --reason "tape lifted"` strikes out the reading that was taken at that moment, whatever offset it was logged with. In the campaign above, it prints:
+
+    Struck the point at 2025-03-03T08:11:00-05:00 in monday (tape lifted).
+    Reopened C2: measured 2025-03-03T08:11:00-05:00 in monday, but it was struck (tape lifted).
+    Points: 2 done, 8 remaining, 1 waived.
+
+States and plans are then worked out as though it had never been taken. So a struck point satisfies no request, and a struck zero gives way to the next nearest. Reports show a struck point like any spoiled measurement, with that reason ahead of any other, and counts of readings still include it. `status` ends with the struck readings, in order of time.
+
+A strike belongs to its time. It outlasts `load --replace`, and applies to whichever reading has that time. While none has, `status` doesn't show it, but `unstrike` still takes it back.
 
 ## When the booked time is short
 `plan --minutes` ignores priorities. In its place, `--booked` gives the minutes of every shift that's left, in order. If T1 and T2 have priority 2 in the campaign above, and C4 has 3, then `tunnel forecast --booked 50,80` prints:
@@ -89,16 +101,22 @@ Both are UTF-8, and may have any other columns. Cells are separated by commas, s
 These hold for every input on which the code returns. That it never crashes isn't proved.
 
 **Which points are done.** [src/rules.stet](src/rules.stet) has the exact words.
-- A point is done if and only if a reading in its configuration is within tolerance, and the nearest wind-off zeros on both sides of it are within their limits and at most `zeros_apart` minutes apart by their logged times, with no other configuration logged and no misfit from one to the other. So nothing that was measured during a misfit counts, unless the misfit has `--spare-others` and the configuration isn't meant to have its part.
+- Leaving out the struck readings, a point is done if and only if a reading in its configuration is within tolerance, and the nearest wind-off zeros on both sides of it are within their limits and at most `zeros_apart` minutes apart by their logged times, with no other configuration logged and no misfit from one to the other. So nothing that was measured during a misfit counts, unless the misfit has `--spare-others` and the configuration isn't meant to have its part.
 - Every other requested point is waived if it has a waiver, and otherwise remains.
-- A change that's accepted records just the points, priorities, readings, misfit or waivers that it was given. None drops a requested point, or alters anything but its priority. A reading is lost only if its shift is replaced, a misfit only if it's withdrawn, and a waiver only by `unwaive`. A configuration that has readings keeps its parts. Reading those facts from the files and the command line, accepting every valid change, and printing the reports are only tested.
+- A change that's accepted records just the points, priorities, readings, misfit, strike or waivers that it was given. None drops a requested point, or alters anything but its priority. A reading is lost only if its shift is replaced, a misfit only if it's withdrawn, a strike only by `unstrike`, and a waiver only by `unwaive`. A configuration that has readings keeps its parts. Reading those facts from the files and the command line, accepting every valid change, and printing the reports are only tested.
+
+**Strikes.** [src/strike_outcome.stet](src/strike_outcome.stet) has the exact words, with the claims in [src/campaign.stet](src/campaign.stet) and [src/rules.stet](src/rules.stet).
+- No point is done on the strength of a struck point or zero, and loading a shift changes no strike.
+- The same points are done as if a struck reading were deleted from the log.
+- Striking a point never reopens a request that another reading satisfies.
+- `unstrike` removes just that strike, and every point then stands as it would without it.
 
 **The plan.** [src/plan_rules.stet](src/plan_rules.stet) has the exact words. For a booked shift, the points that remain here are the kept ones that no earlier shift measures.
 - Its changeovers, zeros, speed changes and points add up to no more than the shift's minutes. Each changeover is the time to remove and fit the parts that differ.
 - It measures only points that remain, each once and with the wind at its own speed. Each configuration in it has at least one, starts and ends with a zero, and keeps to `between_zeros` and `zeros_apart`. That it adds no zero unless one of those needs it is only tested.
 - It starts with the fitted configuration if that has points remaining, finishes each configuration before it changes the model, and never comes back to one.
 - It leaves a configuration out only if the time that's spare at its end is too short to build that one and measure a point. So it isn't empty if any point fits. It stops partway through one only if what's spare is less than a zero, a speed change and a point together. That it stops at the very last point that fits is only tested, and zeros placed elsewhere might fit a few more.
-- Each point in it becomes done if its configuration's steps are logged in order with nothing else among them, the points are within tolerance, the zeros are wind-off, all within their limits of each other and each logged during its planned minutes, there's no misfit meanwhile, and the setup's `minutes` haven't changed ([src/plan_outcome.stet](src/plan_outcome.stet)).
+- Each point in it becomes done if its configuration's steps are logged in order with nothing else among them, the points are within tolerance, the zeros are wind-off, all within their limits of each other and each logged during its planned minutes, there's no misfit meanwhile, none of those readings is struck, and the setup's `minutes` haven't changed ([src/plan_outcome.stet](src/plan_outcome.stet)).
 
 **The booked shifts.** The claims in [src/triage.stet](src/triage.stet), [src/booking.stet](src/booking.stet) and [src/forecast.stet](src/forecast.stet) have the exact words.
 - Only remaining points are kept, and they fit. If all those of priorities 1 to N fit, they're all kept. Which others are kept, by the three steps above, is only tested.
@@ -109,7 +127,7 @@ These hold for every input on which the code returns. That it never crashes isn'
 **The sheet.** [src/timetable_rules.stet](src/timetable_rules.stet) has the exact words.
 - Its lines have the plan's steps in order. Each has the minutes for what it says to do, and starts when those above it end. The total is their sum, and fits the shift.
 - Removing and fitting just the parts that the lines name leaves the model in each line's configuration. Turning the lines into text is only tested.
-- The model is taken to start with the parts that `--fitted` or `--parts` names, or else those of the last reading. That reading is trusted if and only if it wasn't taken during a misfit that spoils its configuration, and no misfit of any kind starts after it. Choosing among the three by the options is only tested.
+- The model is taken to start with the parts that `--fitted` or `--parts` names, or else those of the last reading that isn't struck. That reading is trusted if and only if it wasn't taken during a misfit that spoils its configuration, and no misfit of any kind starts after it. Choosing among the three by the options is only tested.
 
 **Files.** No readings are taken from a log that doesn't end with a line break. A command writes only by a single update of the campaign's file, and `status`, `list`, `plan` and `forecast` write nothing. That an update is all or nothing is only tested.
 
@@ -117,8 +135,8 @@ These hold for every input on which the code returns. That it never crashes isn'
 - The sheet's text, its counts of points and its total for changeovers, and the shortest useful shift. A simulated crew reads the printed sheets and works whole campaigns from them, with drawn parts, times, speeds and angles.
 - The forecast's rows and what it lists as left out, which the same crew bears out by working the booked shifts. The kept points are compared with a model that follows the three steps, on drawn campaigns.
 - That each changeover leaves the least rebuilding of those that the shift has time for, and the order of points in each configuration. Beyond 16 configurations, it's only a good order.
-- Reading the files, including a log that's cut at any byte. That a saved campaign reads back exactly, that points that were saved without a priority have 1, and that a misfit that was saved before there was `--spare-others` keeps its meaning.
-- The text of the reports, and which reason they give. After drawn lists of commands, the states, counts and reopened points are compared with a model's.
+- Reading the files, including a log that's cut at any byte. That a saved campaign reads back exactly, that one from before there were strikes still opens, that points that were saved without a priority have 1, and that a misfit that was saved before there was `--spare-others` keeps its meaning.
+- The text of the reports, and which reason they give. After drawn lists of commands, the states, counts, reopened points and `Struck` lines are compared with a model's.
 - That a refusal, a crash or a failing disk leaves the old campaign or the new one, and that two commands at once lose nothing.
 - Size: 51,200 points in up to 256 configurations, whichever speeds and angles they're spread over. Each command takes under a second, unless hundreds of requests are within tolerance of each other, or `--booked` has to leave points out.
 - Size with `--booked`: 2,000 points in 12 configurations, with three priorities and ten shifts, take under two seconds. Measured by hand, 17 configurations take up to about ten seconds, and 51,200 points in 256 take a minute.
