@@ -100,34 +100,47 @@ Both are UTF-8, and may have any other columns. Cells are separated by commas, s
 ## What's proved
 These hold for every input on which the code returns. That it never crashes isn't proved.
 
-**Which points are done.** [src/rules.stet](src/rules.stet) has the exact words.
-- Leaving out the struck readings, a point is done if and only if a reading in its configuration is within tolerance, and the nearest wind-off zeros on both sides of it are within their limits and at most `zeros_apart` minutes apart by their logged times, with no other configuration logged and no misfit from one to the other. So nothing that was measured during a misfit counts, unless the misfit has `--spare-others` and the configuration isn't meant to have its part.
-- Every other requested point is waived if it has a waiver, and otherwise remains.
-- A change that's accepted records just the points, priorities, readings, misfit, strike or waivers that it was given. None drops a requested point, or alters anything but its priority. A reading is lost only if its shift is replaced, a misfit only if it's withdrawn, a strike only by `unstrike`, and a waiver only by `unwaive`. A configuration that has readings keeps its parts. Reading those facts from the files and the command line, accepting every valid change, and printing the reports are only tested.
+They're about what the program works out. Reading the files and the command line, saving the right facts, and what's printed are only tested. That includes printing a plan whenever there is one, and not `No points remain.` or `No point fits`.
 
-**Strikes.** [src/strike_outcome.stet](src/strike_outcome.stet) has the exact words, with the claims in [src/campaign.stet](src/campaign.stet) and [src/rules.stet](src/rules.stet).
-- No point is done on the strength of a struck point or zero, and loading a shift changes no strike.
+**Which points are done.** [src/rules.stet](src/rules.stet) and [src/campaign.stet](src/campaign.stet) have the exact words.
+- A point is done if and only if it has a measurement for which all of these hold, leaving out the struck readings:
+  - It's in the point's configuration, and within tolerance.
+  - The nearest wind-off zeros on both sides of it are within their limits, and were logged at most `zeros_apart` minutes apart.
+  - From one zero to the other, no other configuration is logged and there's no misfit. A misfit with `--spare-others` applies only to the configurations that are meant to have its part.
+- Every other requested point is waived if it has a waiver, and otherwise remains.
+- A change that's accepted records just the points, priorities, readings, misfit, strike or waivers that it was given. That every valid change is accepted is only tested.
+- No change drops a requested point, or alters anything but its priority. A configuration that has readings keeps its parts.
+- A reading is lost only if its shift is replaced, a misfit only if it's withdrawn, a strike only by `unstrike`, and a waiver only by `unwaive`.
+
+**Strikes.** [src/strike_outcome.stet](src/strike_outcome.stet) has the exact words, with the two files above.
+- No point is done on the strength of a struck point or zero, even after its shift is loaded again with the same times. If a corrected log gives the reading another time, it counts again without warning, until you strike the new time.
 - The same points are done as if a struck reading were deleted from the log.
 - Striking a point never reopens a request that another reading satisfies.
 - `unstrike` removes just that strike, and every point then stands as it would without it.
 
-**The plan.** [src/plan_rules.stet](src/plan_rules.stet) has the exact words. For a booked shift, the points that remain here are the kept ones that no earlier shift measures.
+**The plan.** [src/plan_rules.stet](src/plan_rules.stet) has the exact words.
 - Its changeovers, zeros, speed changes and points add up to no more than the shift's minutes. Each changeover is the time to remove and fit the parts that differ.
-- It measures only points that remain, each once and with the wind at its own speed. Each configuration in it has at least one, starts and ends with a zero, and keeps to `between_zeros` and `zeros_apart`. That it adds no zero unless one of those needs it is only tested.
+- It measures only points that remain, each once and with the wind at its own speed.
+- Each configuration in it has at least one point, starts and ends with a zero, and keeps to `between_zeros` and `zeros_apart`. That it has no needless zero is only tested.
 - It starts with the fitted configuration if that has points remaining, finishes each configuration before it changes the model, and never comes back to one.
-- It leaves a configuration out only if the time that's spare at its end is too short to build that one and measure a point. So it isn't empty if any point fits. It stops partway through one only if what's spare is less than a zero, a speed change and a point together. That it stops at the very last point that fits is only tested, and zeros placed elsewhere might fit a few more.
-- Each point in it becomes done if its configuration's steps are logged in order with nothing else among them, the points are within tolerance, the zeros are wind-off, all within their limits of each other and each logged during its planned minutes, there's no misfit meanwhile, none of those readings is struck, and the setup's `minutes` haven't changed ([src/plan_outcome.stet](src/plan_outcome.stet)).
+- It leaves a configuration out only if the shift's spare time is too short to build it and measure a point between two zeros. So it isn't empty if any point fits.
+- It stops partway through a configuration only if the spare time is less than a zero, a speed change and a point together. That it stops at the very last point that fits is only tested, and zeros placed elsewhere might fit a few more.
+- Following it gets its points done ([src/plan_outcome.stet](src/plan_outcome.stet)), as long as, in each configuration:
+  - The steps are logged in order, with nothing else among them, and the points are within tolerance.
+  - The zeros are wind-off and within their limits, any two agree within `drift`, and each is logged during its planned minutes.
+  - There's no misfit meanwhile, none of those readings is struck, and the setup's `minutes` haven't changed.
 
 **The booked shifts.** The claims in [src/triage.stet](src/triage.stet), [src/booking.stet](src/booking.stet) and [src/forecast.stet](src/forecast.stet) have the exact words.
-- Only remaining points are kept, and they fit. If all those of priorities 1 to N fit, they're all kept. Which others are kept, by the three steps above, is only tested.
+- Only remaining points are kept. The forecast's shifts measure each of them exactly once, and no other. The first shift has the same plan as the sheet of `plan --booked`.
+- If the program finds that all the points of priorities 1 to N fit, they're all kept. That it finds so whenever they do fit is only tested, and so is which others are kept by the three steps above.
 - Whatever would be kept if all the points past some priority were waived is still kept.
-- The forecast's shifts measure every kept point exactly once, and no other. The first has the same plan as the sheet of `plan --booked`. Turning them into the forecast's text is only tested.
-- Each shift has the usual plan, from the model as the last one left it. So it fits its minutes with all changeovers and zeros, and following it gets its points done, on the terms above.
+- Each shift has the usual plan for the kept points that no earlier shift measures, from the model as the last one left it. So all that's proved of a plan holds of it.
 
 **The sheet.** [src/timetable_rules.stet](src/timetable_rules.stet) has the exact words.
 - Its lines have the plan's steps in order. Each has the minutes for what it says to do, and starts when those above it end. The total is their sum, and fits the shift.
-- Removing and fitting just the parts that the lines name leaves the model in each line's configuration. Turning the lines into text is only tested.
-- The model is taken to start with the parts that `--fitted` or `--parts` names, or else those of the last reading that isn't struck. That reading is trusted if and only if it wasn't taken during a misfit that spoils its configuration, and no misfit of any kind starts after it. Choosing among the three by the options is only tested.
+- Removing and fitting just the parts that the lines name leaves the model in each line's configuration.
+- The model is taken to start with the parts that `--fitted` or `--parts` names, or else those of the last reading that isn't struck. Choosing among the three by the options is only tested.
+- That last reading is trusted unless a misfit starts after it, or it was taken during one that spoils its configuration.
 
 **Files.** No readings are taken from a log that doesn't end with a line break. A command writes only by a single update of the campaign's file, and `status`, `list`, `plan` and `forecast` write nothing. That an update is all or nothing is only tested.
 
@@ -138,8 +151,8 @@ These hold for every input on which the code returns. That it never crashes isn'
 - Reading the files, including a log that's cut at any byte. That a saved campaign reads back exactly, that one from before there were strikes still opens, that points that were saved without a priority have 1, and that a misfit that was saved before there was `--spare-others` keeps its meaning.
 - The text of the reports, and which reason they give. After drawn lists of commands, the states, counts, reopened points and `Struck` lines are compared with a model's.
 - That a refusal, a crash or a failing disk leaves the old campaign or the new one, and that two commands at once lose nothing.
-- Size: 51,200 points in up to 256 configurations, whichever speeds and angles they're spread over. Each command takes under a second, unless hundreds of requests are within tolerance of each other, or `--booked` has to leave points out.
-- Size with `--booked`: 2,000 points in 12 configurations, with three priorities and ten shifts, take under two seconds. Measured by hand, 17 configurations take up to about ten seconds, and 51,200 points in 256 take a minute.
+- Size: 51,200 points in up to 256 configurations, whichever speeds and angles they're spread over. Each command takes under a second, unless hundreds of requests are within tolerance of each other, or it has `--booked`.
+- Size with `--booked`: 2,000 points in 12 configurations, with three priorities and ten shifts, take under two seconds. Measured by hand, 17 configurations take up to about ten seconds, and 17 to 64 take up to half a minute with more priorities or shifts. 51,200 points in 256 take a minute, or about ten seconds if they all fit in 300 shifts.
 
 ## What's checked as it runs
 The proofs rely on these, which are checked each time a campaign is read or saved:
