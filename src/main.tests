@@ -1003,6 +1003,75 @@ test "a strike needs a time with its offset, and a reason" with scenarios {
   })
 }
 
+// Runs a test with two points of cruise and one of takeoff requested, and these shifts loaded.
+fn after_shifts(shifts: [(Str, Str)], scene: fn()) {
+  with_files(() => {
+    write_file(
+      "points.csv",
+      "id,configuration,speed,alpha,beta\nC1,cruise,40,0,0\nC2,cruise,40,4,0\nT1,takeoff,40,0,0\n",
+    )
+
+    _ = output_of("setup setup.json")
+    _ = output_of("request points.csv")
+    for (name, rows) in shifts {
+      write_file("log.csv", log_header + rows)
+      _ = output_of("load {name} log.csv")
+    }
+
+    scene()
+  })
+}
+
+// The flaps are changed twice between C1's zeros, and once more at the end.
+const rebuilt_rows = """
+  2027-01-04T08:00:00-05:00,zero,cruise,0,,,0,0
+  2027-01-04T08:09:00-05:00,point,cruise,40,0,0,,
+  2027-01-04T09:30:00-05:00,zero,takeoff,0,,,0,0
+  2027-01-04T10:40:00-05:00,zero,cruise,0,,,0,0
+  2027-01-04T10:49:00-05:00,point,cruise,40,4,0,,
+  2027-01-04T10:55:00-05:00,zero,cruise,0,,,0,0
+  2027-01-04T12:00:00-05:00,zero,takeoff,0,,,3,0
+
+  """
+
+test "striking a zero doesn't hide that the model was rebuilt" with scenarios {
+  after_shifts([("monday", rebuilt_rows)], () => {
+    expect output_of("strike 2027-01-04T09:30:00-05:00 --reason 'balance cold'") == """
+      Struck the zero at 2027-01-04T09:30:00-05:00 in monday (balance cold).
+      Points: 1 done, 2 remaining, 0 waived.
+
+      """
+    expect output_of("list").contains("in monday, but the model changed between its zeros\n")
+  })
+}
+
+test "a plan and a forecast start from the last reading, though it's struck" with scenarios {
+  after_shifts([("monday", rebuilt_rows)], () => {
+    _ = output_of("strike 2027-01-04T12:00:00-05:00 --reason 'leaned on'")
+    _ = output_of("strike 2027-01-04T09:30:00-05:00 --reason 'balance cold'")
+    expect output_of("plan --minutes 50") == """
+      The model starts with takeoff, as it was at 2027-01-04T12:00:00-05:00.
+      start  minutes  configuration  step
+        0.0      5.0  takeoff        zero, wind off
+        5.0      3.0  takeoff        set speed 40
+        8.0      1.5  takeoff        measure T1: alpha 0, beta 0
+        9.5      5.0  takeoff        zero, wind off
+      This takes 14.5 of 50.0 minutes, with 0.0 in changeovers.
+      Points: 1 planned, 1 left for later shifts.
+
+      """
+    expect output_of("forecast --booked 50,80") == """
+      The model starts with takeoff, as it was at 2027-01-04T12:00:00-05:00.
+      shift  minutes  used  points  configurations
+          1     50.0  14.5       1  takeoff
+          2     80.0  74.5       1  cruise
+      priority  remaining  kept  left out
+             1          2     2         0
+
+      """
+  })
+}
+
 // Every command that saves, and one that reads.
 table Use  | arguments: Str {
   setup    | "setup tight.json"
