@@ -94,6 +94,13 @@ type Event =
   | early_zero(has_gear: Bool)
   | struck(Event)
 
+fn Event.has_gear(self) -> Bool {
+  match self {
+    :measure(has_gear, _, _) | :take_zero(has_gear, _) | :early_zero(has_gear) => has_gear
+    :struck(taken) => taken.has_gear()
+  }
+}
+
 type Moments = Int where 0 <= it <= 40
 type Gap = Int where 2 <= it <= 6  // How many readings later the next zero may be.
 type Blame = model | gear | gear_only
@@ -119,7 +126,7 @@ fn model_is_done(
     for last in first + 1..events.size {
       if last - first > (if gap is some(most) { Int(most) } else { 72 }) { break }
       match events[last] {
-        :struck(_) => {}
+        :struck(taken) => if taken.has_gear() != gear { break }
         :early_zero(has_gear) => if has_gear != gear { break }
         :measure(has_gear, actual_speed, actual_alpha) => {
           if has_gear != gear { break }
@@ -159,13 +166,21 @@ fn reading_for(event: Event) -> Reading {
   }
 }
 
-// Striking readings leaves the same points done, and the same model, as deleting them from the log.
-fn compare_with_deleting(campaign: Campaign) {
-  var deleted = copy campaign
-  unstruck = campaign.log.filter(reading => not campaign.strikes.has(reading.time.at))
-  deleted.load_shift("day", unstruck, true)
-  expect remaining(campaign) == remaining(deleted)
-  expect starting_model(campaign) == starting_model(deleted)
+// A struck reading shows the model and nothing else, just as a zero with the wind on does.
+fn compare_with_wind_on(campaign: Campaign) {
+  var unstruck = copy campaign
+  for reading in campaign.log {
+    if campaign.strikes.has(reading.time.at) { unstruck.unstrike(reading.time) }
+  }
+
+  expect starting_model(campaign) == starting_model(unstruck)
+  readings = campaign.log.map(reading => {
+    is_struck = campaign.strikes.has(reading.time.at)
+    Reading { ..reading, kind: if is_struck { zero(speed: 1).kind } else { reading.kind } }
+  })
+
+  unstruck.load_shift("day", readings, true)
+  expect remaining(campaign) == remaining(unstruck)
 }
 
 fn starting_model(campaign: Campaign) -> Text {
@@ -208,7 +223,7 @@ fn compare_with_model(events: [Event], wrongs: [Wrong], gap: Gap?) {
   }
 
   expect statuses(campaign).map(status => status.state()) == expected
-  compare_with_deleting(campaign)
+  compare_with_wind_on(campaign)
 }
 
 test "the points that are done match a slow model" (

@@ -67,7 +67,7 @@ pub spec fn are_near_in_time(before: Reading, after: Reading, timing: Timing) ->
 
 // The readings at `opening` and `closing` are acceptable zeros, near enough in time and with no
 // other between them, and the model was rightly built in one configuration from one to the other.
-// Struck readings play no part.
+// A struck reading isn't a zero, but still shows what was on the model.
 pub spec fn is_good_run(
   log: [Reading],
   opening: Int,
@@ -80,9 +80,7 @@ pub spec fn is_good_run(
     and is_usable_zero(log[opening], setup, strikes)
     and is_usable_zero(log[closing], setup, strikes)
     and (every at in opening + 1..closing { not is_usable_zero(log[at], setup, strikes) })
-    and (every at in opening..closing {
-      is_struck(log[at], strikes) or log[at].configuration == log[closing].configuration
-    })
+    and (every at in opening..closing { log[at].configuration == log[closing].configuration })
     and log[opening].kind is :zero(before)
     and log[closing].kind is :zero(after)
     and are_acceptable(before, after, setup)
@@ -124,8 +122,9 @@ pub spec fn is_done(campaign: Campaign, request: Request) -> Bool {
 }
 
 // Whatever the rules above say of positions, a measurement that counts has a zero earlier and later
-// by the clock, no further apart than the limit. It wasn't made during a misfit, unless the user
-// asked to spare its configuration. Neither it nor those zeros are struck.
+// by the clock, no further apart than the limit. No other configuration was logged between them,
+// whatever is struck. It wasn't made during a misfit, unless the user asked to spare its
+// configuration. Neither it nor those zeros are struck.
 pub proof fn bad_data_never_counts(campaign: Campaign, at: Int, request: Request) {
   require satisfies(campaign, at, request)
 
@@ -140,6 +139,11 @@ pub proof fn bad_data_never_counts(campaign: Campaign, at: Int, request: Request
         and before.time.at < when < after.time.at
         and after.time.at.micros() - before.time.at.micros()
           <= micros_in(allowed_zero_gap(campaign.setup.minutes))
+        and every reading in campaign.log {
+          if before.time.at <= reading.time.at <= after.time.at {
+            reading.configuration == request.configuration
+          }
+        }
     }
   }
 

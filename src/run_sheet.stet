@@ -64,10 +64,9 @@ spec fn is_still_built(reading: Reading, campaign: Campaign) -> Bool {
 
 // A wrong guess would leave a changeover out of the plan, so this fails if there's any doubt.
 pub fn Start.of_last_reading(campaign: Campaign) -> Start {
-  spec unstruck = campaign.log.filter(reading => not rules.is_struck(reading, campaign.strikes))
-  claim succeeds == (unstruck.last() is some(latest) and is_still_built(latest, campaign))
+  claim succeeds == (campaign.log.last() is some(latest) and is_still_built(latest, campaign))
   claim if succeeds {
-    unstruck.last() is some(latest)
+    campaign.log.last() is some(latest)
       and campaign.setup.configurations.get(latest.configuration) == result.parts
   }
 

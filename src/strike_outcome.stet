@@ -57,20 +57,40 @@ spec fn is_deleted_from(without: Campaign, campaign: Campaign, gone: Int) -> Boo
     }
 }
 
-// The same points are done as if a struck reading had never been taken.
-pub proof fn struck_is_as_never_taken(
+// The reading at `at` is of another configuration, between two that are of the request's.
+spec fn interrupts(campaign: Campaign, at: Int, request: Request) -> Bool {
+  0 < at < campaign.log.size - 1
+    and campaign.log[at].configuration != request.configuration
+    and campaign.log[at - 1].configuration == request.configuration
+    and campaign.log[at + 1].configuration == request.configuration
+}
+
+// A point is done only if it would be had a struck reading never been taken. The reverse holds too,
+// unless that reading shows that the model was rebuilt in the midst of the point's configuration.
+pub proof fn struck_shows_only_the_model(
   campaign: Campaign,
   without: Campaign,
   gone: Int,
   request: Request,
 ) {
   require is_deleted_from(without, campaign, gone)
-  claim is_done(campaign, request) == is_done(without, request)
+  claim if is_done(campaign, request) { is_done(without, request) }
+  claim if is_done(without, request) {
+    is_done(campaign, request) or interrupts(campaign, gone, request)
+  }
 
   prove every at in 0..campaign.log.size {
     if satisfies(campaign, at, request) { satisfies(without, moved(at, gone), request) }
   } by {
-    verdicts_agree(campaign, without, gone, moved(at, gone))
+    verdicts_agree(campaign, without, gone, moved(at, gone), request)
+  }
+
+  prove every at in 0..without.log.size {
+    if satisfies(without, at, request) and not interrupts(campaign, gone, request) {
+      satisfies(campaign, restored(at, gone), request)
+    }
+  } by {
+    verdicts_agree(campaign, without, gone, at, request)
   }
 }
 
@@ -87,13 +107,23 @@ spec fn has_good_run(campaign: Campaign, opening: Int, closing: Int) -> Bool {
   is_good_run(campaign.log, opening, closing, campaign.setup, campaign.misfits, campaign.strikes)
 }
 
-proof fn verdicts_agree(campaign: Campaign, without: Campaign, gone: Int, at: Int) {
+proof fn verdicts_agree(
+  campaign: Campaign,
+  without: Campaign,
+  gone: Int,
+  at: Int,
+  request: Request,
+) {
   require is_deleted_from(without, campaign, gone) and 0 <= at < without.log.size
-  claim is_in_good_run(without, at) == is_in_good_run(campaign, restored(at, gone))
+  require without.log[at].configuration == request.configuration
+  claim if is_in_good_run(campaign, restored(at, gone)) { is_in_good_run(without, at) }
+  claim if is_in_good_run(without, at) and not interrupts(campaign, gone, request) {
+    is_in_good_run(campaign, restored(at, gone))
+  }
 
   prove every opening in 0..at {
     every closing in at..without.log.size {
-      if has_good_run(without, opening, closing) {
+      if has_good_run(without, opening, closing) and not interrupts(campaign, gone, request) {
         has_good_run(campaign, restored(opening, gone), restored(closing, gone))
       }
     }
@@ -114,6 +144,9 @@ proof fn verdicts_agree(campaign: Campaign, without: Campaign, gone: Int, at: In
 
 proof fn runs_agree(campaign: Campaign, without: Campaign, gone: Int, opening: Int, closing: Int) {
   require is_deleted_from(without, campaign, gone)
-  claim has_good_run(without, opening, closing)
-    == has_good_run(campaign, restored(opening, gone), restored(closing, gone))
+  claim has_good_run(campaign, restored(opening, gone), restored(closing, gone))
+    == (has_good_run(without, opening, closing)
+      and if opening < gone <= closing {
+        campaign.log[gone].configuration == without.log[closing].configuration
+      })
 }
