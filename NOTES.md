@@ -4,7 +4,7 @@
 None.
 
 ## Rules that must always hold
-1. A point is done only if it was measured within tolerance, between two acceptable zeros of the same configuration that are no further apart than the limit. If it was, and none of the three is struck, I'm not asked to measure it again.
+1. A point is done only if it was measured within tolerance, between two acceptable zeros of the same configuration that are no further apart than the limit. If it was, none of the three is struck and the model was right throughout, I'm not asked to measure it again.
 2. Nothing measured during a misfit counts, unless I asked to spare its configuration.
 3. Every point that I requested is exactly one of done, remaining and waived.
 4. Every planned or booked shift fits in its minutes, with every changeover and zero counted.
@@ -16,6 +16,7 @@ None.
 10. No point is done on the strength of a struck point or zero, even after its shift is loaded again.
 11. Striking a point never reopens a request that another reading satisfies.
 12. After `unstrike`, every point stands as if that strike had never been made.
+13. No point is done if another configuration was logged between its zeros, and no plan overlooks a logged rebuild, whatever is struck.
 
 ## Other rules
 - A requested point can't be removed, and only its priority can be changed. Otherwise waive it, and request another.
@@ -32,7 +33,7 @@ None.
 - A misfit includes both of its ends, and spoils a point if it touches any time from the zero before the point to the zero after it. It also applies to readings that are loaded later.
 - A misfit that was saved with a part before there was `--spare-others` has that option. To make it spoil everything, record it again without the option. Misfits that differ only in that option are separate ones.
 - `plan` trusts a last reading that an already open misfit spares. If the model was rebuilt after all, the sheet lacks a changeover, and only its first line shows the mistake.
-- A struck reading is no sign of what was on the model. So it doesn't show a model change between two zeros, and `plan` and `forecast` start from the last reading that isn't struck. If the model was rebuilt in between, only the sheet's first line shows the mistake.
+- A struck reading that's later than a misfit shows that the model was put right, as any other would.
 - A struck reading is still loaded, since it may be unstruck. No other can have its time, a new setup has to suit it, and `load` still says if it's a zero with the wind on.
 - While no reading has a strike's time, its reason can't be changed.
 - One good measurement satisfies every request that it's within tolerance of. Yet a plan measures each request that remains, even a repeated one.

@@ -45,7 +45,7 @@ The campaign is kept in campaign.json, or the file that `--campaign` names. Ever
 | Take back a misfit, a strike or a waiver | `withdraw NUMBER`, `unstrike TIME` or `unwaive ID...` |
 | Plan when the model isn't as it was at the last reading | `plan` or `forecast` with `--fitted CONFIGURATION`, or `--parts flap-0,gear` |
 
-`plan` and `forecast` need one of those two options before the first reading, and when there's been no reading since a misfit, unless the last reading was taken during it in a configuration that it spares. Struck readings don't count for this. They change nothing. The exit code is 1 if a command is refused, 2 for a bad command line or a file that can't be used, and 3 if the command worked but its output was lost.
+`plan` and `forecast` need one of those two options before the first reading, and when there's been no reading since a misfit, unless the last reading was taken during it in a configuration that it spares. Struck readings count for this like any others. They change nothing. The exit code is 1 if a command is refused, 2 for a bad command line or a file that can't be used, and 3 if the command worked but its output was lost.
 
 ## When one reading is bad
 `tunnel strike 2025-03-03T13:11:00Z --reason "tape lifted"` strikes out the reading that was taken at that moment, whatever offset it was logged with. In the campaign above, it prints:
@@ -54,7 +54,9 @@ The campaign is kept in campaign.json, or the file that `--campaign` names. Ever
     Reopened C2: measured 2025-03-03T08:11:00-05:00 in monday, but it was struck (tape lifted).
     Points: 2 done, 8 remaining, 1 waived.
 
-States and plans are then worked out as though it had never been taken. So a struck point satisfies no request, and a struck zero gives way to the next nearest. Reports show a struck point like any spoiled measurement, with that reason ahead of any other, and counts of readings still include it. `status` ends with the struck readings, in order of time.
+A struck reading loses its values. So a struck point satisfies no request, and a struck zero gives way to the next nearest. It still shows what was on the model at its time, so it spoils a point of another configuration whose zeros are on both sides of it, and a plan starts from it if it's the last. Correct a mistyped configuration by `load --replace`.
+
+Reports show a struck point like any spoiled measurement, with that reason ahead of any other, and counts of readings still include it. `status` ends with the struck readings, in order of time.
 
 A strike belongs to its time. It outlasts `load --replace`, and applies to whichever reading has that time. While none has, `status` doesn't show it, but `unstrike` still takes it back.
 
@@ -103,10 +105,10 @@ These hold for every input on which the code returns. That it never crashes isn'
 They're about what the program works out. Reading the files and the command line, saving the right facts, and what's printed are only tested. That includes printing a plan whenever there is one, and not `No points remain.` or `No point fits`.
 
 **Which points are done.** [src/rules.stet](src/rules.stet) and [src/campaign.stet](src/campaign.stet) have the exact words.
-- A point is done if and only if it has a measurement for which all of these hold, leaving out the struck readings:
-  - It's in the point's configuration, and within tolerance.
-  - The nearest wind-off zeros on both sides of it are within their limits, and were logged at most `zeros_apart` minutes apart.
-  - From one zero to the other, no other configuration is logged and there's no misfit. A misfit with `--spare-others` applies only to the configurations that are meant to have its part.
+- A point is done if and only if it has a measurement for which all of these hold:
+  - It's in the point's configuration and within tolerance, and isn't struck.
+  - The nearest wind-off zeros on both sides of it that aren't struck are within their limits, and were logged at most `zeros_apart` minutes apart.
+  - From one zero to the other, no reading has another configuration, even a struck one, and there's no misfit. A misfit with `--spare-others` applies only to the configurations that are meant to have its part.
 - Every other requested point is waived if it has a waiver, and otherwise remains.
 - A change that's accepted records just the points, priorities, readings, misfit, strike or waivers that it was given. That every valid change is accepted is only tested.
 - No change drops a requested point, or alters anything but its priority. A configuration that has readings keeps its parts.
@@ -114,7 +116,7 @@ They're about what the program works out. Reading the files and the command line
 
 **Strikes.** [src/strike_outcome.stet](src/strike_outcome.stet) has the exact words, with the two files above.
 - No point is done on the strength of a struck point or zero, even after its shift is loaded again with the same times. If a corrected log gives the reading another time, it counts again without warning, until you strike the new time.
-- The same points are done as if a struck reading were deleted from the log.
+- A point is done only if it would be with a struck reading deleted from the log. The reverse holds too, unless that reading is of another configuration, and those just before and after it are of the point's.
 - Striking a point never reopens a request that another reading satisfies.
 - `unstrike` removes just that strike, and every point then stands as it would without it.
 
@@ -139,7 +141,7 @@ They're about what the program works out. Reading the files and the command line
 **The sheet.** [src/timetable_rules.stet](src/timetable_rules.stet) has the exact words.
 - Its lines have the plan's steps in order. Each has the minutes for what it says to do, and starts when those above it end. The total is their sum, and fits the shift.
 - Removing and fitting just the parts that the lines name leaves the model in each line's configuration.
-- The model is taken to start with the parts that `--fitted` or `--parts` names, or else those of the last reading that isn't struck. Choosing among the three by the options is only tested.
+- The model is taken to start with the parts that `--fitted` or `--parts` names, or else those of the last reading, struck or not. Choosing among the three by the options is only tested.
 - That last reading is trusted unless a misfit starts after it, or it was taken during one that spoils its configuration.
 
 **Files.** No readings are taken from a log that doesn't end with a line break. A command writes only by a single update of the campaign's file, and `status`, `list`, `plan` and `forecast` write nothing. That an update is all or nothing is only tested.

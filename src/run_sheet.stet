@@ -71,8 +71,7 @@ pub fn Start.of_last_reading(campaign: Campaign) -> Start {
   }
 
   advice = "so say what's on the model with --fitted or --parts"
-  last = campaign.log.last_where(reading => not campaign.strikes.has(reading.time.at))
-    else fail problem("there are no readings yet, {advice}")
+  last = campaign.log.last() else fail problem("there are no readings yet, {advice}")
   for misfit in campaign.misfits {
     // A later misfit of any part shows that the model has been worked on since.
     is_later = not misfit.is_withdrawn and misfit.from.at > last.time.at

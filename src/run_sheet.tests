@@ -375,23 +375,19 @@ test "a crew that works the booked shifts does just what the forecast says" (
     == campaign.requests.map(request => not left_out.has(request.id))
 }
 
-test "the model starts as it was at the last reading that isn't struck" {
+test "the model starts as it was at the last reading, whatever is struck" {
   var campaign = samples.campaign_of([], [zero(), point("landing"), zero("takeoff")])
   _ = campaign.strike(minute(20), "leaned on")
-  expect Start.of_last_reading(campaign).description == "landing, as it was at {minute(10)}"
+  description = "takeoff, as it was at {minute(20)}"
+  expect Start.of_last_reading(campaign).description == description
 
-  // Nor does a struck reading show that the model was put right.
-  _ = campaign.record_misfit(Misfit {
-    from: minute(12),
-    to: minute(15),
-    part: none,
-    reason: "loose",
-  })
+  // A struck reading also shows that the model was put right, unless it was taken too soon.
+  misfit = Misfit { from: minute(12), to: minute(15), part: none, reason: "loose" }
+  _ = campaign.record_misfit(misfit)
+  for at in [0, 10] { _ = campaign.strike(minute(at), "leaned on") }
+  expect Start.of_last_reading(campaign).description == description
 
+  _ = campaign.record_misfit(Misfit { ..misfit, to: minute(20) })
   expect Start.of_last_reading(campaign) fails Problem { message }
     and message.starts_with("there's no reading since a part was wrongly fitted")
-
-  for at in [0, 10] { _ = campaign.strike(minute(at), "leaned on") }
-  expect Start.of_last_reading(campaign) fails Problem { message }
-    and message.starts_with("there are no readings yet")
 }

@@ -70,7 +70,7 @@ spec fn are_right(
 }
 
 // Returns, for each reading, the verdict on its run. A zero is part of the run that it closes.
-// Struck readings have no effect on any run.
+// A struck zero neither opens nor closes one, but like any reading it shows what was on the model.
 pub fn judge(log: Log, setup: Setup, misfits: [Misfit], strikes: Strikes) -> List<Verdict> {
   claim are_right(result, log, setup, misfits, strikes) and result.size == log.size
 
@@ -121,9 +121,7 @@ fn judge_run(
 
   configuration = log[closing].configuration
   for at in opening..closing {
-    if log[at].configuration != configuration and not strikes.has(log[at].time.at) {
-      return :spoiled(:model_changed)
-    }
+    if log[at].configuration != configuration { return :spoiled(:model_changed) }
   }
 
   // Even a misfit that misses the points means that the model changed between their zeros.

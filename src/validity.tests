@@ -63,9 +63,10 @@ test "a struck zero gives way to the next nearest, which has to pass in its turn
   expect verdicts(runs, struck: [0])[0] == "no zero before it"
 }
 
-test "a struck reading doesn't show a model change" {
+test "a struck reading still shows a model change" {
   stray = each(point("landing"), zero("landing"), zero("landing", speed: 1))
-  expect verdicts([zero(), point(), stray, zero()], struck: [2])[0] == "0 to 3"
+  expect verdicts([zero(), point(), stray, zero()], struck: [2])[0]
+    == "the model changed between its zeros"
 }
 
 fn loose(from: Int, to: Int, part: Label? = none) -> Misfit {
