@@ -1072,6 +1072,63 @@ test "a plan and a forecast start from the last reading, though it's struck" wit
   })
 }
 
+const cruise_rows = """
+  2027-01-04T08:00:00-05:00,zero,cruise,0,,,0,0
+  2027-01-04T08:09:00-05:00,point,cruise,40,0,0,,
+  2027-01-04T08:11:00-05:00,point,cruise,40,4,0,,
+  2027-01-04T08:16:00-05:00,zero,cruise,0,,,0,0
+
+  """
+
+const takeoff_rows = """
+  2027-01-04T09:30:00-05:00,zero,takeoff,0,,,0,0
+  2027-01-04T09:39:00-05:00,point,takeoff,40,0,0,,
+  2027-01-04T09:45:00-05:00,zero,takeoff,0,,,0,0
+  2027-01-04T09:50:00-05:00,zero,takeoff,0,,,0,0
+
+  """
+
+test "correcting a log's clock says which strikes have lost their readings" with scenarios {
+  after_shifts([("monday", cruise_rows), ("later", takeoff_rows)], () => {
+    _ = output_of("strike 2027-01-04T08:11:00-05:00 --reason 'tape lifted'")
+    _ = output_of("strike 2027-01-04T09:45:00-05:00 --reason 'leaned on'")
+    write_file("corrected.csv", log_header + cruise_rows.replace("-05:00", "-04:00"))
+    expect output_of("load monday corrected.csv --replace") == """
+      Shift monday has 4 readings.
+      No reading has the struck time 2027-01-04T13:11:00Z (tape lifted).
+      Points: 3 done, 0 remaining, 0 waived.
+
+      """
+    expect output_of("status") == """
+      configuration  requested  done  remaining  waived
+      cruise                 2     2          0       0
+      takeoff                1     1          0       0
+      landing                0     0          0       0
+      gear-down              0     0          0       0
+      total                  3     3          0       0
+      Struck the zero at 2027-01-04T09:45:00-05:00 in later (leaned on).
+      No reading has the struck time 2027-01-04T13:11:00Z (tape lifted).
+
+      """
+  })
+}
+
+test "a strike with no reading comes between what a load wasted and reopened" with scenarios {
+  after_shifts([("monday", cruise_rows.replace("08:11:00", "08:11:00.25"))], () => {
+    _ = output_of("strike 2027-01-04T08:11:00.25-05:00 --reason tape")
+    write_file("corrected.csv", log_header + cruise_rows.lines()[1] + "\n")
+    expect output_of("load monday corrected.csv --replace") == """
+      Shift monday has 1 reading.
+      time                       configuration  speed  alpha  beta  not counted because
+      2027-01-04T08:09:00-05:00  cruise            40      0     0  no zero before it
+      No reading has the struck time 2027-01-04T13:11:00.25Z (tape).
+      Reopened C1: measured 2027-01-04T08:09:00-05:00 in monday, but no zero before it.
+      Points: 0 done, 3 remaining, 0 waived.
+
+      """
+  })
+}
+
 // Every command that saves, and one that reads.
 table Use  | arguments: Str {
   setup    | "setup tight.json"
