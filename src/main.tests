@@ -1325,6 +1325,26 @@ fn Model.status_row(self, name: Str, slots: [Slot]) -> Text {
   "{name} {slots.size} {@counts(slots).map(count => "{count}").join(" ")}"
 }
 
+// The lines for the strikes that have a reading, or for those that don't, in order of time.
+fn Model.strike_lines(self, has_reading: Bool) -> List<Text> {
+  var lines = List<Text>()
+  for slot in 0..3 {
+    for taken in Taken.all {
+      if not @struck.has((slot, taken)) or (@runs[slot] is :empty) == has_reading { continue }
+      kind = if taken is :point { "point" } else { "zero" }
+      lines.push(
+        if has_reading {
+          "Struck the {kind} at {time_of(slot, taken)} in s{slot} (tape)."
+        } else {
+          "No reading has the struck time {time_of(slot, taken)} (tape)."
+        }
+      )
+    }
+  }
+
+  lines
+}
+
 fn Model.check_reports(self) {
   listed = output_of("list").lines()[1..].map(line => line.words().list()[..6].join(" "))
   expect listed == @requested.map(slot => "P{slot} {slot_names[slot]} 40 2 3 {@state(slot)}")
@@ -1334,24 +1354,17 @@ fn Model.check_reports(self) {
   }
 
   expect rows[5] == @status_row("total", @requested)
-  var strikes = List<Text>()
-  for slot in 0..3 {
-    for taken in Taken.all {
-      if @runs[slot] is :empty or not @struck.has((slot, taken)) { continue }
-      kind = if taken is :point { "point" } else { "zero" }
-      strikes.push("Struck the {kind} at {time_of(slot, taken)} in s{slot} (tape).")
-    }
-  }
-
-  expect rows[6 + @misfits.count(each => not each.is_withdrawn)..] == strikes
+  strikes = rows[6 + @misfits.count(each => not each.is_withdrawn)..]
+  expect strikes == @strike_lines(has_reading: true) + @strike_lines(has_reading: false)
+  expect strikes.size == @struck.size
   sheet = output_of("plan --minutes 480 --fitted cruise")
   for slot in @requested {
     expect sheet.contains("measure P{slot}:") == (@state(slot) == "remaining")
   }
 }
 
-test "after any commands, every report agrees with a model" (actions: Actions) with scenarios {
-  set_time_limit(120s)
+// Starts a campaign, and compares it with the model after each action.
+fn compare_with_model(actions: [Action]) {
   opening: List<Action> = [:request(1), :load(1, :good), :request(0), :load(0, :drifted)]
   with_files(() => {
     _ = output_of("setup setup.json")
@@ -1373,7 +1386,29 @@ test "after any commands, every report agrees with a model" (actions: Actions) w
         expect result.stdout.contains("Reopened P{slot}:") == is_reopened
       }
 
+      lines = result.stdout.lines().map(line => Text(line))
+      expect lines.filter(line => line.starts_with("No reading"))
+        == if action is :load(_, _) { model.strike_lines(has_reading: false) } else { [] }
       model.check_reports()
     }
   })
+}
+
+test "after any commands, every report agrees with a model" (actions: Actions) with scenarios {
+  set_time_limit(120s)
+  compare_with_model(actions)
+}
+
+// Drawn commands seldom take a strike's reading away, so these start by striking, in any order, and
+// emptying a shift.
+test "every strike is in status once, whatever becomes of its reading" (
+  struck: [(Slot, Taken); 4],
+  emptied: Slot,
+  more: [Action; 4],
+) with scenarios {
+  set_time_limit(120s)
+  var actions: List<Action> = [:load(2, :good)]
+  for (slot, taken) in struck { actions.push(:strike(slot, taken)) }
+  actions.push(:load(emptied, :empty))
+  compare_with_model(actions + more)
 }
