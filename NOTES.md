@@ -17,6 +17,7 @@ None.
 11. Striking a point never reopens a request that another reading satisfies.
 12. After `unstrike`, every point stands as if that strike had never been made.
 13. No point is done if another configuration was logged between its zeros, and no plan overlooks a logged rebuild, whatever is struck.
+14. Every strike that I haven't taken back appears in `status` exactly once.
 
 ## Other rules
 - A requested point can't be removed, and only its priority can be changed. Otherwise waive it, and request another.

@@ -56,9 +56,13 @@ The campaign is kept in campaign.json, or the file that `--campaign` names. Ever
 
 A struck reading loses its values. So a struck point satisfies no request, and a struck zero gives way to the next nearest. It still shows what was on the model at its time, so it spoils a point of another configuration whose zeros are on both sides of it, and a plan starts from it if it's the last. Correct a mistyped configuration by `load --replace`.
 
-Reports show a struck point like any spoiled measurement, with that reason ahead of any other, and counts of readings still include it. `status` ends with the struck readings, in order of time.
+Reports show a struck point like any spoiled measurement, with that reason ahead of any other, and counts of readings still include it. `status` lists the struck readings after the misfits, in order of time.
 
-A strike belongs to its time. It outlasts `load --replace`, and applies to whichever reading has that time. While none has, `status` doesn't show it, but `unstrike` still takes it back.
+A strike belongs to its time. It outlasts `load --replace`, and applies to whichever reading has that time. So if you correct a log's clock, the bad reading counts again until you strike its new time. For each strike that has no reading, in order of time, every `load` prints this line before any reopened points and the counts, and `status` ends with it:
+
+    No reading has the struck time 2025-03-03T13:11:00Z (tape lifted).
+
+The time is in UTC. The line stops when a reading has that time, or you `unstrike` it.
 
 ## When the booked time is short
 `plan --minutes` ignores priorities. In its place, `--booked` gives the minutes of every shift that's left, in order. If T1 and T2 have priority 2 in the campaign above, and C4 has 3, then `tunnel forecast --booked 50,80` prints:
@@ -115,7 +119,8 @@ They're about what the program works out. Reading the files and the command line
 - A reading is lost only if its shift is replaced, a misfit only if it's withdrawn, a strike only by `unstrike`, and a waiver only by `unwaive`.
 
 **Strikes.** [src/strike_outcome.stet](src/strike_outcome.stet) has the exact words, with the two files above.
-- No point is done on the strength of a struck point or zero, even after its shift is loaded again with the same times. If a corrected log gives the reading another time, it counts again without warning, until you strike the new time.
+- No point is done on the strength of a struck point or zero, even after its shift is loaded again with the same times. If a corrected log gives the reading another time, it counts again until you strike the new time.
+- The strikes that have no reading are all found, each once and in order of time. That `load` and `status` print them, and that `status` has every strike once, is only tested.
 - A point is done only if it would be with a struck reading deleted from the log. The reverse holds too, unless that reading is of another configuration, and those just before and after it are of the point's.
 - Striking a point never reopens a request that another reading satisfies.
 - `unstrike` removes just that strike, and every point then stands as it would without it.
@@ -151,7 +156,7 @@ They're about what the program works out. Reading the files and the command line
 - The forecast's rows and what it lists as left out, which the same crew bears out by working the booked shifts. The kept points are compared with a model that follows the three steps, on drawn campaigns.
 - That each changeover leaves the least rebuilding of those that the shift has time for, and the order of points in each configuration. Beyond 16 configurations, it's only a good order.
 - Reading the files, including a log that's cut at any byte. That a saved campaign reads back exactly, that one from before there were strikes still opens, that points that were saved without a priority have 1, and that a misfit that was saved before there was `--spare-others` keeps its meaning.
-- The text of the reports, and which reason they give. After drawn lists of commands, the states, counts, reopened points and `Struck` lines are compared with a model's.
+- The text of the reports, and which reason they give. After drawn lists of commands, the states, counts, reopened points and lines about strikes are compared with a model's.
 - That a refusal, a crash or a failing disk leaves the old campaign or the new one, and that two commands at once lose nothing.
 - Size: 51,200 points in up to 256 configurations, whichever speeds and angles they're spread over. Each command takes under a second, unless hundreds of requests are within tolerance of each other, or it has `--booked`.
 - Size with `--booked`: 2,000 points in 12 configurations, with three priorities and ten shifts, take under two seconds. Measured by hand, 17 configurations take up to about ten seconds, and 17 to 64 take up to half a minute with more priorities or shifts. 51,200 points in 256 take a minute, or about ten seconds if they all fit in 300 shifts.

@@ -227,3 +227,15 @@ pub fn Campaign.unstrike(edit self, time: LogTime) {
 
   if @strikes.swap_remove(time.at) is none { fail problem("there's no strike at {time}") }
 }
+
+// Returns the struck times that no reading has, each once and in order.
+pub fn Campaign.unmatched_strikes(self) -> List<Moment> {
+  claim every moment: Moment {
+    result.has(moment) == (@strikes.has(moment) and every entry in @log { entry.time.at != moment })
+  }
+
+  claim every at in 1..result.size { result[at - 1] < result[at] }
+
+  logged = Set.of(@log.map(entry => entry.time.at))
+  @strikes.keys().filter(moment => not logged.has(moment)).sorted()
+}

@@ -150,7 +150,7 @@ fn load_shift(path: Path, shift: Label, file: cli.File, may_replace: Bool) -> Te
   store.change(path, (edit campaign) => {
     readings = in_file(file, () => reading.parse_shift(source, shift, campaign.setup))
     campaign.load_shift(shift, readings, may_replace)
-    report.shift(campaign, shift)
+    report.shift(campaign, shift) + report.unmatched_strikes(campaign)
   })
 }
 

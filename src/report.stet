@@ -1,4 +1,5 @@
 // The reports on a campaign's progress.
+import time
 import unicode
 import ./campaign { Campaign }
 import ./progress { Measurement, State, Status }
@@ -7,7 +8,7 @@ import ./reading { Reading }
 import ./request { Priority }
 import ./validity
 
-// Counts the points of each configuration, and lists the misfits and the struck readings.
+// Counts the points of each configuration, and lists the misfits and the strikes.
 pub fn status(campaign: Campaign) -> Text {
   var states = Map<Label, List<State>>()
   for name, _ in campaign.setup.configurations { states[name] = [] }
@@ -27,6 +28,17 @@ pub fn status(campaign: Campaign) -> Text {
 
   for reading in campaign.log {
     if campaign.strikes.get(reading.time.at) is some(reason) { text += strike(reading, reason) }
+  }
+
+  text + unmatched_strikes(campaign)
+}
+
+// A bad reading whose time has been corrected counts again, and only these lines show it.
+pub fn unmatched_strikes(campaign: Campaign) -> Text {
+  var text = ""
+  for moment in campaign.unmatched_strikes() {
+    reason = campaign.strikes.get(moment) else panic("that time is struck")
+    text += "No reading has the struck time {time.Timestamp.of(moment)} ({reason}).\n"
   }
 
   text
