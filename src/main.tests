@@ -1129,6 +1129,33 @@ test "a strike with no reading comes between what a load wasted and reopened" wi
   })
 }
 
+// Runs a command line that gives an option twice, which has to be refused and change nothing.
+fn expect_repeat(option: Str, arguments: Str) {
+  before = read_file("campaign.json")
+  expect complaint_of(arguments).contains("{option} was given twice")
+  expect read_file("campaign.json") == before
+}
+
+test "an option that's given twice is refused by its long name" with scenarios {
+  after_monday(() => {
+    expect_repeat(
+      "--part",
+      "misfit --part flap-20 --part flap-0 --spare-others {all_monday} --reason 'wrong brackets'",
+    )
+    expect_repeat("--parts", "plan --minutes 100 --parts flap-0 --parts gear")
+    expect_repeat("--campaign", "status -c other.json --campaign=campaign.json")
+    expect_repeat("--campaign", "status --campaign other.json -c campaign.json")
+    expect_repeat("--campaign", "-c campaign.json status -ccampaign.json")
+  })
+}
+
+test "an option that takes no value may be given twice" with scenarios {
+  after_monday(() => {
+    _ = output_of("load monday monday.csv --replace --replace")
+    _ = output_of("misfit --spare-others --part gear --spare-others {all_monday} --reason loose")
+  })
+}
+
 // Every command that saves, and one that reads.
 table Use  | arguments: Str {
   setup    | "setup tight.json"
