@@ -18,6 +18,7 @@ None.
 12. After `unstrike`, every point stands as if that strike had never been made.
 13. No point is done if another configuration was logged between its zeros, and no plan overlooks a logged rebuild, whatever is struck.
 14. Every strike that I haven't taken back appears in `status` exactly once.
+15. No value that I give to an option is silently dropped for another.
 
 ## Other rules
 - A requested point can't be removed, and only its priority can be changed. Otherwise waive it, and request another.
@@ -44,6 +45,7 @@ None.
 - A detour beats idle time. If the shift has no time for the next configuration on the shortest route, but has for a later one, the plan goes there, though the campaign can then need more changeover time than if the crew had stopped early.
 - A plan takes no zero early, even where that would fit more points.
 - A plan makes no changeover unless there's time for a point after it. It takes a configuration's points in rising order of speed, beta and alpha, and sets the speed again after each zero.
+- An option that takes no value, such as `--replace`, may be given twice.
 - An entry of `--booked` may have spaces around it, and may be 0.
 - Fewer points don't always fit where more do, since the route changes with them. Where there are several places at which one more of a configuration's points wouldn't fit, the cut is at one of them, which may not be the last.
 - A forecast measures each kept request, even one that an earlier shift's measurement would satisfy too.

@@ -45,7 +45,9 @@ The campaign is kept in campaign.json, or the file that `--campaign` names. Ever
 | Take back a misfit, a strike or a waiver | `withdraw NUMBER`, `unstrike TIME` or `unwaive ID...` |
 | Plan when the model isn't as it was at the last reading | `plan` or `forecast` with `--fitted CONFIGURATION`, or `--parts flap-0,gear` |
 
-`plan` and `forecast` need one of those two options before the first reading, and when there's been no reading since a misfit, unless the last reading was taken during it in a configuration that it spares. Struck readings count for this like any others. They change nothing. The exit code is 1 if a command is refused, 2 for a bad command line or a file that can't be used, and 3 if the command worked but its output was lost.
+`plan` and `forecast` need one of those two options before the first reading, and when there's been no reading since a misfit, unless the last reading was taken during it in a configuration that it spares. Struck readings count for this like any others. They change nothing.
+
+An option that takes a value can be given only once. The exit code is 1 if a command is refused, 2 for a bad command line or a file that can't be used, and 3 if the command worked but its output was lost.
 
 ## When one reading is bad
 `tunnel strike 2025-03-03T13:11:00Z --reason "tape lifted"` strikes out the reading that was taken at that moment, whatever offset it was logged with. In the campaign above, it prints:

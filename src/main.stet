@@ -248,7 +248,7 @@ fn report_error(exit_code: u8, message: Str) -> u8 {
 }
 
 fn main() -> u8 {
-  options = cli.read<Options>("tunnel") catch e { return cli.report(e) }
+  options = cli.read<Options>("tunnel", reject_repeats: true) catch e { return cli.report(e) }
   output = run(options) catch failure {
     return match failure {
       Problem(refusal) => report_error(1, refusal.message)

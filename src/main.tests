@@ -1149,6 +1149,30 @@ test "an option that's given twice is refused by its long name" with scenarios {
   })
 }
 
+test "no option that takes a value can be repeated, even with the same one" with scenarios {
+  commands: List<(Str, List<Str>)> = [
+    (
+      "misfit",
+      ["--from 2025-03-03T13:00:00Z", "--to 2025-03-03T14:00:00Z", "--part gear", "--reason x"],
+    ),
+    ("strike 2025-03-03T08:09:00-05:00", ["--reason tape"]),
+    ("waive G1", ["--reason optional"]),
+    ("list", ["--only done", "--campaign campaign.json"]),
+    ("plan", ["--minutes 60", "--fitted cruise"]),
+    ("plan", ["--booked 60", "--parts gear"]),
+    ("forecast", ["--booked 60", "--fitted cruise"]),
+    ("forecast", ["--booked 60", "--parts gear"]),
+  ]
+
+  after_monday(() => {
+    for (command, options) in commands {
+      once = "{command} {options.join(" ")}"
+      for option in options { expect_repeat(option.cut(' ').0, "{once} {option}") }
+      _ = output_of(once)
+    }
+  })
+}
+
 test "an option that takes no value may be given twice" with scenarios {
   after_monday(() => {
     _ = output_of("load monday monday.csv --replace --replace")
