@@ -643,6 +643,13 @@ test "a file with a mistake changes no priority" with scenarios {
   })
 }
 
+test "a file whose priorities are headed Priority is refused" with scenarios {
+  with_campaign(() => {
+    write_file("more.csv", "id,configuration,speed,alpha,beta,Priority\nL9,landing,40,0,0,3\n")
+    expect_refusal("request more.csv", "more.csv: the heading Priority has to be written priority")
+  })
+}
+
 test "list shows priorities" with scenarios {
   with_priorities(() => {
     expect output_of("list") == """
