@@ -37,3 +37,34 @@ test "other columns make no difference to what's read" (others: List<Other>) {
   )
   expect found == [("A", 2.5)]
 }
+
+test "an optional column is read or refused, whatever its heading's case" (
+  capitals: [Bool; 8],
+  position: Position,
+) {
+  var heading = ""
+  for at, is_capital in capitals {
+    heading.add((if is_capital { "PRIORITY" } else { "priority" })[at..at + 1])
+  }
+
+  // Nor may another column that's headed rightly take its place.
+  var rows: List<List<Text>> = [needed + [each("priority note", "priority")], ["A", "2", "1"]]
+  at = position % 4
+  rows[0].insert(at, each(heading, " {heading} "))
+  rows[1].insert(at, "3")
+
+  var outcome = ""
+  source = exported(rows, each(',', ';', '\t', '|'))
+  each_row(source, needed, ["priority"], row => outcome.add(row.text("priority"))) catch e {
+    outcome = e.message
+  }
+
+  expect outcome
+    == if heading != "priority" {
+      "the heading {heading} has to be written priority"
+    } else if rows[0].has("priority note") {
+      "3"
+    } else {
+      "two columns are called priority"
+    }
+}
