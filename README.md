@@ -99,7 +99,7 @@ Some points *fit* if the usual plans, given only those points, measure them all 
 | `parts` | The minutes to `fit` and to `remove` each part. A changeover is the sum for the parts that differ |
 | `configurations` | The parts that each has on the model |
 
-**Requested points** are CSV, with the columns `id`, `configuration`, `speed`, `alpha` and `beta`. They may have a `priority`, from 1, the most important, to 9. With a blank or no such column, a new point gets 1 and a known one keeps its own. A file can't give one point two priorities. `list` shows them if any isn't 1.
+**Requested points** are CSV, with the columns `id`, `configuration`, `speed`, `alpha` and `beta`. They may have a `priority`, from 1, the most important, to 9. With a blank or no such column, a new point gets 1 and a known one keeps its own. A heading that differs from `priority` only in case is refused, and a file can't give one point two priorities. `list` shows priorities if any isn't 1.
 
 **A shift's log** is CSV, with `time`, `kind`, `configuration`, `speed`, `alpha`, `beta` and a column for each channel. `kind` is `point` or `zero`. A zero needs no angles, and a point needs no channels. A time has seconds and an offset, as in `2025-03-03T08:15:00-05:00`. A log that has readings has to end with a line break, since otherwise it may have been copied while it was being written. A file that's cut exactly at the end of a line can't be detected.
 

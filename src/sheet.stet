@@ -6,7 +6,8 @@ import ./quantity { Condition, Label, Number, Value }
 pub type Row { reader: csv.Reader, positions: Map<Text, Size?>, has_decimal_commas: Bool }
 
 // Passes on each row that isn't empty. The header needs each of `columns` once, and may have any
-// others. If it lacks one of `optional_columns`, that one's cells are blank.
+// others. If it lacks one of `optional_columns`, that one's cells are blank. So a heading that
+// differs from one of those only in case is refused, or its values would be lost without a sign.
 pub fn each_row(
   source: [u8],
   columns: [Text],
@@ -23,7 +24,14 @@ pub fn each_row(
     positions[column] = position
   }
 
-  for column in optional_columns { positions[column] = position_of(column, header) }
+  for column in optional_columns {
+    if header.first_where(name => name != column and name.equals_no_case_ascii(column))
+        is some(name) {
+      fail problem("the heading {name} has to be written {column}")
+    }
+
+    positions[column] = position_of(column, header)
+  }
 
   // A spreadsheet in French separates cells with semicolons, and writes 1.5 as 1,5.
   var row = Row { reader, positions, has_decimal_commas: separator == ';' }
