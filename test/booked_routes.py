@@ -72,3 +72,12 @@ for points, shifts, forecast, plan in [
     start_campaign(17, *points)
     assert digest(run_booked("forecast", shifts)) == forecast
     assert digest(run_booked("plan", shifts)) == plan
+
+# No number of configurations may be slow, on either side of the most that the exact search takes.
+# Nor may any kind of shift: one that stays with the baseline, one that's too short to change the
+# model or to take the route's next stop, or one that changes it several times.
+for configurations in (12, 16, 17, 18, 32):
+    for baseline_points in (3, 1200):
+        start_campaign(configurations, baseline_points, 800 // (configurations - 1))
+        for shifts in ([90] * 40, [30] * 40, [20] * 39 + [2000], [200] * 10):
+            run_booked("forecast", shifts)
