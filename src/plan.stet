@@ -85,8 +85,7 @@ pub fn next_shift(
   }
 
   var visits = List<Visit>(), minutes_left: Minutes = available
-  var waiting =
-    configurations_in_order(remaining.map(request => request.configuration), fitted, none, setup)
+  var waiting = needed_configurations(remaining, fitted, setup), is_routed = false
   loop {
     invariant 0 <= minutes_left.units == available.units - total_time(visits, setup.minutes)
     invariant every name in waiting { is_needed(name, remaining) }
@@ -113,9 +112,11 @@ pub fn next_shift(
 
     // A changeover is only worth making if there's time for a point after it.
     longest_change = minutes_left - setup.minutes.shortest_run()
-    if first_in_reach(waiting, on_model, longest_change, setup) is some(at) and at > 0 {
-      // The route has to be left, and its order isn't the best from anywhere else.
-      waiting = configurations_in_order(waiting, on_model, longest_change, setup)
+
+    // A route is slow to find, so only a shift that changes the model has one.
+    if needs_change(waiting, on_model, longest_change, setup) {
+      waiting = route_onward(waiting, is_routed, on_model, longest_change, setup)
+      is_routed = true
     }
 
     configuration =
@@ -135,6 +136,14 @@ pub fn next_shift(
   }
 
   visits
+}
+
+// Says whether the next work is after a changeover, and there's time for one.
+fn needs_change(names: [Label], on_model: [Label], longest_change: Minutes, setup: Setup) -> Bool {
+  claim if result { names.size > 0 and not is_built(names[0], on_model, setup) }
+
+  first_in_reach(names, on_model, longest_change, setup) is not none
+    and not has_same_parts(setup.parts_of(names[0]), on_model)
 }
 
 fn first_in_reach(
@@ -180,7 +189,46 @@ fn plan_visit(
   (Visit { configuration, changeover, steps }, point_count(steps) == points.size)
 }
 
-fn configurations_in_order(
+// Returns the configurations that have points. One that's on the model comes first.
+fn needed_configurations(remaining: [Request], fitted: [Label], setup: Setup) -> List<Label> {
+  claim every name in result { is_needed(name, remaining) }
+  claim every request in remaining {
+    if setup.configurations.has(request.configuration) { result.has(request.configuration) }
+  }
+
+  claim if has_work_as_built(remaining, fitted, setup) {
+    result.size > 0 and is_built(result[0], fitted, setup)
+  }
+
+  var needed = Set<Label>()
+  for request in remaining { needed.add(request.configuration) }
+  names = setup.configurations.keys().filter(name => needed.has(name))
+  names.filter(name => has_same_parts(setup.parts_of(name), fitted))
+    + names.filter(name => not has_same_parts(setup.parts_of(name), fitted))
+}
+
+// Returns the configurations in the order of the route, which `names` has already if `is_routed`.
+fn route_onward(
+  names: [Label],
+  is_routed: Bool,
+  on_model: [Label],
+  longest_change: Minutes,
+  setup: Setup,
+) -> List<Label> {
+  claim every name in result { names.has(name) }
+  claim every name in names {
+    if setup.configurations.has(name) { result.has(name) }
+  }
+
+  order = if is_routed { copy names } else { in_route_order(names, on_model, none, setup) }
+  if first_in_reach(order, on_model, longest_change, setup) == 0 { return order }
+
+  // The route has to be left, and its order isn't the best from anywhere else.
+  in_route_order(names, on_model, longest_change, setup)
+}
+
+// Ties go by the setup's order, whichever order the names come in.
+fn in_route_order(
   names: [Label],
   fitted: [Label],
   longest_first_change: Minutes?,
@@ -191,34 +239,14 @@ fn configurations_in_order(
     if setup.configurations.has(name) { result.has(name) }
   }
 
-  claim every name in names {
-    if is_built(name, fitted, setup) { result.size > 0 and is_built(result[0], fitted, setup) }
-  }
-
-  needed = Set.of(names)
-  var order = List<Label>(), others = List<Label>()
-  for name, parts in setup.configurations {
-    invariant every first in order { is_built(first, fitted, setup) }
-    invariant every each in names {
-      if is_built(each, fitted, setup) { _rest.has(each) or order.has(each) }
-    }
-
-    invariant every each in names {
-      if setup.configurations.has(each) and not _rest.has(each) {
-        order.has(each) or others.has(each)
-      }
-    }
-
-    if not needed.has(name) { continue }
-    if has_same_parts(parts, fitted) { order.push(name) } else { others.push(name) }
-  }
-
-  costs = Costs(others.size, longest_first_change, (from, to) => {
-    before = if from == others.size { fitted } else { setup.parts_of(others[from]) }
-    setup.changeover(before, setup.parts_of(others[to]))
-  })
-
-  order + costs.route().map(stop => others[stop])
+  stops = setup.configurations.keys().filter(name => names.has(name))
+  builds = stops.map(name => copy setup.parts_of(name)) + [copy fitted]
+  costs = Costs(
+    stops.size,
+    longest_first_change,
+    (from, to) => setup.changeover(builds[from], builds[to]),
+  )
+  costs.route().map(stop => stops[stop])
 }
 
 // Each speed is set only once, and alpha is swept upward at each beta.

@@ -36,44 +36,62 @@ pub fn Costs.route(self) -> List<Size> {
   if @stop_count <= max_exact_stops { @exact_route() } else { @good_route() }
 }
 
-// This is the Held-Karp algorithm. A set of stops is a number, with a bit for each.
+// Goes each time to the first of the stops by which the rest of the route is quickest. A set of
+// stops is a number, with a bit for each.
 fn Costs.exact_route(self) -> List<Size> {
   proved require @stop_count <= max_exact_stops
   claim every stop in 0..@stop_count { result.has(stop) }
 
-  places = @stop_count + 1
-  set_count = 1 << @stop_count
+  to_finish = @times_to_finish()
+  var route = List<Size>(), left = (1 << @stop_count) - 1
+  while left != 0 {
+    invariant every stop in 0..@stop_count { route.has(stop) or ((left >> stop) & 1) == 1 }
 
-  // For each set that's left and each place, the least time to finish, and the stop to go to next.
-  var best = List.filled(set_count * places, (Minutes(0), Size(0)))
-  for left in 1..set_count {
-    // A route is at the start while every stop is left, and after that at one that isn't.
-    var origins = if left == set_count - 1 { 1 << @start() } else { (set_count - 1) ^ left }
-    while origins != 0 {
-      from = take_lowest(edit origins)
-      var choice: (Bool, Minutes, Size)? = none, untried = left
-      while untried != 0 {
-        to = take_lowest(edit untried)
-        total = @minutes[from][to] + best[(left ^ (1 << to)) * places + to].0
-        option = (@is_too_far(from, to), total, to)
-        if choice is not some(least) or option < least { choice = option }
-      }
-
-      (_, time, stop) = choice else panic("the set isn't empty")
-      best[left * places + from] = (time, stop)
+    from = route.last() else @start()
+    var choice: (Bool, Int, Size)? = none, untried = left
+    while untried != 0 {
+      to = take_lowest(edit untried)
+      total = @minutes[from][to].units + to_finish[left ^ (1 << to)][to]
+      option = (@is_too_far(from, to), total, to)
+      if choice is not some(least) or option < least { choice = option }
     }
-  }
 
-  var route = List<Size>(), unvisited = set_count - 1
-  while unvisited != 0 {
-    invariant every stop in 0..@stop_count { route.has(stop) or ((unvisited >> stop) & 1) == 1 }
-
-    next = best[unvisited * places + (route.last() else @start())].1
+    (_, _, next) = choice else panic("the set isn't empty")
     route.push(next)
-    unvisited ^= 1 << next
+    left ^= 1 << next
   }
 
   route
+}
+
+// A time in tenths of a minute. Any two can be added with no guard, so a loop can add many at once.
+type Tenths = Int where 0 <= it <= max_tenths
+const max_tenths = Int.max_value() / 2
+
+// This is the Held-Karp algorithm. For each set of stops that's left, it returns the least time to
+// finish from each stop. The innermost loop always has the same length, so that it's vectorized.
+simd fn Costs.times_to_finish(self) -> List<[Tenths; max_exact_stops]> {
+  proved require @stop_count <= max_exact_stops
+
+  var legs_to = List.filled(@stop_count, [Tenths(0); max_exact_stops])
+  for from in 0..@stop_count {
+    for to in 0..@stop_count { legs_to[to][from] = @minutes[from][to].units }
+  }
+
+  var times = List.filled(1, [Tenths(0); max_exact_stops])
+  times.reserve(1 << @stop_count)
+  for left in 1..1 << @stop_count {
+    var least = [Tenths(max_tenths); max_exact_stops], untried = left
+    while untried != 0 {
+      to = take_lowest(edit untried)
+      rest = times[left ^ (1 << to)][to]
+      for from in 0..max_exact_stops { least[from] = min(least[from], legs_to[to][from] + rest) }
+    }
+
+    times.push(least)
+  }
+
+  times
 }
 
 // Removes the lowest place from a set that isn't empty, and returns it.

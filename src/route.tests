@@ -41,6 +41,21 @@ test "no order is quicker than the route" (seed: u64) {
   expect total(costs, costs.route()) == least_by_trying_all(costs, costs.start(), all_stops(count))
 }
 
+test "each leg is the first that leaves the least time, of those that aren't too long" (seed: u64) {
+  costs = Costs { ..random_costs(6, seed), longest_first_leg: each(none, Minutes(2)) }
+  var from = costs.start(), left = all_stops(6)
+  for stop in costs.route() {
+    best = left.min_by(to => {
+      rest = least_by_trying_all(costs, to, left.filter(other => other != to))
+      (costs.is_too_far(from, to), costs.minutes[from][to] + rest)
+    })
+
+    expect best == stop
+    left.retain(other => other != stop)
+    from = stop
+  }
+}
+
 test "a long route has every stop once" (seed: u64) {
   count = Size(each(17, 40))
   expect random_costs(count, seed).route().sorted() == all_stops(count)
