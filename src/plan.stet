@@ -240,12 +240,8 @@ fn in_route_order(
   }
 
   stops = setup.configurations.keys().filter(name => names.has(name))
-  builds = stops.map(name => copy setup.parts_of(name)) + [copy fitted]
-  costs = Costs(
-    stops.size,
-    longest_first_change,
-    (from, to) => setup.changeover(builds[from], builds[to]),
-  )
+  minutes = setup.changeovers(stops.map(name => copy setup.parts_of(name)) + [copy fitted])
+  costs = Costs(stops.size, longest_first_change, (from, to) => minutes[from][to])
   costs.route().map(stop => stops[stop])
 }
 

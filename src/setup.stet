@@ -143,6 +143,28 @@ pub fn Setup.changeover(self, from: [Label], to: [Label]) -> Minutes {
     + to.sum(name => if from.has(name) { Minutes(0) } else { @part(name).fit })
 }
 
+// Returns the changeover from each of the builds to each. It's much quicker than taking them in
+// pairs, since it compares the parts' names only once for each build.
+pub fn Setup.changeovers(self, builds: [List<Label>]) -> List<List<Minutes>> {
+  var minutes = List.filled(builds.size, List.filled(builds.size, Minutes(0)))
+  for name, part in @parts {
+    var having = List<Size>(), lacking = List<Size>()
+    for at, build in builds {
+      if build.has(name) { having.push(at) } else { lacking.push(at) }
+    }
+
+    for from in having {
+      for to in lacking { minutes[from][to] += part.remove }
+    }
+
+    for from in lacking {
+      for to in having { minutes[from][to] += part.fit }
+    }
+  }
+
+  minutes
+}
+
 fn Setup.part(self, name: Label) -> Part {
   @parts.get(name) else panic("a part is checked where it comes in")
 }

@@ -40,3 +40,11 @@ test "without zeros_apart, the limit is 720 minutes or the shortest run" {
   expect parse(setup_json_with(`"zero": 5`, `"zero": 1000000`)).minutes.most_zeros_apart()
     == 2_000_004.5
 }
+
+test "the table of changeovers has the time for each pair of builds" (choices: List<[Bool; 3]>) {
+  setup = sample_setup()
+  names = setup.parts.keys()
+  builds = choices.map(has => names.filter(name => names.find(name) is some(at) and has[at]))
+  expect setup.changeovers(builds)
+    == builds.map(from => builds.map(to => setup.changeover(from, to)))
+}
