@@ -23,6 +23,7 @@ None.
 ## Other rules
 - A requested point can't be removed, and only its priority can be changed. Otherwise waive it, and request another.
 - A priority is written in digits alone, so `2.0` is refused. A blank gives no priority, so a point that's in a file twice, once with a blank, has the priority of its other row.
+- A heading such as `Priority` is refused even beside one that's written `priority`. A shift's log may have one.
 - Whether `list` has a `priority` column goes by all the points, including those that `--only` hides.
 - Numbers are exact to nine places, and a longer one in a CSV file is rounded. They're within a billion of 0, and a time is at most a million minutes, in tenths.
 - If a log of several lines has a mistake and no final line break, the refusal gives both, since a cut may be the cause.
@@ -37,7 +38,7 @@ None.
 - `plan` trusts a last reading that an already open misfit spares. If the model was rebuilt after all, the sheet lacks a changeover, and only its first line shows the mistake.
 - A struck reading that's later than a misfit shows that the model was put right, as any other would.
 - A struck reading is still loaded, since it may be unstruck. No other can have its time, a new setup has to suit it, and `load` still says if it's a zero with the wind on.
-- While no reading has a strike's time, its reason can't be changed.
+- While no reading has a strike's time, its reason can't be changed. The time is shown with any fraction of a second but no trailing zeros, as in `13:11:00.25Z`.
 - One good measurement satisfies every request that it's within tolerance of. Yet a plan measures each request that remains, even a repeated one.
 - `list` shows a done point's earliest good measurement, and a remaining point's latest one within tolerance, struck or not.
 - A waived point that has a good measurement is done. If that's later spoiled, it's waived again.

@@ -87,6 +87,8 @@ Some points *fit* if the usual plans, given only those points, measure them all 
 2. Failing that, each of its configurations is tried once. Next is always the one with the shortest changeover from the starting model, or from any configuration with kept points. Ties go by the setup's order.
 3. All that configuration's points of that priority are kept if they fit too. Otherwise the first ones are, in the order that a plan measures them, up to a place where one more wouldn't fit.
 
+**A changeover is never made ahead of its shift.** A shift makes one only if it also has time for a point after it. So very short shifts can stay idle, though two of them together would be enough. They can also lose a point that an earlier forecast kept, since what's kept is worked out afresh after each shift.
+
 ## The files
 **The setup** is JSON, as in [example/setup.json](example/setup.json). Use any units, as long as every file uses the same ones.
 
@@ -105,6 +107,8 @@ Some points *fit* if the usual plans, given only those points, measure them all 
 
 Both are UTF-8, and may have any other columns. Cells are separated by commas, semicolons, tabs or bars. A file that's separated by semicolons may use decimal commas.
 
+**A lone quotation mark in a note can swallow the rows after it.** A cell that begins with `"`, such as a ditto mark, runs on to the next `"`, even on a later line. The rows in between become part of that note without warning, so a bad zero can be lost. Check the count of readings or points that's printed.
+
 ## What's proved
 These hold for every input on which the code returns. That it never crashes isn't proved.
 
@@ -121,6 +125,7 @@ They're about what the program works out. Reading the files and the command line
 - A reading is lost only if its shift is replaced, a misfit only if it's withdrawn, a strike only by `unstrike`, and a waiver only by `unwaive`.
 
 **Strikes.** [src/strike_outcome.stet](src/strike_outcome.stet) has the exact words, with the two files above.
+- No point is done on a measurement that has another configuration logged between its zeros, whatever is struck.
 - No point is done on the strength of a struck point or zero, even after its shift is loaded again with the same times. If a corrected log gives the reading another time, it counts again until you strike the new time.
 - The strikes that have no reading are all found, each once and in order of time. That `load` and `status` print them, and that `status` has every strike once, is only tested.
 - A point is done only if it would be with a struck reading deleted from the log. The reverse holds too, unless that reading is of another configuration, and those just before and after it are of the point's.
@@ -159,9 +164,11 @@ They're about what the program works out. Reading the files and the command line
 - That each changeover leaves the least rebuilding of those that the shift has time for, and the order of points in each configuration. Beyond 16 configurations, it's only a good order.
 - Reading the files, including a log that's cut at any byte. That a saved campaign reads back exactly, that one from before there were strikes still opens, that points that were saved without a priority have 1, and that a misfit that was saved before there was `--spare-others` keeps its meaning.
 - The text of the reports, and which reason they give. After drawn lists of commands, the states, counts, reopened points and lines about strikes are compared with a model's.
+- That an option that's given twice is refused, and a heading of `priority` in the wrong case.
 - That a refusal, a crash or a failing disk leaves the old campaign or the new one, and that two commands at once lose nothing.
 - Size: 51,200 points in up to 256 configurations, whichever speeds and angles they're spread over. Each command takes under a second, unless hundreds of requests are within tolerance of each other, or it has `--booked`.
-- Size with `--booked`: 2,000 points in 12 configurations, with three priorities and ten shifts, take under two seconds. Measured by hand, 17 configurations take up to about ten seconds, and 17 to 64 take up to half a minute with more priorities or shifts. 51,200 points in 256 take a minute, or about ten seconds if they all fit in 300 shifts.
+- Size with `--booked`: 2,000 points in 12 configurations, with three priorities and ten shifts, take under two seconds. With nine priorities, each of these takes under ten: 8,800 points in 17 configurations and 30 shifts, and 2,000 points in 12 to 32 configurations and up to 40 shifts.
+- Measured by hand, with nine priorities and up to 40 shifts: 8,800 points take up to about ten seconds in 32 configurations or fewer, and under half a minute in 64. 51,200 points in 256 take under a minute for ten shifts, but about four minutes for 30. If they all fit in 300 shifts, they take a few seconds. The time grows with the points, configurations, priorities and shifts, so more of any can take longer.
 
 ## What's checked as it runs
 The proofs rely on these, which are checked each time a campaign is read or saved:
