@@ -45,7 +45,7 @@ The campaign is kept in campaign.json, or the file that `--campaign` names. Ever
 | Take back a misfit, a strike or a waiver | `withdraw NUMBER`, `unstrike TIME` or `unwaive ID...` |
 | Plan when the model isn't as it was at the last reading | `plan` or `forecast` with `--fitted CONFIGURATION`, or `--parts flap-0,gear` |
 
-`plan` and `forecast` need one of those two options before the first reading, and when there's been no reading since a misfit, unless the last reading was taken during it in a configuration that it spares. Struck readings count for this like any others. They change nothing.
+`plan` and `forecast` need one of those two options before the first reading, and when there's been no reading since a misfit, unless the last reading was taken during it in a configuration that it spares. Struck readings count for this like any others. Neither command changes anything.
 
 An option that takes a value can be given only once. The exit code is 1 if a command is refused, 2 for a bad command line or a file that can't be used, and 3 if the command worked but its output was lost.
 
@@ -164,7 +164,7 @@ They're about what the program works out. Reading the files and the command line
 - That each changeover leaves the least rebuilding of those that the shift has time for, and the order of points in each configuration. Beyond 16 configurations, it's only a good order.
 - Reading the files, including a log that's cut at any byte. That a saved campaign reads back exactly, that one from before there were strikes still opens, that points that were saved without a priority have 1, and that a misfit that was saved before there was `--spare-others` keeps its meaning.
 - The text of the reports, and which reason they give. After drawn lists of commands, the states, counts, reopened points and lines about strikes are compared with a model's.
-- That an option that's given twice is refused, and a heading of `priority` in the wrong case.
+- Refusing an option that's given twice, and a heading of `priority` in the wrong case.
 - That a refusal, a crash or a failing disk leaves the old campaign or the new one, and that two commands at once lose nothing.
 - Size: 51,200 points in up to 256 configurations, whichever speeds and angles they're spread over. Each command takes under a second, unless hundreds of requests are within tolerance of each other, or it has `--booked`.
 - Size with `--booked`: 2,000 points in 12 configurations, with three priorities and ten shifts, take under two seconds. With nine priorities, each of these takes under ten: 8,800 points in 17 configurations and 30 shifts, and 2,000 points in 12 to 32 configurations and up to 40 shifts.
