@@ -6,7 +6,7 @@ import ./samples {
   monday_csv, points_csv, setup_json, setup_json_with, setup_json_with_zeros_apart,
 }
 
-// Runs a test's commands on a machine that has the example's files.
+// Runs a test's commands on a machine that has the example's files, and no campaign.
 fn with_files(scene: fn()) {
   scenarios.run(
     main,
@@ -16,28 +16,37 @@ fn with_files(scene: fn()) {
   )
 }
 
-// The same, with the example's points requested.
-fn with_campaign(scene: fn()) {
+// The same, with a campaign that has the example's setup, these points and these shifts. The points
+// are left in points.csv, and each shift's log in a file that's named for it.
+fn with_campaign(points: [u8], shifts: [(Str, [u8])], scene: fn()) {
   with_files(() => {
     _ = output_of("setup setup.json")
+    write_file("points.csv", points)
     _ = output_of("request points.csv")
+    for (name, log) in shifts {
+      write_file("{name}.csv", log)
+      _ = output_of("load {name} {name}.csv")
+    }
+
     scene()
   })
 }
 
-// The same, with Monday's shift loaded.
-fn after_monday(scene: fn()) {
-  with_campaign(() => {
-    _ = output_of("load monday monday.csv")
-    scene()
-  })
-}
+// The example's points are requested, and nothing is measured.
+fn with_example_requested(scene: fn()) { with_campaign(points_csv, [], scene) }
+
+// The example's log is loaded too, as the shift "monday". Five points are done, and six remain.
+fn with_example_loaded(scene: fn()) { with_campaign(points_csv, [("monday", monday_csv)], scene) }
 
 // Runs a command that has to work, and returns what it prints.
 fn output_of(arguments: Str) -> Text {
   result = run_command(arguments)
   expect (result.exit_code, result.stderr) == (0, "")
   result.stdout
+}
+
+fn saved_campaign() -> Text {
+  read_file("campaign.json") else panic("the test has a campaign")
 }
 
 // Runs a command that has to be refused and change nothing.
@@ -71,7 +80,7 @@ test "a command needs a campaign" with scenarios {
 }
 
 test "a list of points can grow, but no point in it can change" with scenarios {
-  with_campaign(() => {
+  with_example_requested(() => {
     write_file("more.csv", concat([points_csv, "C5,cruise,80,0,0\n"]))
     expect output_of("request more.csv").starts_with("Added 1 point.\n")
     write_file("more.csv", concat([points_csv, "C6,cruise,90,0,0\nC5,cruise,85,0,0\n"]))
@@ -82,14 +91,14 @@ test "a list of points can grow, but no point in it can change" with scenarios {
 }
 
 test "a new setup has to keep the configurations that are requested" with scenarios {
-  with_campaign(() => {
+  with_example_requested(() => {
     write_file("new.json", setup_json_with("cruise", "clean"))
     expect_refusal("setup new.json", "point C1: the setup has no configuration called cruise")
   })
 }
 
 test "a shift is never loaded twice, and is only replaced on purpose" with scenarios {
-  after_monday(() => {
+  with_example_loaded(() => {
     saved = read_file("campaign.json")
     expect output_of("load monday monday.csv").starts_with("Shift monday has 14 readings.\n")
     expect read_file("campaign.json") == saved
@@ -111,7 +120,7 @@ test "a shift is never loaded twice, and is only replaced on purpose" with scena
 }
 
 test "a new setup can't change what the readings were of" with scenarios {
-  after_monday(() => {
+  with_example_loaded(() => {
     write_file("new.json", setup_json_with(`["flap-0"]`, `["gear"]`))
     expect_refusal("setup new.json", "configuration cruise has readings, so its parts can't change")
     write_file("new.json", setup_json_with("drag", "roll"))
@@ -123,7 +132,7 @@ test "a new setup can't change what the readings were of" with scenarios {
 }
 
 test "loading a shift says what didn't count" with scenarios {
-  with_campaign(() => {
+  with_example_requested(() => {
     expect output_of("load monday monday.csv") == """
       Shift monday has 14 readings.
       time                       configuration  speed  alpha  beta  not counted because
@@ -137,7 +146,7 @@ test "loading a shift says what didn't count" with scenarios {
 }
 
 test "status and list show where the points stand" with scenarios {
-  after_monday(() => {
+  with_example_loaded(() => {
     expect output_of("status") == """
       configuration  requested  done  remaining  waived
       cruise                 4     3          1       0
@@ -157,7 +166,7 @@ test "status and list show where the points stand" with scenarios {
 }
 
 test "a drifted zero that's loaded late reopens the points around it" with scenarios {
-  after_monday(() => {
+  with_example_loaded(() => {
     write_file(
       "late.csv",
       """
@@ -179,7 +188,7 @@ test "a drifted zero that's loaded late reopens the points around it" with scena
 }
 
 test "a tighter limit reopens the points that no longer meet it" with scenarios {
-  after_monday(() => {
+  with_example_loaded(() => {
     write_file("new.json", setup_json_with(`"drift": 0.5`, `"drift": 0.1`))
     output = output_of("setup new.json")
     expect output.count("Reopened C") == 3
@@ -190,7 +199,7 @@ test "a tighter limit reopens the points that no longer meet it" with scenarios 
 const all_monday = "--from 2025-03-03T00:00:00-05:00 --to 2025-03-03T23:00:00-05:00"
 
 test "a misfit reopens points until it's withdrawn" with scenarios {
-  after_monday(() => {
+  with_example_loaded(() => {
     status = output_of("status")
     line =
       "Misfit 1: flap-20 was wrong from 2025-03-03T00:00:00-05:00 to 2025-03-03T23:00:00-05:00, "
@@ -209,14 +218,14 @@ test "a misfit reopens points until it's withdrawn" with scenarios {
 }
 
 test "a misfit also spoils readings that are loaded after it" with scenarios {
-  with_campaign(() => {
+  with_example_requested(() => {
     expect output_of("misfit {all_monday} --reason loose").contains("for 0 readings")
     expect output_of("load monday monday.csv").contains("Points: 0 done")
   })
 }
 
 test "a misfit has to make sense" with scenarios {
-  after_monday(() => {
+  with_example_loaded(() => {
     expect_refusal(
       "misfit {all_monday} --part flap --reason x",
       "the setup has no part called flap",
@@ -233,48 +242,30 @@ test "a misfit has to make sense" with scenarios {
 
 const log_header = "time,kind,configuration,speed,alpha,beta,lift,drag\n"
 
-// Runs a test with three points of takeoff requested, and one of landing.
-fn in_january(scene: fn()) {
-  with_files(() => {
-    write_file(
-      "points.csv",
-      """
-        id,configuration,speed,alpha,beta
-        T1,takeoff,40,0,0
-        T2,takeoff,40,4,0
-        T3,takeoff,40,8,0
-        L1,landing,40,0,0
-        """,
-    )
+const takeoff_and_landing_points = """
+  id,configuration,speed,alpha,beta
+  T1,takeoff,40,0,0
+  T2,takeoff,40,4,0
+  T3,takeoff,40,8,0
+  L1,landing,40,0,0
+  """
 
-    _ = output_of("setup setup.json")
-    _ = output_of("request points.csv")
-    scene()
-  })
-}
+// Of those points, L1 and then T1 are done, each in a run of its own.
+fn with_two_good_runs(scene: fn()) {
+  log = log_header + """
+    2027-01-04T08:00:00-05:00,zero,landing,0,,,0,0
+    2027-01-04T08:09:00-05:00,point,landing,40,0,0,,
+    2027-01-04T08:14:00-05:00,zero,landing,0,,,0,0
+    2027-01-04T08:30:00-05:00,zero,takeoff,0,,,0,0
+    2027-01-04T08:42:00-05:00,point,takeoff,40,0,0,,
+    2027-01-04T08:50:00-05:00,zero,takeoff,0,,,0,0
 
-// The same, with L1 and then T1 done.
-fn after_january_4(scene: fn()) {
-  in_january(() => {
-    write_file(
-      "monday.csv",
-      log_header + """
-        2027-01-04T08:00:00-05:00,zero,landing,0,,,0,0
-        2027-01-04T08:09:00-05:00,point,landing,40,0,0,,
-        2027-01-04T08:14:00-05:00,zero,landing,0,,,0,0
-        2027-01-04T08:30:00-05:00,zero,takeoff,0,,,0,0
-        2027-01-04T08:42:00-05:00,point,takeoff,40,0,0,,
-        2027-01-04T08:50:00-05:00,zero,takeoff,0,,,0,0
-
-        """,
-    )
-    _ = output_of("load monday monday.csv")
-    scene()
-  })
+    """
+  with_campaign(takeoff_and_landing_points, [("monday", log)], scene)
 }
 
 test "a part that was left on spoils a configuration that isn't meant to have it" with scenarios {
-  after_january_4(() => {
+  with_two_good_runs(() => {
     period = "--from 2027-01-04T08:20:00-05:00 --to 2027-01-04T09:00:00-05:00"
     expect output_of("misfit --part gear {period} --reason 'left on'") == """
       Misfit 1: gear was wrong from 2027-01-04T08:20:00-05:00 to 2027-01-04T09:00:00-05:00, for 3 readings (left on).
@@ -297,7 +288,7 @@ const door_loose =
     + "for 2 readings (door loose), sparing configurations without it.\n"
 
 test "a misfit can spare the configurations without its part" with scenarios {
-  after_january_4(() => {
+  with_two_good_runs(() => {
     expect output_of("misfit --part gear --spare-others {morning} --reason 'door loose'")
       == door_loose + """
         Reopened L1: measured 2027-01-04T08:09:00-05:00 in monday, but a part was wrongly fitted (door loose).
@@ -312,12 +303,14 @@ test "a misfit can spare the configurations without its part" with scenarios {
 fn save_first_version_misfit(part_field: Str) {
   period = `"from":"2027-01-04T08:05:00-05:00","to":"2027-01-04T09:00:00-05:00",`
   misfit = "\{" + period + part_field + `"reason":"door loose","is_withdrawn":false}`
-  saved = read_file("campaign.json") else panic("the test has a campaign")
-  write_file("campaign.json", saved.replace(`"misfits":[]`, `"misfits":[` + misfit + "]"))
+  write_file(
+    "campaign.json",
+    saved_campaign().replace(`"misfits":[]`, `"misfits":[` + misfit + "]"),
+  )
 }
 
 test "a misfit that an earlier version saved with a part spares the others" with scenarios {
-  after_january_4(() => {
+  with_two_good_runs(() => {
     save_first_version_misfit(`"part":"gear",`)
     status = """
       configuration  requested  done  remaining  waived
@@ -338,7 +331,7 @@ test "a misfit that an earlier version saved with a part spares the others" with
 }
 
 test "a misfit that an earlier version saved without a part spares nothing" with scenarios {
-  after_january_4(() => {
+  with_two_good_runs(() => {
     save_first_version_misfit("")
     expect output_of("misfit {morning} --reason 'door loose'")
       == "Misfit 1: the model was wrong from 2027-01-04T08:05:00-05:00 to 2027-01-04T09:00:00-05:00, "
@@ -347,7 +340,7 @@ test "a misfit that an earlier version saved without a part spares nothing" with
 }
 
 test "a zero from months later doesn't make a point done" with scenarios {
-  in_january(() => {
+  with_campaign(takeoff_and_landing_points, [], () => {
     write_file(
       "january.csv",
       log_header + """
@@ -365,7 +358,7 @@ test "a zero from months later doesn't make a point done" with scenarios {
 
 test "zeros may be exactly 720 minutes apart, and drift is the reason if both apply"
     with scenarios {
-  in_january(() => {
+  with_campaign(takeoff_and_landing_points, [], () => {
     write_file(
       "week.csv",
       log_header + """
@@ -391,7 +384,7 @@ test "zeros may be exactly 720 minutes apart, and drift is the reason if both ap
 }
 
 test "a measurement that nobody asked for says so, however far apart its zeros" with scenarios {
-  in_january(() => {
+  with_campaign(takeoff_and_landing_points, [], () => {
     write_file(
       "week.csv",
       log_header + """
@@ -406,7 +399,7 @@ test "a measurement that nobody asked for says so, however far apart its zeros" 
 }
 
 test "a tighter zeros_apart reopens a point, and the plan keeps to it" with scenarios {
-  after_january_4(() => {
+  with_two_good_runs(() => {
     write_file("new.json", setup_json_with_zeros_apart("16"))
     expect output_of("setup new.json") == """
       Set up 4 configurations.
@@ -436,7 +429,7 @@ const cut_short =
   "the file doesn't end with a line break, so it may be cut short: add a line break if it's whole"
 
 test "a log that's cut short in its last number is refused" with scenarios {
-  in_january(() => {
+  with_campaign(takeoff_and_landing_points, [], () => {
     cut = log_header + """
       2027-01-04T08:30:00-05:00,zero,takeoff,0,,,0,0.1
       2027-01-04T08:42:00-05:00,point,takeoff,40,0,0,,
@@ -450,7 +443,7 @@ test "a log that's cut short in its last number is refused" with scenarios {
 }
 
 test "a waived point keeps its reason until it's asked for again" with scenarios {
-  after_monday(() => {
+  with_example_loaded(() => {
     expect output_of("waive L3 G2 --reason 'model buffets'")
       == "Points: 5 done, 4 remaining, 2 waived.\n"
     expect output_of("list --only waived").count("waived  model buffets\n") == 2
@@ -462,7 +455,7 @@ test "a waived point keeps its reason until it's asked for again" with scenarios
 }
 
 test "a good measurement outranks a waiver, which applies again if it's spoiled" with scenarios {
-  after_monday(() => {
+  with_example_loaded(() => {
     expect output_of("waive T1 --reason optional") == "Points: 5 done, 6 remaining, 0 waived.\n"
     expect output_of("misfit {all_monday} --reason loose")
       .contains("T1 is no longer done, but is waived.\n")
@@ -470,7 +463,7 @@ test "a good measurement outranks a waiver, which applies again if it's spoiled"
 }
 
 test "the plan starts from the last reading, and leaves out what's done or waived" with scenarios {
-  after_monday(() => {
+  with_example_loaded(() => {
     _ = output_of("waive L3 --reason buffet")
     saved = read_file("campaign.json")
     expect output_of("plan --minutes 100") == """
@@ -507,7 +500,7 @@ test "a setup whose zeros_apart is less than the shortest run is refused" with s
 }
 
 test "the plan doesn't guess what's on the model" with scenarios {
-  with_campaign(() => {
+  with_example_requested(() => {
     advice = "so say what's on the model with --fitted or --parts"
     expect_refusal("plan --minutes 480", "there are no readings yet, {advice}")
     _ = output_of("load monday monday.csv")
@@ -522,7 +515,7 @@ test "the plan doesn't guess what's on the model" with scenarios {
 }
 
 test "a later misfit of another part shows that the model was changed" with scenarios {
-  after_monday(() => {
+  with_example_loaded(() => {
     _ = output_of(
       "misfit --from 2025-03-04T00:00:00Z --to 2025-03-05T00:00:00Z --reason bent "
         + "--part flap-0 --spare-others"
@@ -539,7 +532,7 @@ test "a later misfit of another part shows that the model was changed" with scen
 }
 
 test "the plan can start from any configuration or parts" with scenarios {
-  with_campaign(() => {
+  with_example_requested(() => {
     expect output_of("plan --minutes 20 --fitted takeoff").contains("measure T1")
     expect output_of("plan --minutes 20 --parts 'gear, flap-20,gear'").contains("measure L1")
     expect output_of("plan --minutes 50 --parts ''")
@@ -579,37 +572,50 @@ const saved_without_priorities = `{"setup":SETUP,"requests":[`
   + `"kind":{"zero":{"speed":0,"channels":{"lift":0,"drag":0}}}}],`
   + `"misfits":[],"waivers":{"L4":"model buffets"}}`
 
-// Runs a test on that campaign, once it has been given more points and three priorities.
+const ranked_points = priority_header + """
+  C0,cruise,40,-4,0,2
+  C1,cruise,40,0,0,
+  C2,cruise,40,4,0,3
+  L4,landing,40,20,0,1
+  C3,cruise,60,0,0,3
+  C4,cruise,60,4,0,3
+  T1,takeoff,40,0,0,2
+  T2,takeoff,40,8,0,2
+  L1,landing,40,0,0,1
+  L2,landing,40,8,0,
+  L3,landing,40,16,0,2
+  G1,gear-down,40,0,0,3
+  G2,gear-down,40,0,5,3
+
+  """
+
+// Of those points, C0 is done and L4 is waived. The model is in cruise.
 fn with_priorities(scene: fn()) {
-  with_files(() => {
+  log = log_header + """
+    2027-01-04T08:00:00-05:00,zero,cruise,0,,,0,0
+    2027-01-04T08:09:00-05:00,point,cruise,40,-4,0,,
+    2027-01-04T08:14:00-05:00,zero,cruise,0,,,0,0
+
+    """
+  with_campaign(ranked_points, [("monday", log)], () => {
+    _ = output_of("waive L4 --reason 'model buffets'")
+    scene()
+  })
+}
+
+test "a campaign that was saved before there were priorities opens, with 1 for each point"
+    with scenarios {
+  with_priorities(() => {
+    saved = saved_campaign()
     write_file("campaign.json", saved_without_priorities.bytes.replace("SETUP", setup_json))
-    write_file(
-      "points.csv",
-      priority_header + """
-        C0,cruise,40,-4,0,2
-        C1,cruise,40,0,0,
-        C2,cruise,40,4,0,3
-        L4,landing,40,20,0,1
-        C3,cruise,60,0,0,3
-        C4,cruise,60,4,0,3
-        T1,takeoff,40,0,0,2
-        T2,takeoff,40,8,0,2
-        L1,landing,40,0,0,1
-        L2,landing,40,8,0,
-        L3,landing,40,16,0,2
-        G1,gear-down,40,0,0,3
-        G2,gear-down,40,0,5,3
-
-        """,
-    )
-
+    expect not output_of("list").contains("priority")
     expect output_of("request points.csv") == """
       Added 9 points.
       Changed the priority of 2 points.
       Points: 1 done, 11 remaining, 1 waived.
 
       """
-    scene()
+    expect saved_campaign() == saved
   })
 }
 
@@ -644,7 +650,7 @@ test "a file with a mistake changes no priority" with scenarios {
 }
 
 test "a file whose priorities are headed Priority is refused" with scenarios {
-  with_campaign(() => {
+  with_example_requested(() => {
     write_file("more.csv", "id,configuration,speed,alpha,beta,Priority\nL9,landing,40,0,0,3\n")
     expect_refusal("request more.csv", "more.csv: the heading Priority has to be written priority")
   })
@@ -673,7 +679,7 @@ test "list shows priorities" with scenarios {
 }
 
 test "list has a priority column only while some point's isn't 1" with scenarios {
-  after_monday(() => {
+  with_example_loaded(() => {
     plain = output_of("list")
     write_file("more.csv", priority_header + "G1,gear-down,40,0,0,9\n")
     _ = output_of("request more.csv")
@@ -753,7 +759,7 @@ test "a booked plan says if its shift is empty" with scenarios {
 }
 
 test "a plan by minutes ignores priorities" with scenarios {
-  after_monday(() => {
+  with_example_loaded(() => {
     plain = output_of("plan --minutes 100")
     write_file("more.csv", priority_header + "L1,landing,40,0,0,9\nG1,gear-down,40,0,0,2\n")
     _ = output_of("request more.csv")
@@ -769,7 +775,7 @@ fn complaint_of(arguments: Str) -> Text {
 }
 
 test "a plan needs either its minutes or valid booked shifts" with scenarios {
-  after_monday(() => {
+  with_example_loaded(() => {
     expect complaint_of("plan").contains("--minutes or --booked is needed")
     expect complaint_of("plan --minutes 60 --booked 60").contains("can't be used together")
     for list in ["", " ", "60,", ",60", "60,,60", "60,x", "-1", "60,1.25", "1000000.1", "60 60"] {
@@ -834,7 +840,7 @@ test "the forecast has only priorities that remain, and ids in the order request
 }
 
 test "the forecast is refused where a booked plan is" with scenarios {
-  with_campaign(() => {
+  with_example_requested(() => {
     expect complaint_of("forecast").contains("--booked is needed")
     for (options, exit_code) in [
       ("60", 1),
@@ -867,36 +873,44 @@ const bad_zero_csv = log_header + """
 
   """
 
-// Runs a test with that log loaded, in a campaign as it was saved before there were strikes.
-fn after_bad_zero(scene: fn()) {
-  with_files(() => {
-    write_file(
-      "points.csv",
-      """
-        id,configuration,speed,alpha,beta
-        C1,cruise,40,0,0
-        C2,cruise,40,4,0
-        C3,cruise,40,8,0
-        T1,takeoff,40,0,0
-        T2,takeoff,40,4,0
-        T3,takeoff,40,8,0
-        """,
-    )
+// Three points of cruise and three of takeoff are requested, and that log is loaded.
+fn with_bad_zero(scene: fn()) {
+  points = """
+    id,configuration,speed,alpha,beta
+    C1,cruise,40,0,0
+    C2,cruise,40,4,0
+    C3,cruise,40,8,0
+    T1,takeoff,40,0,0
+    T2,takeoff,40,4,0
+    T3,takeoff,40,8,0
+    """
+  with_campaign(points, [("monday", bad_zero_csv)], scene)
+}
 
-    write_file("monday.csv", bad_zero_csv)
-    for command in ["setup setup.json", "request points.csv", "load monday monday.csv"] {
-      _ = output_of(command)
-    }
+test "a campaign that was saved before there were strikes opens, with none" with scenarios {
+  command = each(
+    "status",
+    "list",
+    "plan --minutes 100",
+    "strike 2027-01-04T08:11:00-05:00 --reason tape",
+    "misfit {morning} --reason loose",
+  )
 
-    saved = read_file("campaign.json") else panic("the test has a campaign")
+  with_bad_zero(() => {
+    saved = saved_campaign()
+    output = output_of(command)
+    after = saved_campaign()
+
     expect saved.contains(`,"strikes":[]`)
-    write_file("campaign.json", saved.replace(`,"strikes":[]`, ""))
-    scene()
+    older = saved.replace(`,"strikes":[]`, "")
+    write_file("campaign.json", older)
+    expect output_of(command) == output
+    expect saved_campaign() == if after == saved { older } else { after }
   })
 }
 
 test "points and zeros can be struck out, and a strike taken back" with scenarios {
-  after_bad_zero(() => {
+  with_bad_zero(() => {
     write_file("corrected.csv", bad_zero_csv.replace("takeoff,0,,,0.2", "takeoff,0,,,0.3"))
     expect output_of("strike 2027-01-04T13:11:00+00:00 --reason 'tape lifted'") == """
       Struck the point at 2027-01-04T08:11:00-05:00 in monday (tape lifted).
@@ -955,7 +969,7 @@ test "points and zeros can be struck out, and a strike taken back" with scenario
 }
 
 test "striking a reading again changes just the reason" with scenarios {
-  after_bad_zero(() => {
+  with_bad_zero(() => {
     _ = output_of("misfit {all_monday} --reason loose")
     status = output_of("status")
     list = output_of("list")
@@ -973,7 +987,7 @@ test "striking a reading again changes just the reason" with scenarios {
 }
 
 test "a strike belongs to its time, whichever reading has it" with scenarios {
-  after_bad_zero(() => {
+  with_bad_zero(() => {
     time = "2027-01-04T08:11:00-05:00"
     _ = output_of("strike {time} --reason tape")
     write_file("empty.csv", log_header)
@@ -995,14 +1009,14 @@ test "a strike belongs to its time, whichever reading has it" with scenarios {
 }
 
 test "a misfit's count of readings includes struck ones" with scenarios {
-  after_bad_zero(() => {
+  with_bad_zero(() => {
     _ = output_of("strike 2027-01-04T08:11:00-05:00 --reason tape")
     expect output_of("misfit {morning} --reason loose").contains("for 5 readings")
   })
 }
 
 test "a strike needs a time with its offset, and a reason" with scenarios {
-  after_bad_zero(() => {
+  with_bad_zero(() => {
     expect complaint_of("strike 2027-01-04T08:11:00 --reason tape").contains("with its offset")
     expect complaint_of("unstrike 08:11").contains("with its offset")
     expect complaint_of("strike 2027-01-04T08:11:00-05:00").contains("--reason is needed")
@@ -1010,27 +1024,15 @@ test "a strike needs a time with its offset, and a reason" with scenarios {
   })
 }
 
-// Runs a test with two points of cruise and one of takeoff requested, and these shifts loaded.
-fn after_shifts(shifts: [(Str, Str)], scene: fn()) {
-  with_files(() => {
-    write_file(
-      "points.csv",
-      "id,configuration,speed,alpha,beta\nC1,cruise,40,0,0\nC2,cruise,40,4,0\nT1,takeoff,40,0,0\n",
-    )
-
-    _ = output_of("setup setup.json")
-    _ = output_of("request points.csv")
-    for (name, rows) in shifts {
-      write_file("log.csv", log_header + rows)
-      _ = output_of("load {name} log.csv")
-    }
-
-    scene()
-  })
-}
+const cruise_and_takeoff_points = """
+  id,configuration,speed,alpha,beta
+  C1,cruise,40,0,0
+  C2,cruise,40,4,0
+  T1,takeoff,40,0,0
+  """
 
 // The flaps are changed twice between C1's zeros, and once more at the end.
-const rebuilt_rows = """
+const rebuilt_csv = log_header + """
   2027-01-04T08:00:00-05:00,zero,cruise,0,,,0,0
   2027-01-04T08:09:00-05:00,point,cruise,40,0,0,,
   2027-01-04T09:30:00-05:00,zero,takeoff,0,,,0,0
@@ -1042,7 +1044,7 @@ const rebuilt_rows = """
   """
 
 test "striking a zero doesn't hide that the model was rebuilt" with scenarios {
-  after_shifts([("monday", rebuilt_rows)], () => {
+  with_campaign(cruise_and_takeoff_points, [("monday", rebuilt_csv)], () => {
     expect output_of("strike 2027-01-04T09:30:00-05:00 --reason 'balance cold'") == """
       Struck the zero at 2027-01-04T09:30:00-05:00 in monday (balance cold).
       Points: 1 done, 2 remaining, 0 waived.
@@ -1053,7 +1055,7 @@ test "striking a zero doesn't hide that the model was rebuilt" with scenarios {
 }
 
 test "a plan and a forecast start from the last reading, though it's struck" with scenarios {
-  after_shifts([("monday", rebuilt_rows)], () => {
+  with_campaign(cruise_and_takeoff_points, [("monday", rebuilt_csv)], () => {
     _ = output_of("strike 2027-01-04T12:00:00-05:00 --reason 'leaned on'")
     _ = output_of("strike 2027-01-04T09:30:00-05:00 --reason 'balance cold'")
     expect output_of("plan --minutes 50") == """
@@ -1079,7 +1081,7 @@ test "a plan and a forecast start from the last reading, though it's struck" wit
   })
 }
 
-const cruise_rows = """
+const cruise_csv = log_header + """
   2027-01-04T08:00:00-05:00,zero,cruise,0,,,0,0
   2027-01-04T08:09:00-05:00,point,cruise,40,0,0,,
   2027-01-04T08:11:00-05:00,point,cruise,40,4,0,,
@@ -1087,7 +1089,7 @@ const cruise_rows = """
 
   """
 
-const takeoff_rows = """
+const takeoff_csv = log_header + """
   2027-01-04T09:30:00-05:00,zero,takeoff,0,,,0,0
   2027-01-04T09:39:00-05:00,point,takeoff,40,0,0,,
   2027-01-04T09:45:00-05:00,zero,takeoff,0,,,0,0
@@ -1096,10 +1098,11 @@ const takeoff_rows = """
   """
 
 test "correcting a log's clock says which strikes have lost their readings" with scenarios {
-  after_shifts([("monday", cruise_rows), ("later", takeoff_rows)], () => {
+  shifts: List<(Str, [u8])> = [("monday", cruise_csv), ("later", takeoff_csv)]
+  with_campaign(cruise_and_takeoff_points, shifts, () => {
     _ = output_of("strike 2027-01-04T08:11:00-05:00 --reason 'tape lifted'")
     _ = output_of("strike 2027-01-04T09:45:00-05:00 --reason 'leaned on'")
-    write_file("corrected.csv", log_header + cruise_rows.replace("-05:00", "-04:00"))
+    write_file("corrected.csv", cruise_csv.replace("-05:00", "-04:00"))
     expect output_of("load monday corrected.csv --replace") == """
       Shift monday has 4 readings.
       No reading has the struck time 2027-01-04T13:11:00Z (tape lifted).
@@ -1121,9 +1124,10 @@ test "correcting a log's clock says which strikes have lost their readings" with
 }
 
 test "a strike with no reading comes between what a load wasted and reopened" with scenarios {
-  after_shifts([("monday", cruise_rows.replace("08:11:00", "08:11:00.25"))], () => {
+  log = cruise_csv.replace("08:11:00", "08:11:00.25")
+  with_campaign(cruise_and_takeoff_points, [("monday", log)], () => {
     _ = output_of("strike 2027-01-04T08:11:00.25-05:00 --reason tape")
-    write_file("corrected.csv", log_header + cruise_rows.lines()[1] + "\n")
+    write_file("corrected.csv", log_header + cruise_csv.lines()[2] + "\n")
     expect output_of("load monday corrected.csv --replace") == """
       Shift monday has 1 reading.
       time                       configuration  speed  alpha  beta  not counted because
@@ -1144,7 +1148,7 @@ fn expect_repeat(option: Str, arguments: Str) {
 }
 
 test "an option that's given twice is refused by its long name" with scenarios {
-  after_monday(() => {
+  with_example_loaded(() => {
     expect_repeat(
       "--part",
       "misfit --part flap-20 --part flap-0 --spare-others {all_monday} --reason 'wrong brackets'",
@@ -1171,7 +1175,7 @@ test "no option that takes a value can be repeated, even with the same one" with
     ("forecast", ["--booked 60", "--parts gear"]),
   ]
 
-  after_monday(() => {
+  with_example_loaded(() => {
     for (command, options) in commands {
       once = "{command} {options.join(" ")}"
       for option in options { expect_repeat(option.cut(' ').0, "{once} {option}") }
@@ -1181,7 +1185,7 @@ test "no option that takes a value can be repeated, even with the same one" with
 }
 
 test "an option that takes no value may be given twice" with scenarios {
-  after_monday(() => {
+  with_example_loaded(() => {
     _ = output_of("load monday monday.csv --replace --replace")
     _ = output_of("misfit --spare-others --part gear --spare-others {all_monday} --reason loose")
   })
@@ -1202,8 +1206,8 @@ table Use  | arguments: Str {
 }
 
 // Runs a test where each Use has something to do.
-fn mid_campaign(scene: fn()) {
-  after_monday(() => {
+fn with_every_use_ready(scene: fn()) {
+  with_example_loaded(() => {
     write_file("tight.json", setup_json_with(`"drift": 0.5`, `"drift": 0.1`))
     write_file("more.csv", priority_header + "C5,cruise,80,0,0,\nG1,gear-down,40,0,0,2\n")
     write_file("tuesday.csv", monday_csv.replace("03-03", "03-04").replace("1.3,", "0.5,"))
@@ -1217,12 +1221,14 @@ fn mid_campaign(scene: fn()) {
 test "two commands at once act as if one ran after the other" (first: Use, second: Use)
     with scenarios {
   set_time_limit(120s)
-  mid_campaign(() => check_concurrent(first.arguments, second.arguments, reads: ["status", "list"]))
+  with_every_use_ready(() => check_concurrent(first.arguments, second.arguments, reads: [
+    "status", "list",
+  ]))
 }
 
 test "whatever fails, the campaign is the old one or the new one" (use: Use) with scenarios {
   set_time_limit(120s)
-  mid_campaign(() => check_all_or_nothing(use.arguments, reads: ["status", "list"]))
+  with_every_use_ready(() => check_all_or_nothing(use.arguments, reads: ["status", "list"]))
 }
 
 test "a damaged file is read or refused, and never crashes a command" (position: u16, byte: u8?)
@@ -1234,7 +1240,7 @@ test "a damaged file is read or refused, and never crashes a command" (position:
     ("monday.csv", "load monday monday.csv --replace"),
   )
 
-  after_monday(() => {
+  with_example_loaded(() => {
     var contents = (read_file(name) else panic("the test has that file")).into_bytes()
     at = Int(position) % contents.size
     if byte is some(new_byte) { contents[at] = new_byte } else { contents.truncate(at) }
