@@ -7,7 +7,7 @@ import ./samples {
 }
 
 // Runs a test's commands on a machine that has the example's files, and no campaign.
-fn with_files(scene: fn()) {
+pub fn with_files(scene: fn()) {
   scenarios.run(
     main,
     autostart: false,
@@ -18,7 +18,7 @@ fn with_files(scene: fn()) {
 
 // The same, with a campaign that has the example's setup, these points and these shifts. The points
 // are left in points.csv, and each shift's log in a file that's named for it.
-fn with_campaign(points: [u8], shifts: [(Str, [u8])], scene: fn()) {
+pub fn with_campaign(points: [u8], shifts: [(Str, [u8])], scene: fn()) {
   with_files(() => {
     _ = output_of("setup setup.json")
     write_file("points.csv", points)
@@ -33,13 +33,15 @@ fn with_campaign(points: [u8], shifts: [(Str, [u8])], scene: fn()) {
 }
 
 // The example's points are requested, and nothing is measured.
-fn with_example_requested(scene: fn()) { with_campaign(points_csv, [], scene) }
+pub fn with_example_requested(scene: fn()) { with_campaign(points_csv, [], scene) }
 
 // The example's log is loaded too, as the shift "monday". Five points are done, and six remain.
-fn with_example_loaded(scene: fn()) { with_campaign(points_csv, [("monday", monday_csv)], scene) }
+pub fn with_example_loaded(scene: fn()) {
+  with_campaign(points_csv, [("monday", monday_csv)], scene)
+}
 
 // Runs a command that has to work, and returns what it prints.
-fn output_of(arguments: Str) -> Text {
+pub fn output_of(arguments: Str) -> Text {
   result = run_command(arguments)
   expect (result.exit_code, result.stderr) == (0, "")
   result.stdout
@@ -50,150 +52,10 @@ fn saved_campaign() -> Text {
 }
 
 // Runs a command that has to be refused and change nothing.
-fn expect_refusal(arguments: Str, message: Str, exit_code: u8 = 1) {
+pub fn expect_refusal(arguments: Str, message: Str, exit_code: u8 = 1) {
   before = read_file("campaign.json")
   expect run_command(arguments) == CommandResult { exit_code, stderr: "tunnel: {message}\n" }
   expect read_file("campaign.json") == before
-}
-
-test "setup starts a campaign in the file that's named" with scenarios {
-  with_files(() => {
-    expect output_of("setup setup.json -c wing.json")
-      == "Set up 4 configurations.\nPoints: 0 done, 0 remaining, 0 waived.\n"
-    expect read_file("wing.json") is not none and read_file("campaign.json") is none
-    expect_refusal("setup nothing.json", "nothing.json: no such file or folder", exit_code: 2)
-  })
-}
-
-test "a file that isn't a campaign is never overwritten" with scenarios {
-  with_files(() => {
-    write_file("campaign.json", "my notes")
-    expect run_command("setup setup.json").exit_code == 2
-    expect read_file("campaign.json") == "my notes"
-  })
-}
-
-test "a command needs a campaign" with scenarios {
-  with_files(() => {
-    expect_refusal("request points.csv", "there's no campaign yet: run tunnel setup first", 2)
-  })
-}
-
-test "a list of points can grow, but no point in it can change" with scenarios {
-  with_example_requested(() => {
-    write_file("more.csv", concat([points_csv, "C5,cruise,80,0,0\n"]))
-    expect output_of("request more.csv").starts_with("Added 1 point.\n")
-    write_file("more.csv", concat([points_csv, "C6,cruise,90,0,0\nC5,cruise,85,0,0\n"]))
-    expect_refusal("request more.csv", "there's already a different point called C5")
-    write_file("more.csv", "id\n")
-    expect_refusal("request more.csv", "more.csv: there's no column called configuration")
-  })
-}
-
-test "a new setup has to keep the configurations that are requested" with scenarios {
-  with_example_requested(() => {
-    write_file("new.json", setup_json_with("cruise", "clean"))
-    expect_refusal("setup new.json", "point C1: the setup has no configuration called cruise")
-  })
-}
-
-test "a shift is never loaded twice, and is only replaced on purpose" with scenarios {
-  with_example_loaded(() => {
-    saved = read_file("campaign.json")
-    expect output_of("load monday monday.csv").starts_with("Shift monday has 14 readings.\n")
-    expect read_file("campaign.json") == saved
-    expect_refusal(
-      "load tuesday monday.csv",
-      "two readings have the time 2025-03-03T08:00:00-05:00, in shifts monday and tuesday",
-    )
-
-    write_file("fixed.csv", monday_csv.replace("08:00:00", "08:01:00"))
-    expect_refusal(
-      "load monday fixed.csv",
-      "shift monday was loaded with other readings: use --replace to correct it",
-    )
-
-    _ = output_of("load monday fixed.csv --replace")
-    _ = output_of("load monday monday.csv --replace")
-    expect read_file("campaign.json") == saved
-  })
-}
-
-test "a new setup can't change what the readings were of" with scenarios {
-  with_example_loaded(() => {
-    write_file("new.json", setup_json_with(`["flap-0"]`, `["gear"]`))
-    expect_refusal("setup new.json", "configuration cruise has readings, so its parts can't change")
-    write_file("new.json", setup_json_with("drag", "roll"))
-    expect_refusal(
-      "setup new.json",
-      "shift monday, 2025-03-03T08:00:00-05:00: the zero has no reading of roll",
-    )
-  })
-}
-
-test "loading a shift says what didn't count" with scenarios {
-  with_example_requested(() => {
-    expect output_of("load monday monday.csv") == """
-      Shift monday has 14 readings.
-      time                       configuration  speed  alpha  beta  not counted because
-      2025-03-03T08:18:00-05:00  cruise          60.1    4.3     0  no requested point is within tolerance
-      2025-03-03T10:15:00-05:00  landing         39.9   0.03     0  the lift zero drifted by 0.9
-      2025-03-03T10:17:00-05:00  landing           40   8.01     0  the lift zero drifted by 0.9
-      Points: 5 done, 6 remaining, 0 waived.
-
-      """
-  })
-}
-
-test "status and list show where the points stand" with scenarios {
-  with_example_loaded(() => {
-    expect output_of("status") == """
-      configuration  requested  done  remaining  waived
-      cruise                 4     3          1       0
-      takeoff                2     2          0       0
-      landing                3     0          3       0
-      gear-down              2     0          2       0
-      total                 11     5          6       0
-
-      """
-
-    expect output_of("list").lines().size == 12
-    expect output_of("list --only done").lines()[1]
-      == "C1  cruise            40      0     0  done   measured 2025-03-03T08:09:00-05:00 in monday"
-    expect output_of("list --only remaining")
-      .contains("in monday, but the lift zero drifted by 0.9")
-  })
-}
-
-test "a drifted zero that's loaded late reopens the points around it" with scenarios {
-  with_example_loaded(() => {
-    write_file(
-      "late.csv",
-      """
-        time,kind,configuration,speed,alpha,beta,lift,drag
-        2025-03-03T09:40:00-05:00,zero,takeoff,0,,,0.35,0
-        2025-03-03T09:42:00-05:00,zero,takeoff,7,,,9,9
-
-        """,
-    )
-
-    expect output_of("load late late.csv") == """
-      Shift late has 2 readings.
-      The zero at 2025-03-03T09:42:00-05:00 is ignored, since the wind was on.
-      Reopened T1: measured 2025-03-03T09:39:00-05:00 in monday, but the lift zero drifted by 0.55.
-      Points: 4 done, 7 remaining, 0 waived.
-
-      """
-  })
-}
-
-test "a tighter limit reopens the points that no longer meet it" with scenarios {
-  with_example_loaded(() => {
-    write_file("new.json", setup_json_with(`"drift": 0.5`, `"drift": 0.1`))
-    output = output_of("setup new.json")
-    expect output.count("Reopened C") == 3
-      and output.ends_with("Points: 2 done, 9 remaining, 0 waived.\n")
-  })
 }
 
 const all_monday = "--from 2025-03-03T00:00:00-05:00 --to 2025-03-03T23:00:00-05:00"
@@ -240,9 +102,9 @@ test "a misfit has to make sense" with scenarios {
   })
 }
 
-const log_header = "time,kind,configuration,speed,alpha,beta,lift,drag\n"
+pub const log_header = "time,kind,configuration,speed,alpha,beta,lift,drag\n"
 
-const takeoff_and_landing_points = """
+pub const takeoff_and_landing_points = """
   id,configuration,speed,alpha,beta
   T1,takeoff,40,0,0
   T2,takeoff,40,4,0
@@ -251,7 +113,7 @@ const takeoff_and_landing_points = """
   """
 
 // Of those points, L1 and then T1 are done, each in a run of its own.
-fn with_two_good_runs(scene: fn()) {
+pub fn with_two_good_runs(scene: fn()) {
   log = log_header + """
     2027-01-04T08:00:00-05:00,zero,landing,0,,,0,0
     2027-01-04T08:09:00-05:00,point,landing,40,0,0,,
@@ -339,109 +201,6 @@ test "a misfit that an earlier version saved without a part spares nothing" with
   })
 }
 
-test "a zero from months later doesn't make a point done" with scenarios {
-  with_campaign(takeoff_and_landing_points, [], () => {
-    write_file(
-      "january.csv",
-      log_header + """
-        2027-01-04T08:30:00-05:00,zero,takeoff,0,,,0,0
-        2027-01-04T08:42:00-05:00,point,takeoff,40,0,0,,
-
-        """,
-    )
-    write_file("july.csv", log_header + "2027-07-04T08:00:00-04:00,zero,takeoff,0,,,0,0\n")
-    _ = output_of("load january january.csv")
-    expect output_of("load july july.csv").ends_with("Points: 0 done, 4 remaining, 0 waived.\n")
-    expect output_of("list").contains("but its zeros are more than 720.0 minutes apart\n")
-  })
-}
-
-test "zeros may be exactly 720 minutes apart, and drift is the reason if both apply"
-    with scenarios {
-  with_campaign(takeoff_and_landing_points, [], () => {
-    write_file(
-      "week.csv",
-      log_header + """
-        2027-01-04T08:00:00-05:00,zero,takeoff,0,,,0,0
-        2027-01-04T08:09:00-05:00,point,takeoff,40,0,0,,
-        2027-01-04T20:00:00-05:00,zero,takeoff,0,,,0,0
-        2027-01-04T20:09:00-05:00,point,takeoff,40,4,0,,
-        2027-01-05T08:00:01-05:00,zero,takeoff,0,,,0,0
-        2027-01-05T08:09:00-05:00,point,takeoff,40,8,0,,
-        2027-01-09T08:00:00-05:00,zero,takeoff,0,,,0,0.3
-
-        """,
-    )
-    expect output_of("load week week.csv") == """
-      Shift week has 7 readings.
-      time                       configuration  speed  alpha  beta  not counted because
-      2027-01-04T20:09:00-05:00  takeoff           40      4     0  its zeros are more than 720.0 minutes apart
-      2027-01-05T08:09:00-05:00  takeoff           40      8     0  the drag zero drifted by 0.3
-      Points: 1 done, 3 remaining, 0 waived.
-
-      """
-  })
-}
-
-test "a measurement that nobody asked for says so, however far apart its zeros" with scenarios {
-  with_campaign(takeoff_and_landing_points, [], () => {
-    write_file(
-      "week.csv",
-      log_header + """
-        2027-01-04T08:00:00-05:00,zero,takeoff,0,,,0,0
-        2027-01-04T08:09:00-05:00,point,takeoff,40,2,0,,
-        2027-01-09T08:00:00-05:00,zero,takeoff,0,,,0,0
-
-        """,
-    )
-    expect output_of("load week week.csv").contains("no requested point is within tolerance\n")
-  })
-}
-
-test "a tighter zeros_apart reopens a point, and the plan keeps to it" with scenarios {
-  with_two_good_runs(() => {
-    write_file("new.json", setup_json_with_zeros_apart("16"))
-    expect output_of("setup new.json") == """
-      Set up 4 configurations.
-      Reopened T1: measured 2027-01-04T08:42:00-05:00 in monday, but its zeros are more than 16.0 minutes apart.
-      Points: 1 done, 3 remaining, 0 waived.
-
-      """
-    expect output_of("plan --minutes 60") == """
-      The model starts with takeoff, as it was at 2027-01-04T08:50:00-05:00.
-      start  minutes  configuration  step
-        0.0      5.0  takeoff        zero, wind off
-        5.0      3.0  takeoff        set speed 40
-        8.0      1.5  takeoff        measure T1: alpha 0, beta 0
-        9.5      1.5  takeoff        measure T2: alpha 4, beta 0
-       11.0      5.0  takeoff        zero, wind off
-       16.0      3.0  takeoff        set speed 40
-       19.0      1.5  takeoff        measure T3: alpha 8, beta 0
-       20.5      5.0  takeoff        zero, wind off
-      This takes 25.5 of 60.0 minutes, with 0.0 in changeovers.
-      Points: 3 planned, 0 left for later shifts.
-
-      """
-  })
-}
-
-const cut_short =
-  "the file doesn't end with a line break, so it may be cut short: add a line break if it's whole"
-
-test "a log that's cut short in its last number is refused" with scenarios {
-  with_campaign(takeoff_and_landing_points, [], () => {
-    cut = log_header + """
-      2027-01-04T08:30:00-05:00,zero,takeoff,0,,,0,0.1
-      2027-01-04T08:42:00-05:00,point,takeoff,40,0,0,,
-      2027-01-04T08:50:00-05:00,zero,takeoff,0,,,0,0.3
-      """
-    write_file("monday.csv", cut)
-    expect_refusal("load monday monday.csv", "monday.csv: {cut_short}")
-    write_file("monday.csv", cut + "9\n")
-    expect output_of("load monday monday.csv").contains("the drag zero drifted by 0.29\n")
-  })
-}
-
 test "a waived point keeps its reason until it's asked for again" with scenarios {
   with_example_loaded(() => {
     expect output_of("waive L3 G2 --reason 'model buffets'")
@@ -486,16 +245,6 @@ test "the plan starts from the last reading, and leaves out what's done or waive
       """
 
     expect read_file("campaign.json") == saved
-  })
-}
-
-test "a setup whose zeros_apart is less than the shortest run is refused" with scenarios {
-  with_files(() => {
-    write_file("new.json", setup_json_with_zeros_apart("14.4"))
-    expect_refusal(
-      "setup new.json",
-      "new.json: zeros_apart leaves no time for two zeros, a speed change and a point",
-    )
   })
 }
 
@@ -556,7 +305,7 @@ test "an empty plan says why" with scenarios {
   })
 }
 
-const priority_header = "id,configuration,speed,alpha,beta,priority\n"
+pub const priority_header = "id,configuration,speed,alpha,beta,priority\n"
 
 // A campaign as it was saved before points had priorities. C0 is done, and L4 is waived.
 const saved_without_priorities = `{"setup":SETUP,"requests":[`
@@ -590,7 +339,7 @@ const ranked_points = priority_header + """
   """
 
 // Of those points, C0 is done and L4 is waived. The model is in cruise.
-fn with_priorities(scene: fn()) {
+pub fn with_priorities(scene: fn()) {
   log = log_header + """
     2027-01-04T08:00:00-05:00,zero,cruise,0,,,0,0
     2027-01-04T08:09:00-05:00,point,cruise,40,-4,0,,
@@ -616,77 +365,6 @@ test "a campaign that was saved before there were priorities opens, with 1 for e
 
       """
     expect saved_campaign() == saved
-  })
-}
-
-test "a known point keeps its priority until it's given another" with scenarios {
-  with_priorities(() => {
-    counts = "Points: 1 done, 11 remaining, 1 waived.\n"
-    saved = read_file("campaign.json")
-    expect output_of("request points.csv") == "Added 0 points.\n{counts}"
-    write_file("more.csv", priority_header + "C2,cruise,40,4,0,\n")
-    expect output_of("request more.csv") == "Added 0 points.\n{counts}"
-    write_file("more.csv", "id,configuration,speed,alpha,beta\nC2,cruise,40,4,0\n")
-    expect output_of("request more.csv") == "Added 0 points.\n{counts}"
-    expect read_file("campaign.json") == saved
-
-    write_file("more.csv", priority_header + "C2,cruise,40,4,0,1\nC2,cruise,40,4,0,1\n")
-    expect output_of("request more.csv")
-      == "Added 0 points.\nChanged the priority of 1 point.\n{counts}"
-  })
-}
-
-test "a file with a mistake changes no priority" with scenarios {
-  with_priorities(() => {
-    write_file("bad.csv", priority_header + "C1,cruise,40,0,0,2\nC9,cruise,40,12,0,10\n")
-    expect_refusal(
-      "request bad.csv",
-      "bad.csv: line 3: priority must be a whole number from 1 to 9, but is \"10\"",
-    )
-
-    write_file("bad.csv", priority_header + "C1,cruise,40,0,0,2\nC2,cruise,40,5,0,1\n")
-    expect_refusal("request bad.csv", "there's already a different point called C2")
-  })
-}
-
-test "a file whose priorities are headed Priority is refused" with scenarios {
-  with_example_requested(() => {
-    write_file("more.csv", "id,configuration,speed,alpha,beta,Priority\nL9,landing,40,0,0,3\n")
-    expect_refusal("request more.csv", "more.csv: the heading Priority has to be written priority")
-  })
-}
-
-test "list shows priorities" with scenarios {
-  with_priorities(() => {
-    expect output_of("list") == """
-      id  configuration  speed  alpha  beta  priority  state      note
-      C0  cruise            40     -4     0         2  done       measured 2027-01-04T08:09:00-05:00 in monday
-      C1  cruise            40      0     0         1  remaining  not measured within tolerance
-      C2  cruise            40      4     0         3  remaining  not measured within tolerance
-      L4  landing           40     20     0         1  waived     model buffets
-      C3  cruise            60      0     0         3  remaining  not measured within tolerance
-      C4  cruise            60      4     0         3  remaining  not measured within tolerance
-      T1  takeoff           40      0     0         2  remaining  not measured within tolerance
-      T2  takeoff           40      8     0         2  remaining  not measured within tolerance
-      L1  landing           40      0     0         1  remaining  not measured within tolerance
-      L2  landing           40      8     0         1  remaining  not measured within tolerance
-      L3  landing           40     16     0         2  remaining  not measured within tolerance
-      G1  gear-down         40      0     0         3  remaining  not measured within tolerance
-      G2  gear-down         40      0     5         3  remaining  not measured within tolerance
-
-      """
-  })
-}
-
-test "list has a priority column only while some point's isn't 1" with scenarios {
-  with_example_loaded(() => {
-    plain = output_of("list")
-    write_file("more.csv", priority_header + "G1,gear-down,40,0,0,9\n")
-    _ = output_of("request more.csv")
-    expect output_of("list --only done").contains("beta  priority  state")
-    write_file("more.csv", priority_header + "G1,gear-down,40,0,0,1\n")
-    _ = output_of("request more.csv")
-    expect output_of("list") == plain and not plain.contains("priority")
   })
 }
 
