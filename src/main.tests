@@ -47,7 +47,7 @@ pub fn output_of(arguments: Str) -> Text {
   result.stdout
 }
 
-fn saved_campaign() -> Text {
+pub fn saved_campaign() -> Text {
   read_file("campaign.json") else panic("the test has a campaign")
 }
 
@@ -58,49 +58,7 @@ pub fn expect_refusal(arguments: Str, message: Str, exit_code: u8 = 1) {
   expect read_file("campaign.json") == before
 }
 
-const all_monday = "--from 2025-03-03T00:00:00-05:00 --to 2025-03-03T23:00:00-05:00"
-
-test "a misfit reopens points until it's withdrawn" with scenarios {
-  with_example_loaded(() => {
-    status = output_of("status")
-    line =
-      "Misfit 1: flap-20 was wrong from 2025-03-03T00:00:00-05:00 to 2025-03-03T23:00:00-05:00, "
-        + "for 8 readings (upside down), sparing configurations without it.\n"
-    command = "misfit {all_monday} --part flap-20 --spare-others --reason 'upside down'"
-    expect output_of(command) == line + """
-      Reopened T1: measured 2025-03-03T09:39:00-05:00 in monday, but a part was wrongly fitted (upside down).
-      Reopened T2: measured 2025-03-03T09:41:00-05:00 in monday, but a part was wrongly fitted (upside down).
-      Points: 3 done, 8 remaining, 0 waived.
-
-      """
-    expect output_of("status").ends_with(line)
-    expect output_of("withdraw 1").starts_with("Misfit 1 is withdrawn.\n")
-    expect output_of("status") == status
-  })
-}
-
-test "a misfit also spoils readings that are loaded after it" with scenarios {
-  with_example_requested(() => {
-    expect output_of("misfit {all_monday} --reason loose").contains("for 0 readings")
-    expect output_of("load monday monday.csv").contains("Points: 0 done")
-  })
-}
-
-test "a misfit has to make sense" with scenarios {
-  with_example_loaded(() => {
-    expect_refusal(
-      "misfit {all_monday} --part flap --reason x",
-      "the setup has no part called flap",
-    )
-    expect_refusal("withdraw 1", "there's no misfit 1")
-    expect_refusal("withdraw 0", "there's no misfit 0")
-    backwards =
-      run_command("misfit --from 2025-03-04T00:00:00Z --to 2025-03-03T00:00:00Z --reason x")
-    expect backwards.exit_code == 2 and backwards.stderr.contains("--to is before --from")
-    partless = run_command("misfit {all_monday} --spare-others --reason x")
-    expect partless.exit_code == 2 and partless.stderr.contains("--spare-others needs --part")
-  })
-}
+pub const all_monday = "--from 2025-03-03T00:00:00-05:00 --to 2025-03-03T23:00:00-05:00"
 
 pub const log_header = "time,kind,configuration,speed,alpha,beta,lift,drag\n"
 
@@ -126,100 +84,11 @@ pub fn with_two_good_runs(scene: fn()) {
   with_campaign(takeoff_and_landing_points, [("monday", log)], scene)
 }
 
-test "a part that was left on spoils a configuration that isn't meant to have it" with scenarios {
-  with_two_good_runs(() => {
-    period = "--from 2027-01-04T08:20:00-05:00 --to 2027-01-04T09:00:00-05:00"
-    expect output_of("misfit --part gear {period} --reason 'left on'") == """
-      Misfit 1: gear was wrong from 2027-01-04T08:20:00-05:00 to 2027-01-04T09:00:00-05:00, for 3 readings (left on).
-      Reopened T1: measured 2027-01-04T08:42:00-05:00 in monday, but a part was wrongly fitted (left on).
-      Points: 1 done, 3 remaining, 0 waived.
+pub const morning = "--from 2027-01-04T08:05:00-05:00 --to 2027-01-04T09:00:00-05:00"
 
-      """
-    expect_refusal(
-      "plan --minutes 60",
-      "there's no reading since a part was wrongly fitted, "
-        + "so say what's on the model with --fitted or --parts",
-    )
-  })
-}
-
-const morning = "--from 2027-01-04T08:05:00-05:00 --to 2027-01-04T09:00:00-05:00"
-
-const door_loose =
+pub const door_loose =
   "Misfit 1: gear was wrong from 2027-01-04T08:05:00-05:00 to 2027-01-04T09:00:00-05:00, "
     + "for 2 readings (door loose), sparing configurations without it.\n"
-
-test "a misfit can spare the configurations without its part" with scenarios {
-  with_two_good_runs(() => {
-    expect output_of("misfit --part gear --spare-others {morning} --reason 'door loose'")
-      == door_loose + """
-        Reopened L1: measured 2027-01-04T08:09:00-05:00 in monday, but a part was wrongly fitted (door loose).
-        Points: 1 done, 3 remaining, 0 waived.
-
-        """
-    expect output_of("plan --minutes 60").starts_with("The model starts with takeoff,")
-  })
-}
-
-// Gives the campaign a misfit for the morning, as it was saved before there was --spare-others.
-fn save_first_version_misfit(part_field: Str) {
-  period = `"from":"2027-01-04T08:05:00-05:00","to":"2027-01-04T09:00:00-05:00",`
-  misfit = "\{" + period + part_field + `"reason":"door loose","is_withdrawn":false}`
-  write_file(
-    "campaign.json",
-    saved_campaign().replace(`"misfits":[]`, `"misfits":[` + misfit + "]"),
-  )
-}
-
-test "a misfit that an earlier version saved with a part spares the others" with scenarios {
-  with_two_good_runs(() => {
-    save_first_version_misfit(`"part":"gear",`)
-    status = """
-      configuration  requested  done  remaining  waived
-      cruise                 0     0          0       0
-      takeoff                3     1          2       0
-      landing                1     0          1       0
-      gear-down              0     0          0       0
-      total                  4     1          3       0
-
-      """
-      + door_loose
-    expect output_of("status") == status
-
-    // This is the same misfit, so the campaign is only saved again.
-    _ = output_of("misfit --part gear --spare-others {morning} --reason 'door loose'")
-    expect output_of("status") == status
-  })
-}
-
-test "a misfit that an earlier version saved without a part spares nothing" with scenarios {
-  with_two_good_runs(() => {
-    save_first_version_misfit("")
-    expect output_of("misfit {morning} --reason 'door loose'")
-      == "Misfit 1: the model was wrong from 2027-01-04T08:05:00-05:00 to 2027-01-04T09:00:00-05:00, "
-        + "for 5 readings (door loose).\nPoints: 0 done, 4 remaining, 0 waived.\n"
-  })
-}
-
-test "a waived point keeps its reason until it's asked for again" with scenarios {
-  with_example_loaded(() => {
-    expect output_of("waive L3 G2 --reason 'model buffets'")
-      == "Points: 5 done, 4 remaining, 2 waived.\n"
-    expect output_of("list --only waived").count("waived  model buffets\n") == 2
-    expect output_of("unwaive L3 L3")
-      == "Reopened L3: not measured within tolerance.\nPoints: 5 done, 5 remaining, 1 waived.\n"
-    expect_refusal("waive L1 L9 --reason x", "there's no point called L9")
-    expect_refusal("unwaive G2 L1", "there's no waiver for L1")
-  })
-}
-
-test "a good measurement outranks a waiver, which applies again if it's spoiled" with scenarios {
-  with_example_loaded(() => {
-    expect output_of("waive T1 --reason optional") == "Points: 5 done, 6 remaining, 0 waived.\n"
-    expect output_of("misfit {all_monday} --reason loose")
-      .contains("T1 is no longer done, but is waived.\n")
-  })
-}
 
 test "the plan starts from the last reading, and leaves out what's done or waived" with scenarios {
   with_example_loaded(() => {
@@ -307,20 +176,6 @@ test "an empty plan says why" with scenarios {
 
 pub const priority_header = "id,configuration,speed,alpha,beta,priority\n"
 
-// A campaign as it was saved before points had priorities. C0 is done, and L4 is waived.
-const saved_without_priorities = `{"setup":SETUP,"requests":[`
-  + `{"id":"C0","configuration":"cruise","condition":{"speed":40,"alpha":-4,"beta":0}},`
-  + `{"id":"C1","configuration":"cruise","condition":{"speed":40,"alpha":0,"beta":0}},`
-  + `{"id":"C2","configuration":"cruise","condition":{"speed":40,"alpha":4,"beta":0}},`
-  + `{"id":"L4","configuration":"landing","condition":{"speed":40,"alpha":20,"beta":0}}],"log":[`
-  + `{"time":"2027-01-04T08:00:00-05:00","shift":"monday","configuration":"cruise",`
-  + `"kind":{"zero":{"speed":0,"channels":{"lift":0,"drag":0}}}},`
-  + `{"time":"2027-01-04T08:09:00-05:00","shift":"monday","configuration":"cruise",`
-  + `"kind":{"point":{"speed":40,"alpha":-4,"beta":0}}},`
-  + `{"time":"2027-01-04T08:14:00-05:00","shift":"monday","configuration":"cruise",`
-  + `"kind":{"zero":{"speed":0,"channels":{"lift":0,"drag":0}}}}],`
-  + `"misfits":[],"waivers":{"L4":"model buffets"}}`
-
 const ranked_points = priority_header + """
   C0,cruise,40,-4,0,2
   C1,cruise,40,0,0,
@@ -349,22 +204,6 @@ pub fn with_priorities(scene: fn()) {
   with_campaign(ranked_points, [("monday", log)], () => {
     _ = output_of("waive L4 --reason 'model buffets'")
     scene()
-  })
-}
-
-test "a campaign that was saved before there were priorities opens, with 1 for each point"
-    with scenarios {
-  with_priorities(() => {
-    saved = saved_campaign()
-    write_file("campaign.json", saved_without_priorities.bytes.replace("SETUP", setup_json))
-    expect not output_of("list").contains("priority")
-    expect output_of("request points.csv") == """
-      Added 9 points.
-      Changed the priority of 2 points.
-      Points: 1 done, 11 remaining, 1 waived.
-
-      """
-    expect saved_campaign() == saved
   })
 }
 
@@ -552,7 +391,7 @@ const bad_zero_csv = log_header + """
   """
 
 // Three points of cruise and three of takeoff are requested, and that log is loaded.
-fn with_bad_zero(scene: fn()) {
+pub fn with_bad_zero(scene: fn()) {
   points = """
     id,configuration,speed,alpha,beta
     C1,cruise,40,0,0
@@ -563,28 +402,6 @@ fn with_bad_zero(scene: fn()) {
     T3,takeoff,40,8,0
     """
   with_campaign(points, [("monday", bad_zero_csv)], scene)
-}
-
-test "a campaign that was saved before there were strikes opens, with none" with scenarios {
-  command = each(
-    "status",
-    "list",
-    "plan --minutes 100",
-    "strike 2027-01-04T08:11:00-05:00 --reason tape",
-    "misfit {morning} --reason loose",
-  )
-
-  with_bad_zero(() => {
-    saved = saved_campaign()
-    output = output_of(command)
-    after = saved_campaign()
-
-    expect saved.contains(`,"strikes":[]`)
-    older = saved.replace(`,"strikes":[]`, "")
-    write_file("campaign.json", older)
-    expect output_of(command) == output
-    expect saved_campaign() == if after == saved { older } else { after }
-  })
 }
 
 test "points and zeros can be struck out, and a strike taken back" with scenarios {
@@ -683,13 +500,6 @@ test "a strike belongs to its time, whichever reading has it" with scenarios {
     expect output_of("unstrike {time}") == "Points: 0 done, 6 remaining, 0 waived.\n"
     expect_refusal("unstrike {time}", "there's no strike at {time}")
     expect output_of("load monday monday.csv").ends_with("Points: 4 done, 2 remaining, 0 waived.\n")
-  })
-}
-
-test "a misfit's count of readings includes struck ones" with scenarios {
-  with_bad_zero(() => {
-    _ = output_of("strike 2027-01-04T08:11:00-05:00 --reason tape")
-    expect output_of("misfit {morning} --reason loose").contains("for 5 readings")
   })
 }
 
