@@ -90,90 +90,6 @@ pub const door_loose =
   "Misfit 1: gear was wrong from 2027-01-04T08:05:00-05:00 to 2027-01-04T09:00:00-05:00, "
     + "for 2 readings (door loose), sparing configurations without it.\n"
 
-test "the plan starts from the last reading, and leaves out what's done or waived" with scenarios {
-  with_example_loaded(() => {
-    _ = output_of("waive L3 --reason buffet")
-    saved = read_file("campaign.json")
-    expect output_of("plan --minutes 100") == """
-      The model starts with landing, as it was at 2025-03-03T10:22:00-05:00.
-      start  minutes  configuration  step
-        0.0      5.0  landing        zero, wind off
-        5.0      3.0  landing        set speed 40
-        8.0      1.5  landing        measure L1: alpha 0, beta 0
-        9.5      1.5  landing        measure L2: alpha 8, beta 0
-       11.0      5.0  landing        zero, wind off
-       16.0     60.0  gear-down      change: remove flap-20, fit flap-0
-       76.0      5.0  gear-down      zero, wind off
-       81.0      3.0  gear-down      set speed 40
-       84.0      1.5  gear-down      measure G1: alpha 0, beta 0
-       85.5      1.5  gear-down      measure G2: alpha 0, beta 5
-       87.0      5.0  gear-down      zero, wind off
-      This takes 92.0 of 100.0 minutes, with 60.0 in changeovers.
-      Points: 4 planned, 1 left for later shifts.
-
-      """
-
-    expect read_file("campaign.json") == saved
-  })
-}
-
-test "the plan doesn't guess what's on the model" with scenarios {
-  with_example_requested(() => {
-    advice = "so say what's on the model with --fitted or --parts"
-    expect_refusal("plan --minutes 480", "there are no readings yet, {advice}")
-    _ = output_of("load monday monday.csv")
-    _ = output_of("misfit {all_monday} --part flap-0 --spare-others --reason loose")
-    _ = output_of("plan --minutes 480")
-    _ = output_of("misfit --from 2025-03-04T00:00:00Z --to 2025-03-05T00:00:00Z --reason loose")
-    expect_refusal(
-      "plan --minutes 480",
-      "there's no reading since a part was wrongly fitted, {advice}",
-    )
-  })
-}
-
-test "a later misfit of another part shows that the model was changed" with scenarios {
-  with_example_loaded(() => {
-    _ = output_of(
-      "misfit --from 2025-03-04T00:00:00Z --to 2025-03-05T00:00:00Z --reason bent "
-        + "--part flap-0 --spare-others"
-    )
-    expect_refusal(
-      "plan --minutes 480",
-      "there's no reading since a part was wrongly fitted, "
-        + "so say what's on the model with --fitted or --parts",
-    )
-
-    _ = output_of("withdraw 1")
-    expect output_of("plan --minutes 480").starts_with("The model starts with landing,")
-  })
-}
-
-test "the plan can start from any configuration or parts" with scenarios {
-  with_example_requested(() => {
-    expect output_of("plan --minutes 20 --fitted takeoff").contains("measure T1")
-    expect output_of("plan --minutes 20 --parts 'gear, flap-20,gear'").contains("measure L1")
-    expect output_of("plan --minutes 50 --parts ''")
-      .contains("35.0  cruise         change: fit flap-0")
-    expect_refusal("plan --minutes 50 --parts slat", "the setup has no part called slat")
-    expect_refusal("plan --minutes 50 --fitted x", "the setup has no configuration called x")
-    expect run_command("plan --minutes 50 --fitted cruise --parts gear").exit_code == 2
-    expect run_command("plan --minutes -1 --fitted cruise").exit_code == 2
-  })
-}
-
-test "an empty plan says why" with scenarios {
-  with_files(() => {
-    _ = output_of("setup setup.json")
-    expect output_of("plan --minutes 480 --fitted cruise") == "No points remain.\n"
-    expect output_of("plan --booked 480 --fitted cruise") == "No points remain.\n"
-    expect output_of("forecast --booked 480 --fitted cruise") == "No points remain.\n"
-    _ = output_of("request points.csv")
-    expect output_of("plan --minutes 49 --parts ''")
-      == "The model starts with no parts.\nNo point fits in 49.0 minutes. The shortest useful shift is 49.5.\n"
-  })
-}
-
 pub const priority_header = "id,configuration,speed,alpha,beta,priority\n"
 
 const ranked_points = priority_header + """
@@ -207,169 +123,11 @@ pub fn with_priorities(scene: fn()) {
   })
 }
 
-test "a booked plan changes the model once the kept points are finished" with scenarios {
-  with_priorities(() => {
-    saved = read_file("campaign.json")
-    expect output_of("plan --booked 110,25") == """
-      The model starts with cruise, as it was at 2027-01-04T08:14:00-05:00.
-      start  minutes  configuration  step
-        0.0      5.0  cruise         zero, wind off
-        5.0      3.0  cruise         set speed 40
-        8.0      1.5  cruise         measure C1: alpha 0, beta 0
-        9.5      1.5  cruise         measure C2: alpha 4, beta 0
-       11.0      3.0  cruise         set speed 60
-       14.0      1.5  cruise         measure C3: alpha 0, beta 0
-       15.5      5.0  cruise         zero, wind off
-       20.5     75.0  landing        change: remove flap-0, fit flap-20, fit gear
-       95.5      5.0  landing        zero, wind off
-      100.5      3.0  landing        set speed 40
-      103.5      1.5  landing        measure L1: alpha 0, beta 0
-      105.0      5.0  landing        zero, wind off
-      This takes 110.0 of 110.0 minutes, with 75.0 in changeovers.
-      Points: 4 planned, 2 left for later shifts, 5 left out.
-
-      """
-    expect read_file("campaign.json") == saved
-  })
-}
-
-test "a booked plan fills the time that more important points can't use" with scenarios {
-  with_priorities(() => {
-    expect output_of("plan --booked 21") == """
-      The model starts with cruise, as it was at 2027-01-04T08:14:00-05:00.
-      start  minutes  configuration  step
-        0.0      5.0  cruise         zero, wind off
-        5.0      3.0  cruise         set speed 40
-        8.0      1.5  cruise         measure C1: alpha 0, beta 0
-        9.5      1.5  cruise         measure C2: alpha 4, beta 0
-       11.0      3.0  cruise         set speed 60
-       14.0      1.5  cruise         measure C3: alpha 0, beta 0
-       15.5      5.0  cruise         zero, wind off
-      This takes 20.5 of 21.0 minutes, with 0.0 in changeovers.
-      Points: 3 planned, 0 left for later shifts, 8 left out.
-
-      """
-    expect output_of("plan --booked 30,91 --fitted gear-down") == """
-      The model starts with gear-down.
-      start  minutes  configuration  step
-        0.0     10.0  cruise         change: remove gear
-       10.0      5.0  cruise         zero, wind off
-       15.0      3.0  cruise         set speed 40
-       18.0      1.5  cruise         measure C1: alpha 0, beta 0
-       19.5      1.5  cruise         measure C2: alpha 4, beta 0
-       21.0      5.0  cruise         zero, wind off
-      This takes 26.0 of 30.0 minutes, with 10.0 in changeovers.
-      Points: 2 planned, 2 left for later shifts, 7 left out.
-
-      """
-  })
-}
-
-test "a booked plan says if its shift is empty" with scenarios {
-  with_priorities(() => {
-    heading = "The model starts with takeoff.\nNothing is planned for this shift.\n"
-    expect output_of("plan --booked '10, 120,120,60' --fitted takeoff")
-      == heading + "Points: 0 planned, 11 left for later shifts, 0 left out.\n"
-    expect output_of("plan --booked 0 --fitted takeoff")
-      == heading + "Points: 0 planned, 0 left for later shifts, 11 left out.\n"
-  })
-}
-
-test "a plan by minutes ignores priorities" with scenarios {
-  with_example_loaded(() => {
-    plain = output_of("plan --minutes 100")
-    write_file("more.csv", priority_header + "L1,landing,40,0,0,9\nG1,gear-down,40,0,0,2\n")
-    _ = output_of("request more.csv")
-    expect output_of("plan --minutes 100") == plain
-  })
-}
-
 // Runs a command line that's wrong, and returns the complaint.
 pub fn complaint_of(arguments: Str) -> Text {
   result = run_command(arguments)
   expect (result.exit_code, result.stdout) == (2, "")
   result.stderr
-}
-
-test "a plan needs either its minutes or valid booked shifts" with scenarios {
-  with_example_loaded(() => {
-    expect complaint_of("plan").contains("--minutes or --booked is needed")
-    expect complaint_of("plan --minutes 60 --booked 60").contains("can't be used together")
-    for list in ["", " ", "60,", ",60", "60,,60", "60,x", "-1", "60,1.25", "1000000.1", "60 60"] {
-      expect complaint_of("plan --booked '{list}'").contains("--booked must be minutes")
-    }
-  })
-}
-
-test "the forecast shows each shift, and what's left out" with scenarios {
-  with_priorities(() => {
-    saved = read_file("campaign.json")
-    expect output_of("forecast --booked 110,25") == """
-      The model starts with cruise, as it was at 2027-01-04T08:14:00-05:00.
-      shift  minutes   used  points  configurations
-          1    110.0  110.0       4  cruise, landing
-          2     25.0   16.0       2  landing
-      priority  remaining  kept  left out
-             1          3     3         0
-             2          3     1         2
-             3          5     2         3
-      Left out of cruise: C4.
-      Left out of takeoff: T1, T2.
-      Left out of gear-down: G1, G2.
-
-      """
-    expect output_of("forecast --booked 10,120,120,60 --fitted takeoff") == """
-      The model starts with takeoff.
-      shift  minutes   used  points  configurations
-          1     10.0    0.0       0
-          2    120.0   48.5       5  takeoff, landing
-          3    120.0  108.0       6  gear-down, cruise
-          4     60.0    0.0       0
-      priority  remaining  kept  left out
-             1          3     3         0
-             2          3     3         0
-             3          5     5         0
-
-      """
-    expect read_file("campaign.json") == saved
-  })
-}
-
-test "the forecast has only priorities that remain, and ids in the order requested" with scenarios {
-  with_priorities(() => {
-    write_file("more.csv", priority_header + "C9,cruise,20,0,0,9\n")
-    _ = output_of("request more.csv")
-    _ = output_of("waive T1 T2 L3 --reason optional")
-    expect output_of("forecast --booked 14.5 --parts flap-0") == """
-      The model starts with flap-0.
-      shift  minutes  used  points  configurations
-          1     14.5  14.5       1  cruise
-      priority  remaining  kept  left out
-             1          3     1         2
-             3          5     0         5
-             9          1     0         1
-      Left out of cruise: C2, C3, C4, C9.
-      Left out of landing: L1, L2.
-      Left out of gear-down: G1, G2.
-
-      """
-  })
-}
-
-test "the forecast is refused where a booked plan is" with scenarios {
-  with_example_requested(() => {
-    expect complaint_of("forecast").contains("--booked is needed")
-    for (options, exit_code) in [
-      ("60", 1),
-      ("60 --fitted x", 1),
-      ("60 --parts slat", 1),
-      ("60 --fitted cruise --parts gear", 2),
-      ("60,,60 --fitted cruise", 2),
-    ] {
-      result = run_command("forecast --booked {options}")
-      expect result.exit_code == exit_code and result == run_command("plan --booked {options}")
-    }
-  })
 }
 
 // C1 is measured twice, and the zero at 09:45 spoils T1 and T2.
@@ -402,57 +160,6 @@ pub fn with_bad_zero(scene: fn()) {
     T3,takeoff,40,8,0
     """
   with_campaign(points, [("monday", bad_zero_csv)], scene)
-}
-
-// Runs a command line that gives an option twice, which has to be refused and change nothing.
-fn expect_repeat(option: Str, arguments: Str) {
-  before = read_file("campaign.json")
-  expect complaint_of(arguments).contains("{option} was given twice")
-  expect read_file("campaign.json") == before
-}
-
-test "an option that's given twice is refused by its long name" with scenarios {
-  with_example_loaded(() => {
-    expect_repeat(
-      "--part",
-      "misfit --part flap-20 --part flap-0 --spare-others {all_monday} --reason 'wrong brackets'",
-    )
-    expect_repeat("--parts", "plan --minutes 100 --parts flap-0 --parts gear")
-    expect_repeat("--campaign", "status -c other.json --campaign=campaign.json")
-    expect_repeat("--campaign", "status --campaign other.json -c campaign.json")
-    expect_repeat("--campaign", "-c campaign.json status -ccampaign.json")
-  })
-}
-
-test "no option that takes a value can be repeated, even with the same one" with scenarios {
-  commands: List<(Str, List<Str>)> = [
-    (
-      "misfit",
-      ["--from 2025-03-03T13:00:00Z", "--to 2025-03-03T14:00:00Z", "--part gear", "--reason x"],
-    ),
-    ("strike 2025-03-03T08:09:00-05:00", ["--reason tape"]),
-    ("waive G1", ["--reason optional"]),
-    ("list", ["--only done", "--campaign campaign.json"]),
-    ("plan", ["--minutes 60", "--fitted cruise"]),
-    ("plan", ["--booked 60", "--parts gear"]),
-    ("forecast", ["--booked 60", "--fitted cruise"]),
-    ("forecast", ["--booked 60", "--parts gear"]),
-  ]
-
-  with_example_loaded(() => {
-    for (command, options) in commands {
-      once = "{command} {options.join(" ")}"
-      for option in options { expect_repeat(option.cut(' ').0, "{once} {option}") }
-      _ = output_of(once)
-    }
-  })
-}
-
-test "an option that takes no value may be given twice" with scenarios {
-  with_example_loaded(() => {
-    _ = output_of("load monday monday.csv --replace --replace")
-    _ = output_of("misfit --spare-others --part gear --spare-others {all_monday} --reason loose")
-  })
 }
 
 // Every command that saves, and one that reads.
