@@ -1,9 +1,34 @@
-// These tests run the real main on a simulated machine.
-import server/scenarios {
-  CommandResult, check_all_or_nothing, check_concurrent, read_file, run_command, write_file,
+// What the tests in commands/ share: ways to run the real main on a simulated machine, and a few
+// campaigns to run it on.
+import server/scenarios { CommandResult, read_file, run_command, write_file }
+import ./samples { monday_csv, points_csv, setup_json }
+
+pub const log_header = "time,kind,configuration,speed,alpha,beta,lift,drag\n"
+pub const priority_header = "id,configuration,speed,alpha,beta,priority\n"
+
+// Runs a command that has to work, and returns what it prints.
+pub fn output_of(arguments: Str) -> Text {
+  result = run_command(arguments)
+  expect (result.exit_code, result.stderr) == (0, "")
+  result.stdout
 }
-import ./samples {
-  monday_csv, points_csv, setup_json, setup_json_with, setup_json_with_zeros_apart,
+
+// Runs a command that has to be refused and change nothing.
+pub fn expect_refusal(arguments: Str, message: Str, exit_code: u8 = 1) {
+  before = read_file("campaign.json")
+  expect run_command(arguments) == CommandResult { exit_code, stderr: "tunnel: {message}\n" }
+  expect read_file("campaign.json") == before
+}
+
+// Runs a command line that's wrong, and returns the complaint.
+pub fn complaint_of(arguments: Str) -> Text {
+  result = run_command(arguments)
+  expect (result.exit_code, result.stdout) == (2, "")
+  result.stderr
+}
+
+pub fn saved_campaign() -> Text {
+  read_file("campaign.json") else panic("the test has a campaign")
 }
 
 // Runs a test's commands on a machine that has the example's files, and no campaign.
@@ -40,27 +65,8 @@ pub fn with_example_loaded(scene: fn()) {
   with_campaign(points_csv, [("monday", monday_csv)], scene)
 }
 
-// Runs a command that has to work, and returns what it prints.
-pub fn output_of(arguments: Str) -> Text {
-  result = run_command(arguments)
-  expect (result.exit_code, result.stderr) == (0, "")
-  result.stdout
-}
-
-pub fn saved_campaign() -> Text {
-  read_file("campaign.json") else panic("the test has a campaign")
-}
-
-// Runs a command that has to be refused and change nothing.
-pub fn expect_refusal(arguments: Str, message: Str, exit_code: u8 = 1) {
-  before = read_file("campaign.json")
-  expect run_command(arguments) == CommandResult { exit_code, stderr: "tunnel: {message}\n" }
-  expect read_file("campaign.json") == before
-}
-
+// A misfit's options for the whole day of that log.
 pub const all_monday = "--from 2025-03-03T00:00:00-05:00 --to 2025-03-03T23:00:00-05:00"
-
-pub const log_header = "time,kind,configuration,speed,alpha,beta,lift,drag\n"
 
 pub const takeoff_and_landing_points = """
   id,configuration,speed,alpha,beta
@@ -84,13 +90,13 @@ pub fn with_two_good_runs(scene: fn()) {
   with_campaign(takeoff_and_landing_points, [("monday", log)], scene)
 }
 
+// A misfit's options for all of that log but its first zero.
 pub const morning = "--from 2027-01-04T08:05:00-05:00 --to 2027-01-04T09:00:00-05:00"
 
+// How such a misfit of the gear is reported, if it spares the others.
 pub const door_loose =
   "Misfit 1: gear was wrong from 2027-01-04T08:05:00-05:00 to 2027-01-04T09:00:00-05:00, "
     + "for 2 readings (door loose), sparing configurations without it.\n"
-
-pub const priority_header = "id,configuration,speed,alpha,beta,priority\n"
 
 const ranked_points = priority_header + """
   C0,cruise,40,-4,0,2
@@ -121,13 +127,6 @@ pub fn with_priorities(scene: fn()) {
     _ = output_of("waive L4 --reason 'model buffets'")
     scene()
   })
-}
-
-// Runs a command line that's wrong, and returns the complaint.
-pub fn complaint_of(arguments: Str) -> Text {
-  result = run_command(arguments)
-  expect (result.exit_code, result.stdout) == (2, "")
-  result.stderr
 }
 
 // C1 is measured twice, and the zero at 09:45 spoils T1 and T2.
