@@ -2,7 +2,7 @@ import random
 import ./quantity { Number, show }
 import ./progress
 import ./reading { Reading }
-import ./samples { campaign_of, point, request, sample_setup, zero }
+import ./samples { campaign_of, drawn_setup, point, request, sample_setup, zero }
 import ./setup { Part }
 
 // Writes a plan as "configuration+changeover", and then Z for a zero, @speed or a point's id.
@@ -112,23 +112,6 @@ test "of the stops that a short shift has time for, it takes the one that costs 
   expect outline(points, "slat", 80, setup) == "both+30 Z @40 b Z flap+15 Z @40 f Z"
 }
 
-// Six of the builds that four parts allow, with drawn times for the parts.
-fn drawn_setup(seed: u64) -> Setup {
-  var rng = random.new(seed)
-  var setup = Setup { ..sample_setup(), parts: Map(), configurations: Map() }
-  parts: List<Label> = ["flap", "gear", "slat", "tail"]
-  for name in parts {
-    setup.parts[name] = Part { fit: Minutes(rng.below(60)), remove: Minutes(rng.below(60)) }
-  }
-
-  while setup.configurations.size < 6 {
-    build = parts.filter(_ => rng.below(2) == 0)
-    setup.configurations["with {build.join("+")}"] = build
-  }
-
-  setup
-}
-
 fn change_time(setup: Setup, from: Label, to: Label) -> Minutes {
   setup.changeover(setup.parts_of(from), setup.parts_of(to))
 }
@@ -141,7 +124,9 @@ fn least_by_way_of(setup: Setup, from: Label, next: Label, to_do: [Label]) -> Mi
 }
 
 test "however short the shift, no change that it has time for leaves less rebuilding" (seed: u64) {
-  setup = drawn_setup(seed)
+  var rng = random.new(seed)
+  times = List.filled_by(60, minutes => Span(Minutes(minutes)))
+  setup = drawn_setup(edit rng, ["flap", "gear", "slat", "tail"], 6, times)
   all = setup.configurations.keys()
   points = all[1..].map(name => request(name, name))
   one_point: Minutes = 14.5  // With its two zeros and its speed, at the sample's times.

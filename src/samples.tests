@@ -1,4 +1,5 @@
 // What the tests share.
+import random
 import time
 import ./booking { Booking }
 import ./log_time { LogTime }
@@ -6,7 +7,7 @@ import ./quantity { Condition, Label, Span, Value }
 import ./reading { Kind, Log, Reading, Zero }
 import ./campaign { Campaign }
 import ./request { Request }
-import ./setup { Setup }
+import ./setup { Part, Setup }
 
 pub const setup_json: [u8] = embed "../example/setup.json"
 pub const points_csv: [u8] = embed "../example/points.csv"
@@ -26,6 +27,29 @@ pub fn setup_json_with(from: Str, to: Str) -> List<u8> {
 // Returns the sample setup's JSON with a limit on how far apart zeros may be.
 pub fn setup_json_with_zeros_apart(minutes: Str) -> List<u8> {
   setup_json_with(`"between_zeros"`, `"zeros_apart": ` + minutes + `, "between_zeros"`)
+}
+
+// Returns the sample setup with these parts, and with `count` of the builds that they allow. Each
+// part's times are drawn from `times`.
+pub fn drawn_setup(edit rng: random.Rng, parts: [Label], count: Size, times: [Span]) -> Setup {
+  var setup = Setup { ..sample_setup(), parts: Map(), configurations: Map() }
+  for name in parts {
+    setup.parts[name] = Part {
+      fit: times[rng.below(times.size)],
+      remove: times[rng.below(times.size)],
+    }
+  }
+
+  while setup.configurations.size < count {
+    build = drawn_build(edit rng, parts)
+    setup.configurations["with {build.join("+")}"] = build
+  }
+
+  setup
+}
+
+pub fn drawn_build(edit rng: random.Rng, parts: [Label]) -> List<Label> {
+  parts.filter(_ => rng.below(2) == 0)
 }
 
 // Returns the time that's this many minutes into a test's campaign.

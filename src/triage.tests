@@ -1,8 +1,7 @@
 import random
 import ./quantity { Minutes, Number, Span }
 import ./request { Priority }
-import ./samples { booking_of, sample_setup }
-import ./setup { Part, Setup }
+import ./samples { booking_of, drawn_build, drawn_setup, sample_setup }
 
 fn ranked(priority: Priority, id: Label, configuration: Label, alpha: Int = 0) -> Request {
   Request { ..samples.request(id, configuration, alpha: Number(alpha)), priority }
@@ -48,18 +47,10 @@ test "configurations that are equally near are tried in the setup's order" {
 // A campaign with five of the builds that three parts allow, and a few short shifts. The parts'
 // times are coarse, so that changeovers often tie, and some points are repeated.
 fn drawn_campaign(edit rng: random.Rng) -> (List<Request>, Booking) {
-  var setup = Setup { ..sample_setup(), parts: Map(), configurations: Map() }
-  setup.minutes.between_zeros = Minutes(5 + rng.below(10))
+  between_zeros = Minutes(5 + rng.below(10))
   parts: List<Label> = ["flap", "gear", "slat"]
-  for name in parts {
-    setup.parts[name] = Part { fit: Minutes(10 * rng.below(5)), remove: Minutes(10 * rng.below(5)) }
-  }
-
-  while setup.configurations.size < 5 {
-    build = parts.filter(_ => rng.below(2) == 0)
-    setup.configurations["with {build.join("+")}"] = build
-  }
-
+  var setup = drawn_setup(edit rng, parts, 5, [0, 10, 20, 30, 40])
+  setup.minutes.between_zeros = between_zeros
   names = setup.configurations.keys()
   points = List.filled_by(rng.below(25), at => Request {
     ..samples.request("P{at}", names[rng.below(5)], Number(rng.below(2)), Number(rng.below(3))),
@@ -67,7 +58,7 @@ fn drawn_campaign(edit rng: random.Rng) -> (List<Request>, Booking) {
   })
 
   shifts = List.filled_by(1 + rng.below(4), _ => Span(Minutes(rng.below(110))))
-  (points, Booking { shifts, fitted: parts.filter(_ => rng.below(2) == 0), setup })
+  (points, Booking { shifts, fitted: drawn_build(edit rng, parts), setup })
 }
 
 // The rule for keeping points, step by step, with the kept points known by their ids.
