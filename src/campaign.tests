@@ -1,7 +1,7 @@
 import ./log_time { LogTime }
 import ./quantity { Condition, Value }
 import ./reading { Reading }
-import ./samples { campaign_of, minute, point, zero }
+import ./samples { campaign_of, minute, point, refusal, zero }
 
 test "a campaign reads back exactly as it was saved" (
   condition: Condition,
@@ -80,10 +80,5 @@ test "a saved campaign whose facts contradict each other is refused" {
 
   saved = campaign.encode()
   expect saved.contains(from)
-  expect refusal(saved.replace(from, to)).contains(complaint)
-}
-
-fn refusal(saved: [u8]) -> Text {
-  _ = Campaign.decode(saved) catch e { return e.message }
-  "accepted"
+  expect refusal(() => Campaign.decode(saved.replace(from, to))).contains(complaint)
 }

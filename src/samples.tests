@@ -3,6 +3,7 @@ import random
 import time
 import ./booking { Booking }
 import ./log_time { LogTime }
+import ./problem { Problem }
 import ./quantity { Condition, Label, Span, Value }
 import ./reading { Kind, Log, Reading, Zero }
 import ./campaign { Campaign }
@@ -12,6 +13,12 @@ import ./setup { Part, Setup }
 pub const setup_json: [u8] = embed "../example/setup.json"
 pub const points_csv: [u8] = embed "../example/points.csv"
 pub const monday_csv: [u8] = embed "../example/monday.csv"
+
+// Returns the message that `attempt` fails with, or else "accepted".
+pub fn refusal<T: Owned>(attempt: fn() -> T fails Problem) -> Text {
+  _ = attempt() catch e { return e.message }
+  "accepted"
+}
 
 pub fn sample_setup() -> Setup {
   setup.parse(setup_json) catch e { panic("{e.message}") }

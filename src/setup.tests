@@ -1,9 +1,6 @@
-import ./samples { sample_setup, setup_json_with, setup_json_with_zeros_apart }
+import ./samples { refusal, sample_setup, setup_json_with, setup_json_with_zeros_apart }
 
-fn refusal(from: Str, to: Str) -> Text {
-  _ = parse(setup_json_with(from, to)) catch e { return e.message }
-  "accepted"
-}
+fn parse_with(from: Str, to: Str) -> Setup { parse(setup_json_with(from, to)) }
 
 test "the sample is read exactly" {
   setup = sample_setup()
@@ -13,20 +10,23 @@ test "the sample is read exactly" {
 }
 
 test "a misspelled or negative limit is refused" {
-  expect refusal("offset", "ofset").contains("ofset")
-  expect refusal(`"drift": 0.2`, `"drift": -0.2`).contains("drift")
-  expect refusal(`"cruise"`, `"cru\nise"`).contains("one line")
+  expect refusal(() => parse_with("offset", "ofset")).contains("ofset")
+  expect refusal(() => parse_with(`"drift": 0.2`, `"drift": -0.2`)).contains("drift")
+  expect refusal(() => parse_with(`"cruise"`, `"cru\nise"`)).contains("one line")
 }
 
 test "a setup that contradicts itself is refused" {
-  expect refusal(`["flap-0"]`, `["slat"]`) == "configuration cruise has an unknown part, slat"
-  expect refusal(`["flap-0"]`, `["gear", "gear"]`) == "configuration cruise lists gear twice"
-  expect refusal(`["flap-0"]`, `["gear", "flap-20"]`)
+  expect refusal(() => parse_with(`["flap-0"]`, `["slat"]`))
+    == "configuration cruise has an unknown part, slat"
+  expect refusal(() => parse_with(`["flap-0"]`, `["gear", "gear"]`))
+    == "configuration cruise lists gear twice"
+  expect refusal(() => parse_with(`["flap-0"]`, `["gear", "flap-20"]`))
     == "configurations cruise and landing have the same parts"
-  expect refusal(`"drag"`, `"speed"`) == "a channel can't be called speed"
-  expect refusal(`"gear"`, `"a,b"`) == "part a,b can't have a comma in its name"
-  expect refusal("45", "4.4") == "between_zeros leaves no time to set a speed and measure a point"
-  expect refusal("45", "4.5") == "accepted"
+  expect refusal(() => parse_with(`"drag"`, `"speed"`)) == "a channel can't be called speed"
+  expect refusal(() => parse_with(`"gear"`, `"a,b"`)) == "part a,b can't have a comma in its name"
+  expect refusal(() => parse_with("45", "4.4"))
+    == "between_zeros leaves no time to set a speed and measure a point"
+  expect refusal(() => parse_with("45", "4.5")) == "accepted"
   expect Setup { ..sample_setup(), channels: Map() }.check() fails
 }
 
