@@ -1,59 +1,32 @@
 #!/usr/bin/env python3
 """Forecasts and plans ten shifts for 12 configurations, 2,000 points and three priorities.
 
-Each command has a few seconds of processor time, whatever the shifts' lengths.
+This is a campaign of a realistic size. Each command has a few seconds of processor time, whatever
+the shifts' lengths, and the plan's counts have to agree with the forecast's.
 """
-import json
-import os
 import random
-import resource
-import subprocess
+
+from helpers import numbered_builds, run, write_points, write_setup
 
 MOST_SECONDS = 5
 
 
-def run(*arguments):
-    def used():
-        usage = resource.getrusage(resource.RUSAGE_CHILDREN)
-        return usage.ru_utime + usage.ru_stime
-
-    before = used()
-    output = subprocess.run(
-        [os.environ["PROGRAM"], *arguments], check=True, stdout=subprocess.PIPE, text=True
-    ).stdout
-    seconds = used() - before
-    print(f"{seconds:.2f} s: {' '.join(arguments)}")
-    assert seconds <= MOST_SECONDS, "that's too slow"
-    return output.splitlines()
-
-
-parts = {f"part-{bit}": {"fit": 10 + 7 * bit, "remove": 5 + 3 * bit} for bit in range(4)}
-with open("setup.json", "w") as file:
-    json.dump({
-        "tolerance": {"speed": 0.5, "alpha": 0.1, "beta": 0.1},
-        "wind_off_speed": 0.3,
-        "channels": {"lift": {"drift": 0.5}},
-        "minutes": {"zero": 5, "speed": 3, "point": 1.5, "between_zeros": 45},
-        "parts": parts,
-        "configurations": {
-            f"c{number}": [part for bit, part in enumerate(parts) if number >> bit & 1]
-            for number in range(1, 13)
-        },
-    }, file)
+def lines_of(*arguments):
+    return run(*arguments, most_seconds=MOST_SECONDS).output.splitlines()
 
 
 def request(weights):
     """The weights say how common each priority is."""
     rng = random.Random(1)
-    with open("points.csv", "w") as file:
-        print("id,configuration,speed,alpha,beta,priority", file=file)
-        for number in range(2000):
-            step, configuration = divmod(number, 12)
-            [priority] = rng.choices([1, 2, 3], weights)
-            condition = f"{20 + step % 4 * 20},{step // 4},0"
-            print(f"P{number},c{configuration + 1},{condition},{priority}", file=file)
+    points = []
+    for number in range(2000):
+        step, configuration = divmod(number, 12)
+        [priority] = rng.choices([1, 2, 3], weights)
+        condition = (20 + step % 4 * 20, step // 4, 0)
+        points.append((f"P{number}", f"c{configuration + 1}", *condition, priority))
 
-    run("request", "points.csv")
+    write_points(points)
+    run("request", "points.csv", most_seconds=MOST_SECONDS)
 
 
 # All the points take about 4,500 minutes. Short shifts at the start are the slowest to plan, since
@@ -61,16 +34,17 @@ def request(weights):
 bookings = [[minutes] * 10 for minutes in (20, 100, 200, 340, 450, 600)]
 bookings += [[short] * 9 + [long] for short in (0, 20) for long in (1500, 3000)]
 
-run("setup", "setup.json")
+write_setup(channels={"lift": {"drift": 0.5}}, **numbered_builds(4, range(1, 13)))
+run("setup", "setup.json", most_seconds=MOST_SECONDS)
 for weights in [(1, 1, 1), (8, 1, 1)]:
     request(weights)
     for shifts in bookings:
         options = ["--booked", ",".join(map(str, shifts)), "--fitted", "c1"]
-        report = run("forecast", *options)
+        report = lines_of("forecast", *options)
         counts = [int(line.split()[3].rstrip(",")) for line in report[2:12]]
         left_out = sum(len(line.split()[4:]) for line in report if line.startswith("Left out"))
         assert sum(counts) + left_out == 2000
-        assert run("plan", *options)[-1] == (
+        assert lines_of("plan", *options)[-1] == (
             f"Points: {counts[0]} planned, {sum(counts[1:])} left for later shifts, "
             f"{left_out} left out."
         )

@@ -1,70 +1,46 @@
 #!/usr/bin/env python3
 """Forecasts and plans many shifts in nine priorities, where there are long routes to find.
 
-Each command has ten seconds of processor time.
+Choosing the points to keep plans every shift hundreds of times, so a needless search for a route
+is very costly here. Each command has ten seconds of processor time.
 """
 import hashlib
-import json
-import os
-import pathlib
-import resource
-import subprocess
+
+from helpers import numbered_builds, remove_campaign, run, write_points, write_setup
 
 MOST_SECONDS = 10
-EXAMPLE = pathlib.Path(__file__).parent.parent / "example"
-
-
-def run(*arguments):
-    def used():
-        usage = resource.getrusage(resource.RUSAGE_CHILDREN)
-        return usage.ru_utime + usage.ru_stime
-
-    before = used()
-    output = subprocess.run(
-        [os.environ["PROGRAM"], *arguments], check=True, stdout=subprocess.PIPE, text=True
-    ).stdout
-    seconds = used() - before
-    print(f"{seconds:.2f} s: {' '.join(arguments)}")
-    assert seconds <= MOST_SECONDS, "that's too slow"
-    return output
 
 
 def start_campaign(configurations, baseline_points, variant_points):
     """The first configuration is the baseline, whose points all have priority 1."""
     print(f"{configurations} configurations, of {baseline_points} and {variant_points} points")
-    setup = json.loads((EXAMPLE / "setup.json").read_text())
-    parts = {f"p{bit}": {"fit": 10 + 7 * bit, "remove": 5 + 3 * bit} for bit in range(5)}
-    setup["parts"] = parts
-    setup["configurations"] = {
-        f"c{number}": [part for bit, part in enumerate(parts) if number >> bit & 1]
-        for number in range(configurations)
-    }
+    points = []
+    for number in range(configurations):
+        for at in range(variant_points if number else baseline_points):
+            priority = 1 if number == 0 or at < 3 else 2 + at % 8
+            condition = (20 + at // 100 * 5, at % 25, at // 25 % 4)
+            points.append((f"P{number}-{at}", f"c{number}", *condition, priority))
 
-    with open("setup.json", "w") as file:
-        json.dump(setup, file)
-
-    with open("points.csv", "w") as file:
-        print("id,configuration,speed,alpha,beta,priority", file=file)
-        for number in range(configurations):
-            for at in range(variant_points if number else baseline_points):
-                priority = 1 if number == 0 or at < 3 else 2 + at % 8
-                condition = f"{20 + at // 100 * 5},{at % 25},{at // 25 % 4}"
-                print(f"P{number}-{at},c{number},{condition},{priority}", file=file)
-
-    pathlib.Path("campaign.json").unlink(missing_ok=True)
-    run("setup", "setup.json")
-    run("request", "points.csv")
+    write_setup(**numbered_builds(5, range(configurations)))
+    write_points(points)
+    remove_campaign()
+    run("setup", "setup.json", most_seconds=MOST_SECONDS)
+    run("request", "points.csv", most_seconds=MOST_SECONDS)
 
 
 def run_booked(command, shifts):
-    return run(command, "--fitted", "c0", "--booked", ",".join(map(str, shifts)))
+    booked = ",".join(map(str, shifts))
+    return run(command, "--fitted", "c0", "--booked", booked, most_seconds=MOST_SECONDS).output
 
 
 def digest(text):
     return hashlib.sha256(text.encode()).hexdigest()[:16]
 
 
-# These are the second review's campaigns. The digests are of the answers that it found right.
+# These two stay with a large baseline for many shifts, while 16 variants wait. That's the most that
+# the exact search takes, so they'd take minutes if each of those shifts looked for a route. One has
+# full days, and the other has short shifts. The digests are of the whole output, and show that
+# work on speed hasn't changed an answer. If a rule changes them, check the new output first.
 for points, shifts, forecast, plan in [
     ((4000, 300), [450] * 30, "a7e9b8e0602d044c", "7d5a8f221e0c90e3"),
     ((1200, 50), [90] * 40, "d0f85c54e9277d83", "6c49ae75c48ce8d4"),
