@@ -6,7 +6,7 @@ import ./campaign { Campaign }
 import ./plan { Visit }
 import ./progress
 import ./quantity { Span }
-import ./request { Request }
+import ./request { Request, last_priority }
 import ./run_sheet { Start, is_choice_for }
 import ./setup { Setup }
 import ./triage
@@ -60,7 +60,7 @@ fn shift_table(plans: [List<Visit>], booking: Booking) -> Text {
 
 fn priority_table(kept: [Request], left_out: [Request]) -> Text {
   var rows: List<List<Text>> = [["priority", "remaining", "kept", "left out"]]
-  for priority in 1..=9 {
+  for priority in 1..=last_priority {
     kept_count = kept.count(point => point.priority == priority)
     left_count = left_out.count(point => point.priority == priority)
     if kept_count + left_count == 0 { continue }

@@ -5,7 +5,8 @@ import ./setup { Setup }
 import ./sheet { Row }
 
 // 1 is the most important.
-pub type Priority = Int where 1 <= it <= 9
+pub type Priority = Int where 1 <= it <= last_priority
+pub const last_priority = 9
 
 pub data Request { id: Label, configuration: Label, condition: Condition, priority: Priority = 1 }
 
@@ -47,5 +48,5 @@ fn priority_in(row: Row) -> Priority? {
     return priority
   }
 
-  fail problem("priority must be a whole number from 1 to 9, but is \"{cell}\"")
+  fail problem("priority must be a whole number from 1 to {last_priority}, but is \"{cell}\"")
 }

@@ -3,29 +3,29 @@ import ./booking { Booking }
 import ./booking_rules { is_among }
 import ./plan
 import ./quantity { Label }
-import ./request { Priority, Request }
+import ./request { Priority, Request, last_priority }
 
 // Returns the points to keep, in the order given.
 pub fn kept_points(points: [Request], booking: Booking) -> List<Request> {
   claim is_among(result, points) and (result.is_empty() or booking.fits(result))
 
-  kept_by_stage(points, booking)[9]
+  kept_by_stage(points, booking)[last_priority]
 }
 
 // Returns what's kept at first, and then after each priority's turn. A turn doesn't see the less
 // important points, so they can't affect it.
 fn kept_by_stage(points: [Request], booking: Booking) -> List<List<Request>> {
-  claim result.size == 10 and result[0] == [] and are_stages(result, points)
-  claim every priority in 1..10 {
+  claim result.size == last_priority + 1 and result[0] == [] and are_stages(result, points)
+  claim every priority in 1..last_priority + 1 {
     take_turn(priority, result[priority - 1], up_to(priority, points), booking) returns _
       and result[priority]
         == take_turn(priority, result[priority - 1], up_to(priority, points), booking)
   }
 
-  claim result[9].is_empty() or booking.fits(result[9])
+  claim result[last_priority].is_empty() or booking.fits(result[last_priority])
 
   var stages: List<List<Request>> = [[]]
-  for priority in 1..10 {
+  for priority in 1..last_priority + 1 {
     invariant stages.size == priority and are_stages(stages, points)
     invariant stages[priority - 1].is_empty() or booking.fits(stages[priority - 1])
 
@@ -148,8 +148,8 @@ pub proof fn less_important_points_cost_nothing(
     kept_points(points, booking).has(point)
   }
 
-  stages_agree(points, booking, limit, 9)
-  stages_grow(kept_by_stage(points, booking), points, limit, 9)
+  stages_agree(points, booking, limit, last_priority)
+  stages_grow(kept_by_stage(points, booking), points, limit, last_priority)
 }
 
 // If all the points up to some point's priority fit, they're all kept.
@@ -171,7 +171,7 @@ proof fn stages_grow(stages: [List<Request>], points: [Request], from: Int, to: 
 }
 
 proof fn stages_agree(points: [Request], booking: Booking, limit: Priority, at: Int) {
-  require 0 <= at <= 9
+  require 0 <= at <= last_priority
   require kept_by_stage(points, booking) returns _
   require kept_by_stage(up_to(limit, points), booking) returns _
   claim kept_by_stage(up_to(limit, points), booking)[at]
