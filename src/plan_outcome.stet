@@ -54,7 +54,7 @@ pub spec fn went_well(
   0 <= start < end <= log.size
     and (every at in start..end {
       log[at].configuration == configuration
-        and not is_struck(log[at], campaign.strikes)
+        and not is_struck(log[at], campaign)
         and is_as_aimed(log[at], aims[at - start], began, campaign.setup)
     })
     and (every first in start..end {
@@ -201,13 +201,6 @@ proof fn aimed_point_is_done(
   closing = at + ahead
   prove campaign.log[start].time.at <= campaign.log[start + opening].time.at
   prove campaign.log[start + closing].time.at <= campaign.log[start + aims.size - 1].time.at
-  prove is_good_run(
-    campaign.log,
-    start + opening,
-    start + closing,
-    campaign.setup,
-    campaign.misfits,
-    campaign.strikes,
-  )
+  prove is_good_run(campaign, start + opening, start + closing)
   prove satisfies(campaign, start + at, point)
 }

@@ -109,7 +109,7 @@ spec fn is_from_log(measured: Measurement, campaign: Campaign) -> Bool {
 fn measurements(campaign: Campaign) -> List<Measurement> {
   claim are_all_measurements(result, campaign)
 
-  verdicts = validity.judge(campaign.log, campaign.setup, campaign.misfits, campaign.strikes)
+  verdicts = validity.judge(campaign)
   var all = List<Measurement>()
   for at, reading in campaign.log {
     :point(condition) = reading.kind else continue

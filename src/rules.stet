@@ -3,7 +3,7 @@
 import ./campaign { Campaign }
 import ./misfit { Misfit }
 import ./quantity { Condition, Label, Number }
-import ./reading { Reading, Strikes, Zero }
+import ./reading { Reading, Zero }
 import ./request { Request }
 import ./setup { Channel, Setup, Timing, Tolerance }
 
@@ -15,10 +15,12 @@ pub spec fn is_wind_off_zero(reading: Reading, setup: Setup) -> Bool {
   reading.kind is :zero(zero) and is_within(zero.speed, 0, setup.wind_off_speed)
 }
 
-pub spec fn is_struck(reading: Reading, strikes: Strikes) -> Bool { strikes.has(reading.time.at) }
+pub spec fn is_struck(reading: Reading, campaign: Campaign) -> Bool {
+  campaign.strikes.has(reading.time.at)
+}
 
-pub spec fn is_usable_zero(reading: Reading, setup: Setup, strikes: Strikes) -> Bool {
-  is_wind_off_zero(reading, setup) and not is_struck(reading, strikes)
+pub spec fn is_usable_zero(reading: Reading, campaign: Campaign) -> Bool {
+  is_wind_off_zero(reading, campaign.setup) and not is_struck(reading, campaign)
 }
 
 pub spec fn is_steady(before: Zero, after: Zero, name: Label, channel: Channel) -> Bool {
@@ -68,24 +70,19 @@ pub spec fn are_near_in_time(before: Reading, after: Reading, timing: Timing) ->
 // The readings at `opening` and `closing` are acceptable zeros, near enough in time and with no
 // other between them, and the model was rightly built in one configuration from one to the other.
 // A struck reading isn't a zero, but still shows what was on the model.
-pub spec fn is_good_run(
-  log: [Reading],
-  opening: Int,
-  closing: Int,
-  setup: Setup,
-  misfits: [Misfit],
-  strikes: Strikes,
-) -> Bool {
+pub spec fn is_good_run(campaign: Campaign, opening: Int, closing: Int) -> Bool {
+  log = campaign.log
+  setup = campaign.setup
   0 <= opening < closing < log.size
-    and is_usable_zero(log[opening], setup, strikes)
-    and is_usable_zero(log[closing], setup, strikes)
-    and (every at in opening + 1..closing { not is_usable_zero(log[at], setup, strikes) })
+    and is_usable_zero(log[opening], campaign)
+    and is_usable_zero(log[closing], campaign)
+    and (every at in opening + 1..closing { not is_usable_zero(log[at], campaign) })
     and (every at in opening..closing { log[at].configuration == log[closing].configuration })
     and log[opening].kind is :zero(before)
     and log[closing].kind is :zero(after)
     and are_acceptable(before, after, setup)
     and are_near_in_time(log[opening], log[closing], setup.minutes)
-    and every misfit in misfits {
+    and every misfit in campaign.misfits {
       if applies_to(misfit, log[closing].configuration, setup) {
         misfit.to.at < log[opening].time.at or log[closing].time.at < misfit.from.at
       }
@@ -93,12 +90,8 @@ pub spec fn is_good_run(
 }
 
 pub spec fn is_in_good_run(campaign: Campaign, at: Int) -> Bool {
-  not is_struck(campaign.log[at], campaign.strikes) and any opening in 0..at {
-    any closing in at..campaign.log.size {
-      is_good_run(
-        campaign.log, opening, closing, campaign.setup, campaign.misfits, campaign.strikes,
-      )
-    }
+  not is_struck(campaign.log[at], campaign) and any opening in 0..at {
+    any closing in at..campaign.log.size { is_good_run(campaign, opening, closing) }
   }
 }
 

@@ -49,12 +49,10 @@ pub proof fn unstriking_leaves_no_trace(
 // `without` lacks the struck reading at `gone`, and has the same strikes on the others.
 spec fn is_deleted_from(without: Campaign, campaign: Campaign, gone: Int) -> Bool {
   0 <= gone < campaign.log.size
-    and is_struck(campaign.log[gone], campaign.strikes)
+    and is_struck(campaign.log[gone], campaign)
     and has_same_setup_and_misfits(without, campaign)
     and identical(without.log, campaign.log[..gone] + campaign.log[gone + 1..])
-    and every reading in without.log {
-      is_struck(reading, without.strikes) == is_struck(reading, campaign.strikes)
-    }
+    and every reading in without.log { is_struck(reading, without) == is_struck(reading, campaign) }
 }
 
 // The reading at `at` is of another configuration, between two that are of the request's.
@@ -103,10 +101,6 @@ spec fn restored(at: Int, gone: Int) -> Int {
   if at < gone { at } else { at + 1 }
 }
 
-spec fn has_good_run(campaign: Campaign, opening: Int, closing: Int) -> Bool {
-  is_good_run(campaign.log, opening, closing, campaign.setup, campaign.misfits, campaign.strikes)
-}
-
 proof fn verdicts_agree(
   campaign: Campaign,
   without: Campaign,
@@ -123,8 +117,8 @@ proof fn verdicts_agree(
 
   prove every opening in 0..at {
     every closing in at..without.log.size {
-      if has_good_run(without, opening, closing) and not interrupts(campaign, gone, request) {
-        has_good_run(campaign, restored(opening, gone), restored(closing, gone))
+      if is_good_run(without, opening, closing) and not interrupts(campaign, gone, request) {
+        is_good_run(campaign, restored(opening, gone), restored(closing, gone))
       }
     }
   } by {
@@ -133,8 +127,8 @@ proof fn verdicts_agree(
 
   prove every opening in 0..restored(at, gone) {
     every closing in restored(at, gone)..campaign.log.size {
-      if has_good_run(campaign, opening, closing) {
-        has_good_run(without, moved(opening, gone), moved(closing, gone))
+      if is_good_run(campaign, opening, closing) {
+        is_good_run(without, moved(opening, gone), moved(closing, gone))
       }
     }
   } by {
@@ -144,8 +138,8 @@ proof fn verdicts_agree(
 
 proof fn runs_agree(campaign: Campaign, without: Campaign, gone: Int, opening: Int, closing: Int) {
   require is_deleted_from(without, campaign, gone)
-  claim has_good_run(campaign, restored(opening, gone), restored(closing, gone))
-    == (has_good_run(without, opening, closing)
+  claim is_good_run(campaign, restored(opening, gone), restored(closing, gone))
+    == (is_good_run(without, opening, closing)
       and if opening < gone <= closing {
         campaign.log[gone].configuration == without.log[closing].configuration
       })

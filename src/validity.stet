@@ -1,8 +1,8 @@
 // Decides which measurements can be trusted. The log is cut into runs at its zeros, and all the
 // points of a run stand or fall together.
-import ./misfit { Misfit }
+import ./campaign { Campaign }
 import ./quantity { Label, Minutes, Number, duration_of, show }
-import ./reading { Log, Reading, Strikes, Zero }
+import ./reading { Reading, Zero }
 import ./rules { are_acceptable, is_good_run, is_usable_zero, is_wind_off_zero }
 import ./setup { Setup }
 
@@ -40,52 +40,34 @@ pub fn is_zero(reading: Reading, setup: Setup) -> Bool {
 }
 
 // A verdict is good just if its reading is in a good run, and then it names that run.
-pub spec fn is_right(
-  verdict: Verdict,
-  at: Int,
-  log: [Reading],
-  setup: Setup,
-  misfits: [Misfit],
-  strikes: Strikes,
-) -> Bool {
+spec fn is_right(verdict: Verdict, at: Int, campaign: Campaign) -> Bool {
   match verdict {
-    :good(opening, closing) =>
-      opening < at <= closing and is_good_run(log, opening, closing, setup, misfits, strikes)
+    :good(opening, closing) => opening < at <= closing and is_good_run(campaign, opening, closing)
     :spoiled(_) => every opening in 0..at {
-      every closing in at..log.size {
-        not is_good_run(log, opening, closing, setup, misfits, strikes)
-      }
+      every closing in at..campaign.log.size { not is_good_run(campaign, opening, closing) }
     }
   }
 }
 
-spec fn are_right(
-  verdicts: [Verdict],
-  log: [Reading],
-  setup: Setup,
-  misfits: [Misfit],
-  strikes: Strikes,
-) -> Bool {
-  every at, verdict in verdicts { is_right(verdict, at, log, setup, misfits, strikes) }
-}
-
 // Returns, for each reading, the verdict on its run. A zero is part of the run that it closes.
 // A struck zero neither opens nor closes one, but like any reading it shows what was on the model.
-pub fn judge(log: Log, setup: Setup, misfits: [Misfit], strikes: Strikes) -> List<Verdict> {
-  claim are_right(result, log, setup, misfits, strikes) and result.size == log.size
+pub fn judge(campaign: Campaign) -> List<Verdict> {
+  claim result.size == campaign.log.size
+  claim every at, verdict in result { is_right(verdict, at, campaign) }
 
+  log = campaign.log
   var verdicts = List<Verdict>(), last_zero: Size? = none
   for at, reading in log {
     invariant match last_zero {
-      some(zero) => verdicts.size == zero + 1 and is_usable_zero(log[zero], setup, strikes)
+      some(zero) => verdicts.size == zero + 1 and is_usable_zero(log[zero], campaign)
       none => verdicts.size == 0
     }
 
-    invariant every later in verdicts.size..at { not is_usable_zero(log[later], setup, strikes) }
+    invariant every later in verdicts.size..at { not is_usable_zero(log[later], campaign) }
 
-    if not is_zero(reading, setup) or strikes.has(reading.time.at) { continue }
+    if not is_zero(reading, campaign.setup) or campaign.strikes.has(reading.time.at) { continue }
     verdict: Verdict = if last_zero is some(opening) {
-      judge_run(log, opening, at, setup, misfits, strikes)
+      judge_run(campaign, opening, at)
     } else {
       :spoiled(:no_zero_before)
     }
@@ -101,31 +83,26 @@ pub fn judge(log: Log, setup: Setup, misfits: [Misfit], strikes: Strikes) -> Lis
   verdicts
 }
 
-fn judge_run(
-  log: Log,
-  opening: Size,
-  closing: Size,
-  setup: Setup,
-  misfits: [Misfit],
-  strikes: Strikes,
-) -> Verdict {
-  require opening < closing < log.size
-  proved require is_usable_zero(log[opening], setup, strikes)
-    and is_usable_zero(log[closing], setup, strikes)
-  proved require every at in opening + 1..closing { not is_usable_zero(log[at], setup, strikes) }
-  claim if is_good_run(log, opening, closing, setup, misfits, strikes) {
+fn judge_run(campaign: Campaign, opening: Size, closing: Size) -> Verdict {
+  require opening < closing < campaign.log.size
+  proved require is_usable_zero(campaign.log[opening], campaign)
+    and is_usable_zero(campaign.log[closing], campaign)
+  proved require every at in opening + 1..closing { not is_usable_zero(campaign.log[at], campaign) }
+  claim if is_good_run(campaign, opening, closing) {
     result == :good(opening, closing)
   } else {
     result is :spoiled(_)
   }
 
+  log = campaign.log
+  setup = campaign.setup
   configuration = log[closing].configuration
   for at in opening..closing {
     if log[at].configuration != configuration { return :spoiled(:model_changed) }
   }
 
   // Even a misfit that misses the points means that the model changed between their zeros.
-  for misfit in misfits {
+  for misfit in campaign.misfits {
     if misfit.touches(configuration, log[opening].time.at, log[closing].time.at, setup) {
       return :spoiled(:misfit(misfit.reason))
     }

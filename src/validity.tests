@@ -1,3 +1,4 @@
+import ./misfit { Misfit }
 import ./samples { log_of, minute, point, sample_setup, zero }
 
 // Returns the verdict on each point, in words.
@@ -7,11 +8,14 @@ fn verdicts(
   setup: Setup = sample_setup(),
   struck: [Int] = [],
 ) -> List<Text> {
-  log = log_of(readings)
-  strikes: Strikes = Map.of(struck, at => (log[at].time.at, Label("tape")))
+  var campaign = Campaign(setup)
+  campaign.load_shift("day", log_of(readings), false)
+  for misfit in misfits { _ = campaign.record_misfit(misfit) }
+  for at in struck { _ = campaign.strike(minute(10 * at), "tape") }
+
   var words = List<Text>()
-  for at, verdict in judge(log, setup, misfits, strikes) {
-    if log[at].kind is not :point(_) { continue }
+  for at, verdict in judge(campaign) {
+    if readings[at].kind is not :point(_) { continue }
     words.push(match verdict {
       :good(opening, closing) => "{opening} to {closing}"
       :spoiled(fault) => fault.describe()
