@@ -109,15 +109,10 @@ spec fn is_from_log(measured: Measurement, campaign: Campaign) -> Bool {
 fn measurements(campaign: Campaign) -> List<Measurement> {
   claim are_all_measurements(result, campaign)
 
-  verdicts = validity.judge(campaign)
   var all = List<Measurement>()
-  for at, reading in campaign.log {
+  for at, verdict in take validity.judge(campaign) {
+    reading = campaign.log[at]
     :point(condition) = reading.kind else continue
-    verdict: Verdict = match campaign.strikes.get(reading.time.at) {
-      some(reason) => :spoiled(:struck(reason))
-      none => verdicts[at]
-    }
-
     all.push(Measurement { at, configuration: reading.configuration, condition, verdict })
   }
 

@@ -122,7 +122,7 @@ pub fn shift(campaign: Campaign, name: Label) -> Text {
   readings = campaign.log.filter(reading => reading.shift == name)
   var text = "Shift {name} has {readings.size.with_noun("reading", "readings")}.\n"
   for reading in readings {
-    if reading.kind is :zero(_) and not validity.is_zero(reading, campaign.setup) {
+    if validity.is_wind_on_zero(reading, campaign.setup) {
       text += "The zero at {reading.time} is ignored, since the wind was on.\n"
     }
   }

@@ -1,12 +1,15 @@
-// Decides which measurements can be trusted. The log is cut into runs at its zeros, and all the
-// points of a run stand or fall together.
+// Decides which measurements can be trusted. The log is cut into runs at its usable zeros. A
+// reading stands or falls with its run, unless it's struck, which spoils it whatever its run is
+// like.
 import ./campaign { Campaign }
 import ./quantity { Label, Minutes, Number, duration_of, show }
 import ./reading { Reading, Zero }
-import ./rules { are_acceptable, is_good_run, is_usable_zero, is_wind_off_zero }
+import ./rules {
+  are_acceptable, is_good_run, is_in_good_run, is_struck, is_usable_zero, is_wind_off_zero,
+}
 import ./setup { Setup }
 
-// A good run has the positions in the log of the zeros around it.
+// A good verdict has the positions in the log of the zeros around the run.
 pub type Verdict = good(opening: Size, closing: Size) | spoiled(Fault)
 
 pub type Fault =
@@ -32,25 +35,33 @@ pub fn Fault.describe(self) -> Text {
   }
 }
 
-// A reading that's logged as a zero is one only if the wind was off.
-pub fn is_zero(reading: Reading, setup: Setup) -> Bool {
-  claim result == is_wind_off_zero(reading, setup)
+// A reading that's logged as a zero is ignored if the wind was on.
+pub fn is_wind_on_zero(reading: Reading, setup: Setup) -> Bool {
+  claim result == (reading.kind is :zero(_) and not is_wind_off_zero(reading, setup))
 
-  reading.kind is :zero(zero) and zero.speed.abs() <= setup.wind_off_speed
+  reading.kind is :zero(zero) and zero.speed.abs() > setup.wind_off_speed
 }
 
-// A verdict is good just if its reading is in a good run, and then it names that run.
+// Only such a zero opens or closes a run. Any other reading still shows what was on the model.
+fn can_use_as_zero(reading: Reading, campaign: Campaign) -> Bool {
+  claim result == is_usable_zero(reading, campaign)
+
+  reading.kind is :zero(_)
+    and not is_wind_on_zero(reading, campaign.setup)
+    and not campaign.strikes.has(reading.time.at)
+}
+
+// A verdict is good just if its reading isn't struck and is in a good run, which it then names.
 spec fn is_right(verdict: Verdict, at: Int, campaign: Campaign) -> Bool {
   match verdict {
-    :good(opening, closing) => opening < at <= closing and is_good_run(campaign, opening, closing)
-    :spoiled(_) => every opening in 0..at {
-      every closing in at..campaign.log.size { not is_good_run(campaign, opening, closing) }
-    }
+    :good(opening, closing) => opening < at <= closing
+      and is_good_run(campaign, opening, closing)
+      and not is_struck(campaign.log[at], campaign)
+    :spoiled(_) => not is_in_good_run(campaign, at)
   }
 }
 
-// Returns, for each reading, the verdict on its run. A zero is part of the run that it closes.
-// A struck zero neither opens nor closes one, but like any reading it shows what was on the model.
+// Returns the verdict on each reading in the log. A zero is part of the run that it closes.
 pub fn judge(campaign: Campaign) -> List<Verdict> {
   claim result.size == campaign.log.size
   claim every at, verdict in result { is_right(verdict, at, campaign) }
@@ -65,22 +76,29 @@ pub fn judge(campaign: Campaign) -> List<Verdict> {
 
     invariant every later in verdicts.size..at { not is_usable_zero(log[later], campaign) }
 
-    if not is_zero(reading, campaign.setup) or campaign.strikes.has(reading.time.at) { continue }
-    verdict: Verdict = if last_zero is some(opening) {
+    if not can_use_as_zero(reading, campaign) { continue }
+    run: Verdict = if last_zero is some(opening) {
       judge_run(campaign, opening, at)
     } else {
       :spoiled(:no_zero_before)
     }
 
-    verdicts.grow_to(at + 1, verdict)
+    for member in log[verdicts.size..at + 1] { verdicts.push(judge_reading(member, run, campaign)) }
     last_zero = at
   }
 
-  verdicts.grow_to(
-    log.size,
-    :spoiled(if last_zero is none { :no_zero_before } else { :no_zero_after }),
-  )
+  open_run: Verdict = :spoiled(if last_zero is none { :no_zero_before } else { :no_zero_after })
+  for member in log[verdicts.size..] { verdicts.push(judge_reading(member, open_run, campaign)) }
   verdicts
+}
+
+// A strike is the reason ahead of any that the reading's run has.
+fn judge_reading(reading: Reading, run: Verdict, campaign: Campaign) -> Verdict {
+  if campaign.strikes.get(reading.time.at) is some(reason) {
+    :spoiled(:struck(reason))
+  } else {
+    run
+  }
 }
 
 fn judge_run(campaign: Campaign, opening: Size, closing: Size) -> Verdict {

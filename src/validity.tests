@@ -58,6 +58,12 @@ test "zeros don't vouch across a model change, even one that's undone" {
   expect verdicts([zero(), point(), point("landing"), zero()]) == [changed, changed]
 }
 
+test "a struck point is spoiled alone, and that's the reason ahead of its run's" {
+  struck = "it was struck (tape)"
+  expect verdicts([point(), zero(), point(), point(), zero(), point()], struck: [0, 2, 5])
+    == [struck, struck, "1 to 4", struck]
+}
+
 test "a struck zero gives way to the next nearest, which has to pass in its turn" {
   runs = [zero(), point(), zero(lift: 2), point(), zero(), zero(lift: 1), zero("landing")]
   expect verdicts(runs, struck: [2]) == ["0 to 4", "0 to 4"]
