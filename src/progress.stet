@@ -55,7 +55,7 @@ pub fn remaining(campaign: Campaign) -> List<Request> {
 }
 
 // A measurement that satisfies no request, and why.
-pub data Waste { at: Size, configuration: Label, condition: Condition, reason: Reason }
+pub data Waste { measured: Measurement, reason: Reason }
 pub type Reason = spoiled(Fault) | not_requested
 
 // Returns what a shift wasted, in order of time.
@@ -65,9 +65,8 @@ pub fn wasted(campaign: Campaign, shift: Label) -> List<Waste> {
     request => cell_of(request.configuration, request.condition, tolerance)
   )
   measurements(campaign).filter_map(measured => {
-    Measurement { at, configuration, condition, verdict } = measured
-    if campaign.log[at].shift != shift { return none }
-    reason: Reason = match verdict {
+    if campaign.log[measured.at].shift != shift { return none }
+    reason: Reason = match measured.verdict {
       // Zeros that are too far apart are the reason only if there's no other.
       :good(_, _) | :spoiled(:zeros_apart(_)) if not is_requested(measured, by_cell, tolerance) =>
         :not_requested
@@ -75,7 +74,7 @@ pub fn wasted(campaign: Campaign, shift: Label) -> List<Waste> {
       :spoiled(fault) => :spoiled(fault)
     }
 
-    Waste { at, configuration, condition, reason }
+    Waste { measured, reason }
   })
 }
 

@@ -26,7 +26,7 @@ test "a point that's out on any one axis doesn't count" {
 
   expect state_after([zero(), outside, zero()]) == :remaining
   expect wasted(campaign_of([request("P")], [zero(), outside, point(), zero()]), "day")
-      .map(m => m.at)
+      .map(waste => waste.measured.at)
     == [1]
 }
 

@@ -132,10 +132,11 @@ pub fn shift(campaign: Campaign, name: Label) -> Text {
   var rows: List<List<Text>> = [
     ["time", "configuration", "speed", "alpha", "beta", "not counted because"],
   ]
-  for measured in wasted {
+  for waste in wasted {
+    measured = waste.measured
     var row: List<Text> = ["{campaign.log[measured.at].time}", measured.configuration]
     row += cells(measured.condition)
-    row.push(match measured.reason {
+    row.push(match waste.reason {
       :spoiled(fault) => fault.describe()
       :not_requested => "no requested point is within tolerance"
     })
