@@ -7,8 +7,9 @@ import ./plan { Visit }
 import ./progress
 import ./quantity { Span }
 import ./request { Request, last_priority }
-import ./run_sheet { Start, is_choice_for }
+import ./run_sheet { is_choice_for }
 import ./setup { Setup }
+import ./start { Start }
 import ./triage
 
 pub fn write(campaign: Campaign, start: Start, shifts: [Span]) -> Text {

@@ -13,8 +13,9 @@ import ./quantity { Label, Minutes, Span }
 import ./reading
 import ./report
 import ./request
-import ./run_sheet { Start }
+import ./run_sheet
 import ./setup
+import ./start { Start }
 import ./store
 
 // Tracks a wind tunnel campaign's points, and plans the next shift.

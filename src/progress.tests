@@ -2,8 +2,8 @@ import ./quantity { Minutes, Number }
 import ./setup { Setup }
 import ./reading { Reading }
 import ./misfit { Misfit }
-import ./run_sheet { Start }
 import ./samples { campaign_of, log_of, minute, point, request, zero }
+import ./start { Start }
 
 fn state_after(readings: [Reading]) -> State {
   statuses(campaign_of([request("P")], readings))[0].state()

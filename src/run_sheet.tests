@@ -3,13 +3,11 @@
 import time
 import ./forecast
 import ./log_time { LogTime }
-import ./misfit { Misfit }
-import ./problem { Problem }
-import ./quantity { Condition, Number, Value }
-import ./reading
+import ./quantity { Condition, Label, Number, Value }
+import ./reading { Reading }
 import ./request { Priority, Request }
-import ./samples { minute, point, sample_setup, zero }
-import ./setup { Part, Timing }
+import ./samples { point, sample_setup, zero }
+import ./setup { Part, Setup, Timing }
 
 const part_names: List<Label> = ["flap", "gear", "tail fin"]
 const speeds: List<Value> = [0, 20, 100, 100.75]
@@ -373,21 +371,4 @@ test "a crew that works the booked shifts does just what the forecast says" (
 
   expect progress.statuses(campaign).map(status => status is :done(_))
     == campaign.requests.map(request => not left_out.has(request.id))
-}
-
-test "the model starts as it was at the last reading, whatever is struck" {
-  var campaign = samples.campaign_of([], [zero(), point("landing"), zero("takeoff")])
-  _ = campaign.strike(minute(20), "leaned on")
-  description = "takeoff, as it was at {minute(20)}"
-  expect Start.of_last_reading(campaign).description == description
-
-  // A struck reading also shows that the model was put right, unless it was taken too soon.
-  misfit = Misfit { from: minute(12), to: minute(15), part: none, reason: "loose" }
-  _ = campaign.record_misfit(misfit)
-  for at in [0, 10] { _ = campaign.strike(minute(at), "leaned on") }
-  expect Start.of_last_reading(campaign).description == description
-
-  _ = campaign.record_misfit(Misfit { ..misfit, to: minute(20) })
-  expect Start.of_last_reading(campaign) fails Problem { message }
-    and message.starts_with("there's no reading since a part was wrongly fitted")
 }
