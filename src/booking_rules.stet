@@ -1,9 +1,12 @@
 // What the plans for several shifts have to be, said plainly for the claims. None of this runs, and
 // it calls none of the code that it judges.
+import ./booking { Booking }
+import ./campaign { Campaign }
 import ./plan { Visit }
 import ./plan_rules { model_after }
-import ./quantity { Label }
+import ./quantity { Label, Span }
 import ./request { Request }
+import ./rules { remaining_points }
 import ./setup { Setup }
 
 pub spec fn times_in_shift(point: Request, visits: [Visit]) -> Int {
@@ -33,4 +36,18 @@ pub spec fn model_left(plans: [List<Visit>], fitted: [Label], setup: Setup) -> [
 
 pub spec fn is_among(chosen: [Request], points: [Request]) -> Bool {
   every point: Request { chosen.count_of(point) <= points.count_of(point) }
+}
+
+// The choice is made from just the points that remain, for these shifts and this model.
+pub spec fn is_choice_for(
+  points: [Request],
+  booking: Booking,
+  campaign: Campaign,
+  fitted: [Label],
+  shifts: [Span],
+) -> Bool {
+  points == remaining_points(campaign)
+    and booking.shifts == shifts
+    and booking.fitted == fitted
+    and identical(booking.setup, campaign.setup)
 }

@@ -1,20 +1,19 @@
 // The report on what the booked shifts will get done, and what they'll leave out.
 import unicode
 import ./booking { Booking }
-import ./booking_rules { times_measured }
+import ./booking_rules { is_choice_for, times_measured }
 import ./campaign { Campaign }
 import ./plan { Visit }
-import ./progress
 import ./quantity { Span }
+import ./report
 import ./request { Request, last_priority }
-import ./run_sheet { is_choice_for }
 import ./setup { Setup }
 import ./start { Start }
-import ./triage
+import ./triage { Choice }
 
 pub fn write(campaign: Campaign, start: Start, shifts: [Span]) -> Text {
   claim before triage.kept_points(points, given) {
-    is_choice_for(points, given, campaign, start, shifts)
+    is_choice_for(points, given, campaign, start.parts, shifts)
   }
 
   // The shifts that are shown measure every kept point once, and no other.
@@ -34,11 +33,9 @@ pub fn write(campaign: Campaign, start: Start, shifts: [Span]) -> Text {
       }
   }
 
-  remaining = progress.remaining(campaign)
-  if remaining.is_empty() { return run_sheet.nothing_remains }
+  Choice { booking, remaining, kept } = triage.choose(campaign, start.parts, shifts)
+  if remaining.is_empty() { return report.nothing_remains }
 
-  booking = Booking { shifts, fitted: start.parts, setup: campaign.setup }
-  kept = triage.kept_points(remaining, booking)
   kept_set = Set.of(kept)
   left_out = remaining.filter(point => not kept_set.has(point))
   start.heading()

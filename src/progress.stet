@@ -3,7 +3,7 @@ import ./campaign { Campaign }
 import ./grid { Cell, cell_of, cells_near }
 import ./quantity { Condition, Label }
 import ./request { Request }
-import ./rules { is_close, is_done, is_in_good_run, satisfies }
+import ./rules { is_close, is_done, is_in_good_run, remaining_points, satisfies }
 import ./setup { Tolerance }
 import ./validity { Fault, Verdict }
 
@@ -42,9 +42,7 @@ pub fn statuses(campaign: Campaign) -> List<Status> {
 }
 
 pub fn remaining(campaign: Campaign) -> List<Request> {
-  claim result == campaign.requests.filter(
-    request => not is_done(campaign, request) and not campaign.waivers.has(request.id)
-  )
+  claim result == remaining_points(campaign)
 
   var points = List<Request>()
   for at, status in statuses(campaign) {

@@ -8,6 +8,9 @@ import ./reading { Reading }
 import ./request { Priority }
 import ./validity
 
+// A plan or a forecast says only this, if there's nothing to measure.
+pub const nothing_remains = "No points remain.\n"
+
 // Counts the points of each configuration, and lists the misfits and the strikes.
 pub fn status(campaign: Campaign) -> Text {
   var states = Map<Label, List<State>>()

@@ -114,6 +114,13 @@ pub spec fn is_done(campaign: Campaign, request: Request) -> Bool {
   any at in 0..campaign.log.size { satisfies(campaign, at, request) }
 }
 
+// The requests that are neither done nor waived, in their order.
+pub spec fn remaining_points(campaign: Campaign) -> [Request] {
+  campaign.requests.filter(
+    request => not is_done(campaign, request) and not campaign.waivers.has(request.id)
+  )
+}
+
 // Whatever the rules above say of positions, a measurement that counts has a zero earlier and later
 // by the clock, no further apart than the limit. No other configuration was logged between them,
 // whatever is struck. It wasn't made during a misfit, unless the user asked to spare its

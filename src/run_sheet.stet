@@ -1,25 +1,21 @@
 // The sheet that the next shift works from.
 import unicode
-import ./booking { Booking }
+import ./booking_rules { is_choice_for }
 import ./campaign { Campaign }
 import ./plan
 import ./progress
 import ./quantity { Minutes, Span, show }
-import ./request { Request }
-import ./rules
+import ./report
+import ./rules { remaining_points }
 import ./start { Start }
 import ./timetable { Job, Line }
 import ./timetable_rules { are_timed, can_be_followed, planned_work, time_of, work_in }
-import ./triage
-
-pub const nothing_remains = "No points remain.\n"
+import ./triage { Choice }
 
 pub fn write(campaign: Campaign, start: Start, available: Span) -> Text {
   // The planner is given just the points that remain, and this shift's model and minutes.
   claim before plan.next_shift(points, fitted, minutes, given_setup) {
-    points == campaign.requests.filter(
-      request => not rules.is_done(campaign, request) and not campaign.waivers.has(request.id)
-    )
+    points == remaining_points(campaign)
       and fitted == start.parts
       and minutes == available
       and identical(given_setup, campaign.setup)
@@ -35,7 +31,7 @@ pub fn write(campaign: Campaign, start: Start, available: Span) -> Text {
   }
 
   remaining = progress.remaining(campaign)
-  if remaining.is_empty() { return nothing_remains }
+  if remaining.is_empty() { return report.nothing_remains }
 
   setup = campaign.setup
   visits = plan.next_shift(remaining, start.parts, available, setup)
@@ -56,27 +52,11 @@ pub fn write(campaign: Campaign, start: Start, available: Span) -> Text {
     + "Points: {point_counts(lines, remaining.size)}.\n"
 }
 
-// The choice is made from just the points that remain, for these shifts and this model.
-pub spec fn is_choice_for(
-  points: [Request],
-  booking: Booking,
-  campaign: Campaign,
-  start: Start,
-  shifts: [Span],
-) -> Bool {
-  points == campaign.requests.filter(
-    request => not rules.is_done(campaign, request) and not campaign.waivers.has(request.id)
-  )
-    and booking.shifts == shifts
-    and booking.fitted == start.parts
-    and identical(booking.setup, campaign.setup)
-}
-
 // Writes the sheet for the first of the booked shifts, with only the points that are kept.
 pub fn write_booked(campaign: Campaign, start: Start, shifts: [Span]) -> Text {
   require shifts.size > 0
   claim before triage.kept_points(points, booking) {
-    is_choice_for(points, booking, campaign, start, shifts)
+    is_choice_for(points, booking, campaign, start.parts, shifts)
   }
 
   // The lines that are printed are the first shift's plan for the kept points.
@@ -89,11 +69,10 @@ pub fn write_booked(campaign: Campaign, start: Start, shifts: [Span]) -> Text {
       and time_of(printed) <= shifts[0].units
   }
 
-  remaining = progress.remaining(campaign)
-  if remaining.is_empty() { return nothing_remains }
+  Choice { remaining, kept, .. } = triage.choose(campaign, start.parts, shifts)
+  if remaining.is_empty() { return report.nothing_remains }
 
   setup = campaign.setup
-  kept = triage.kept_points(remaining, Booking { shifts, fitted: start.parts, setup })
   lines =
     timetable.lay_out(plan.next_shift(kept, start.parts, shifts[0], setup), start.parts, setup)
   work = if lines.is_empty() {

@@ -1,9 +1,22 @@
 // Chooses which points to keep when the booked shifts are too short for all of them.
 import ./booking { Booking }
 import ./booking_rules { is_among }
+import ./campaign { Campaign }
 import ./plan
-import ./quantity { Label }
+import ./progress
+import ./quantity { Label, Span }
 import ./request { Priority, Request, last_priority }
+
+// Of the points that remain, those that are kept for the booked shifts.
+pub data Choice { booking: Booking, remaining: List<Request>, kept: List<Request> }
+
+// `fitted` is the parts that are on the model as the first shift starts.
+pub fn choose(campaign: Campaign, fitted: [Label], shifts: [Span]) -> Choice {
+  booking = Booking { shifts, fitted, setup: campaign.setup }
+  remaining = progress.remaining(campaign)
+  kept = kept_points(remaining, booking)
+  Choice { booking, remaining, kept }
+}
 
 // Returns the points to keep, in the order given.
 pub fn kept_points(points: [Request], booking: Booking) -> List<Request> {

@@ -1,5 +1,5 @@
 import random
-import ./quantity { Minutes, Number, Span }
+import ./quantity { Minutes, Number }
 import ./request { Priority }
 import ./samples { booking_of, drawn_build, drawn_setup, sample_setup }
 
