@@ -6,12 +6,15 @@ import ./plan
 import ./progress
 import ./quantity { Minutes, Span, show }
 import ./report
+import ./request { Request }
 import ./rules { remaining_points }
+import ./setup { Setup }
 import ./start { Start }
 import ./timetable { Job, Line }
-import ./timetable_rules { are_timed, can_be_followed, planned_work, time_of, work_in }
+import ./timetable_rules { is_timetable_of, time_of }
 import ./triage { Choice }
 
+// Writes the sheet for a shift of these minutes, whatever the points' priorities.
 pub fn write(campaign: Campaign, start: Start, available: Span) -> Text {
   // The planner is given just the points that remain, and this shift's model and minutes.
   claim before plan.next_shift(points, fitted, minutes, given_setup) {
@@ -24,32 +27,18 @@ pub fn write(campaign: Campaign, start: Start, available: Span) -> Text {
   // The lines that are printed are that plan's.
   claim before table_of(printed) {
     last plan.next_shift returned planned
-      and work_in(printed) == planned_work(planned)
-      and are_timed(printed, campaign.setup)
-      and can_be_followed(printed, start.parts, campaign.setup)
-      and time_of(printed) <= available.units
+      and is_timetable_of(printed, planned, start.parts, available, campaign.setup)
   }
 
   remaining = progress.remaining(campaign)
   if remaining.is_empty() { return report.nothing_remains }
 
-  setup = campaign.setup
-  visits = plan.next_shift(remaining, start.parts, available, setup)
-  if visits.is_empty() {
-    changeover = remaining
-        .map(point => setup.changeover(start.parts, setup.parts_of(point.configuration)))
-        .min()
-      else panic("some point remains")
-    needed = changeover + setup.minutes.shortest_run()
-    return start.heading()
-      + "No point fits in {available} minutes. The shortest useful shift is {needed}.\n"
+  lines = plan_lines(remaining, start, available, campaign.setup)
+  if lines.is_empty() {
+    return too_short(remaining, start, available, campaign.setup)
   }
 
-  lines = timetable.lay_out(visits, start.parts, setup)
-  start.heading()
-    + table_of(lines)
-    + total(lines, timetable.end_of(lines), available)
-    + "Points: {point_counts(lines, remaining.size)}.\n"
+  assemble(start, lines, available, remaining.size)
 }
 
 // Writes the sheet for the first of the booked shifts, with only the points that are kept.
@@ -62,28 +51,50 @@ pub fn write_booked(campaign: Campaign, start: Start, shifts: [Span]) -> Text {
   // The lines that are printed are the first shift's plan for the kept points.
   claim before table_of(printed) {
     last triage.kept_points returned chosen
-      and work_in(printed)
-        == planned_work(plan.next_shift(chosen, start.parts, shifts[0], campaign.setup))
-      and are_timed(printed, campaign.setup)
-      and can_be_followed(printed, start.parts, campaign.setup)
-      and time_of(printed) <= shifts[0].units
+      and is_timetable_of(
+        printed,
+        plan.next_shift(chosen, start.parts, shifts[0], campaign.setup),
+        start.parts,
+        shifts[0],
+        campaign.setup,
+      )
   }
 
   Choice { remaining, kept, .. } = triage.choose(campaign, start.parts, shifts)
   if remaining.is_empty() { return report.nothing_remains }
 
-  setup = campaign.setup
-  lines =
-    timetable.lay_out(plan.next_shift(kept, start.parts, shifts[0], setup), start.parts, setup)
+  lines = plan_lines(kept, start, shifts[0], campaign.setup)
+  assemble(start, lines, shifts[0], kept.size, left_out: remaining.size - kept.size)
+}
+
+fn plan_lines(points: [Request], start: Start, available: Span, setup: Setup) -> List<Line> {
+  timetable.lay_out(plan.next_shift(points, start.parts, available, setup), start.parts, setup)
+}
+
+fn too_short(points: [Request], start: Start, available: Span, setup: Setup) -> Text {
+  changeovers =
+    points.map(point => setup.changeover(start.parts, setup.parts_of(point.configuration)))
+  needed = (changeovers.min() else panic("some point remains")) + setup.minutes.shortest_run()
+  start.heading() + "No point fits in {available} minutes. The shortest useful shift is {needed}.\n"
+}
+
+// `to_measure` counts the points for this shift and the later ones together.
+fn assemble(
+  start: Start,
+  lines: [Line],
+  available: Span,
+  to_measure: Int,
+  left_out: Int? = none,
+) -> Text {
+  proved require timetable.end_of(lines).units == time_of(lines) <= available.units
+
   work = if lines.is_empty() {
     "Nothing is planned for this shift.\n"
   } else {
-    table_of(lines) + total(lines, timetable.end_of(lines), shifts[0])
+    table_of(lines) + total(lines, timetable.end_of(lines), available)
   }
 
-  start.heading()
-    + work
-    + "Points: {point_counts(lines, kept.size)}, {remaining.size - kept.size} left out.\n"
+  start.heading() + work + point_counts(lines, to_measure, left_out)
 }
 
 fn total(lines: [Line], used: Minutes, available: Span) -> Text {
@@ -93,9 +104,10 @@ fn total(lines: [Line], used: Minutes, available: Span) -> Text {
   "This takes {used} of {available} minutes, with {changing} in changeovers.\n"
 }
 
-fn point_counts(lines: [Line], to_measure: Int) -> Text {
+fn point_counts(lines: [Line], to_measure: Int, left_out: Int?) -> Text {
   planned = lines.count(line => line.job is :step(:measure(_)))
-  "{planned} planned, {to_measure - planned} left for later shifts"
+  ending = if left_out is some(count) { ", {count} left out" } else { "" }
+  "Points: {planned} planned, {to_measure - planned} left for later shifts{ending}.\n"
 }
 
 fn table_of(lines: [Line]) -> Text {

@@ -2,7 +2,7 @@
 // and it calls none of the code that it judges.
 import ./plan { Step, Visit }
 import ./plan_rules { is_built, jobs_time, work_time }
-import ./quantity { Label }
+import ./quantity { Label, Span }
 import ./setup { Setup }
 import ./timetable { Job, Line }
 
@@ -53,4 +53,18 @@ pub spec fn can_be_followed(lines: [Line], fitted: [Label], setup: Setup) -> Boo
       (every part in change.to_remove { parts_after(above, fitted).has(part) })
         and every part in change.to_fit { not parts_after(above, fitted).has(part) }
     }
+}
+
+// The lines have just this plan's work, can be followed from the starting model, and fit the shift.
+pub spec fn is_timetable_of(
+  lines: [Line],
+  visits: [Visit],
+  fitted: [Label],
+  available: Span,
+  setup: Setup,
+) -> Bool {
+  work_in(lines) == planned_work(visits)
+    and are_timed(lines, setup)
+    and can_be_followed(lines, fitted, setup)
+    and time_of(lines) <= available.units
 }
