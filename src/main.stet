@@ -27,23 +27,23 @@ data Options {
 type Command =
   | setup(file: cli.File)  // start a campaign from a JSON setup, or replace its setup
   | request(file: cli.File)  // add the points in a CSV file, or change their priorities
-  | load(shift: Label, file: cli.File, Load)  // add a shift's readings from a CSV file
-  | misfit(Period)  // reopen the points that were measured with a part wrongly fitted
+  | load(shift: Label, file: cli.File, LoadOptions)  // add a shift's readings from a CSV file
+  | misfit(MisfitOptions)  // reopen the points that were measured with a part wrongly fitted
   | withdraw(misfit: Int)  // take back a misfit, by its number
-  | strike(time: LogTime, Strike)  // strike out the one reading that was taken at a time
+  | strike(time: LogTime, StrikeOptions)  // strike out the one reading that was taken at a time
   | unstrike(time: LogTime)  // take back a strike
-  | waive(points: Ids, Waiver)  // give up points, so that they aren't planned
+  | waive(points: Ids, WaiveOptions)  // give up points, so that they aren't planned
   | unwaive(points: Ids)  // ask for waived points again
   | status  // count each configuration's points
-  | list(Listing)  // list the points, and why each stands as it does
-  | plan(Shift)  // print the next shift's sequence
-  | forecast(Forecast)  // show what the booked shifts will measure, and what's left out
+  | list(ListOptions)  // list the points, and why each stands as it does
+  | plan(PlanOptions)  // print the next shift's sequence
+  | forecast(ForecastOptions)  // show what the booked shifts will measure, and what's left out
 
-data Load {
+data LoadOptions {
   replace: Bool,  // correct a shift that's already loaded
 }
 
-data Period {
+data MisfitOptions {
   from: LogTime,       // when the model became wrong, such as 2025-03-03T08:15:00-05:00
   to: LogTime,         // when it was put right
   part: Label?,        // which part was wrong
@@ -53,33 +53,35 @@ data Period {
   where from.at <= to.at, "--to is before --from",
     part is not none or not spare_others, "--spare-others needs --part"
 
-data Strike {
+data StrikeOptions {
   reason: Label,  // what was wrong with it
 }
 
 type Ids = List<Label> where it.size > 0
 
-data Waiver {
+data WaiveOptions {
   reason: Label,  // why they aren't needed
 }
 
-data Listing {
+data ListOptions {
   only: State?,  // list only the points in this state
 }
 
-data Shift {
+data PlanOptions {
   minutes: Span?,  // how long the shift is
   // or the minutes of every shift that's left, to keep the points that matter most
   booked: Booked?,
-  fitted: Label?,  // the configuration on the model, if it isn't that of the last reading
-  parts: Text?,    // or the parts on the model, with commas between them
+  start: StartOptions,
 }
-  where fitted is none or parts is none, "--fitted and --parts can't be used together",
-    minutes is none or booked is none, "--minutes and --booked can't be used together",
+  where minutes is none or booked is none, "--minutes and --booked can't be used together",
     minutes is not none or booked is not none, "--minutes or --booked is needed"
 
-data Forecast {
+data ForecastOptions {
   booked: Booked,  // the minutes of every shift that's left, with commas between them
+  start: StartOptions,
+}
+
+data StartOptions {
   fitted: Label?,  // the configuration on the model, if it isn't that of the last reading
   parts: Text?,    // or the parts on the model, with commas between them
 } where fitted is none or parts is none, "--fitted and --parts can't be used together"
@@ -101,22 +103,14 @@ Booked is FromText {
 }
 
 Options is cli.Cli { campaign as "-c --campaign FILE", command as "COMMAND" }
-Load is cli.Cli
-Period is cli.Cli { from as "--from TIME", to as "--to TIME" }
-Strike is cli.Cli
-Waiver is cli.Cli
-Listing is cli.Cli { only as "--only" }
-
-Shift is cli.Cli {
-  minutes as "--minutes N",
-  booked as "--booked LIST",
-  fitted as "--fitted NAME",
-  parts as "--parts LIST"
-}
-
-Forecast is cli.Cli {
-  booked as "--booked LIST", fitted as "--fitted NAME", parts as "--parts LIST"
-}
+LoadOptions is cli.Cli
+MisfitOptions is cli.Cli { from as "--from TIME", to as "--to TIME" }
+StrikeOptions is cli.Cli
+WaiveOptions is cli.Cli
+ListOptions is cli.Cli { only as "--only" }
+PlanOptions is cli.Cli { minutes as "--minutes N", booked as "--booked LIST" }
+ForecastOptions is cli.Cli { booked as "--booked LIST" }
+StartOptions is cli.Cli { fitted as "--fitted NAME", parts as "--parts LIST" }
 
 // No command has another way to write, so none can leave the campaign half changed.
 claim never uses files except [files.read, store.change]
@@ -155,8 +149,8 @@ fn load_shift(path: Path, shift: Label, file: cli.File, may_replace: Bool) -> Te
   })
 }
 
-fn record_misfit(path: Path, period: Period) -> Text {
-  Period { from, to, part, spare_others, reason } = period
+fn record_misfit(path: Path, options: MisfitOptions) -> Text {
+  MisfitOptions { from, to, part, spare_others, reason } = options
   store.change(path, (edit campaign) => {
     number = campaign.record_misfit(Misfit { from, to, part, spares_others: spare_others, reason })
     report.misfit(campaign, number)
@@ -198,25 +192,25 @@ fn unwaive(path: Path, ids: [Label]) -> Text {
   })
 }
 
-fn starting_model(campaign: Campaign, fitted: Label?, parts: Text?) -> Start {
-  match (fitted, parts) {
+fn starting_model(campaign: Campaign, options: StartOptions) -> Start {
+  match (options.fitted, options.parts) {
     (some(name), _) => Start.of_configuration(name, campaign.setup)
     (none, some(list)) => Start.of_parts(list, campaign.setup)
     (none, none) => Start.of_last_reading(campaign)
   }
 }
 
-fn plan_shift(campaign: Campaign, shift: Shift) -> Text {
-  start = starting_model(campaign, shift.fitted, shift.parts)
-  match (shift.minutes, shift.booked) {
+fn plan_shift(campaign: Campaign, options: PlanOptions) -> Text {
+  start = starting_model(campaign, options.start)
+  match (options.minutes, options.booked) {
     (some(minutes), _) => run_sheet.write(campaign, start, minutes)
     (none, some(booked)) => run_sheet.write_booked(campaign, start, booked.shifts)
     (none, none) => panic("the command line has one of them")
   }
 }
 
-fn forecast_shifts(campaign: Campaign, options: Forecast) -> Text {
-  start = starting_model(campaign, options.fitted, options.parts)
+fn forecast_shifts(campaign: Campaign, options: ForecastOptions) -> Text {
+  start = starting_model(campaign, options.start)
   forecast.write(campaign, start, options.booked.shifts)
 }
 
@@ -230,16 +224,16 @@ fn run(options: Options) -> Text {
   match options.command {
     :setup(file) => set_up(path, file)
     :request(file) => add_requests(path, file)
-    :load(shift, file, load) => load_shift(path, shift, file, load.replace)
-    :misfit(period) => record_misfit(path, period)
+    :load(shift, file, given) => load_shift(path, shift, file, given.replace)
+    :misfit(given) => record_misfit(path, given)
     :withdraw(number) => withdraw_misfit(path, number)
     :strike(time, given) => strike(path, time, given.reason)
     :unstrike(time) => unstrike(path, time)
-    :waive(ids, waiver) => waive(path, ids, waiver.reason)
+    :waive(ids, given) => waive(path, ids, given.reason)
     :unwaive(ids) => unwaive(path, ids)
     :status => report.status(store.read(path))
-    :list(listing) => report.list(store.read(path), listing.only)
-    :plan(shift) => plan_shift(store.read(path), shift)
+    :list(given) => report.list(store.read(path), given.only)
+    :plan(given) => plan_shift(store.read(path), given)
     :forecast(given) => forecast_shifts(store.read(path), given)
   }
 }
