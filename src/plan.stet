@@ -240,8 +240,9 @@ fn in_route_order(
   }
 
   stops = setup.configurations.keys().filter(name => names.has(name))
-  minutes = setup.changeovers(stops.map(name => copy setup.parts_of(name)) + [copy fitted])
-  costs = Costs(stops.size, longest_first_change, (from, to) => minutes[from][to])
+  builds = stops.map(name => copy setup.parts_of(name))
+  first_changes = builds.map(parts => setup.changeover(fitted, parts))
+  costs = Costs(first_changes, setup.changeovers(builds), longest_first_change)
   costs.route().map(stop => stops[stop])
 }
 

@@ -11,15 +11,17 @@ pub type Costs {
   longest_first_leg: Minutes?,  // A route keeps to this, unless no stop is that near the start.
 }
 
+// `first_legs` has the minutes from the start to each stop, and `legs` from each stop to each.
 pub fn Costs.new(
-  stop_count: Size,
+  take first_legs: List<Minutes>,
+  take legs: List<List<Minutes>>,
   longest_first_leg: Minutes? = none,
-  cost: fn(Size, Size) -> Minutes,
 ) -> Costs {
-  claim result.stop_count == stop_count
+  claim result.stop_count == (old first_legs).size
 
-  minutes = List.filled_by(stop_count + 1, from => List.filled_by(stop_count, to => cost(from, to)))
-  Costs { stop_count, minutes, longest_first_leg }
+  stop_count = first_legs.size
+  legs.push(first_legs)
+  Costs { stop_count, minutes: legs, longest_first_leg }
 }
 
 fn Costs.start(self) -> Size { @stop_count }
@@ -36,8 +38,12 @@ pub fn Costs.route(self) -> List<Size> {
   if @stop_count <= max_exact_stops { @exact_route() } else { @good_route() }
 }
 
-// Goes each time to the first of the stops by which the rest of the route is quickest. A set of
-// stops is a number, with a bit for each.
+// How good a stop is as the next one. The lowest is best, and the fields are compared in order.
+data Rank { is_too_far: Bool, tenths_to_finish: Int, stop: Size }
+
+Rank is Ordered
+
+// Goes each time to the stop with the best rank. A set of stops is a number, with a bit for each.
 fn Costs.exact_route(self) -> List<Size> {
   proved require @stop_count <= max_exact_stops
   claim every stop in 0..@stop_count { result.has(stop) }
@@ -48,15 +54,19 @@ fn Costs.exact_route(self) -> List<Size> {
     invariant every stop in 0..@stop_count { route.has(stop) or ((left >> stop) & 1) == 1 }
 
     from = route.last() else @start()
-    var choice: (Bool, Int, Size)? = none, untried = left
+    var best: Rank? = none, untried = left
     while untried != 0 {
-      to = take_lowest(edit untried)
-      total = @minutes[from][to].units + to_finish[left ^ (1 << to)][to]
-      option = (@is_too_far(from, to), total, to)
-      if choice is not some(least) or option < least { choice = option }
+      stop = take_lowest(edit untried)
+      rank = Rank {
+        is_too_far: @is_too_far(from, stop),
+        tenths_to_finish: @minutes[from][stop].units + to_finish[left ^ (1 << stop)][stop],
+        stop,
+      }
+
+      if best is not some(least) or rank < least { best = rank }
     }
 
-    (_, _, next) = choice else panic("the set isn't empty")
+    next = best?.stop else panic("the set isn't empty")
     route.push(next)
     left ^= 1 << next
   }

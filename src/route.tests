@@ -1,13 +1,20 @@
 import random
 
+// `cost` is from a stop or the start to a stop. It knows the start by the number after the stops'.
+fn costs_by(stop_count: Size, cost: fn(Size, Size) -> Minutes) -> Costs {
+  stops = all_stops(stop_count)
+  legs = stops.map(from => stops.map(to => cost(from, to)))
+  Costs(stops.map(to => cost(stop_count, to)), legs)
+}
+
 fn random_costs(stop_count: Size, seed: u64) -> Costs {
   var rng = random.new(seed)
-  Costs(stop_count, (_, _) => Minutes(rng.below(9)))
+  costs_by(stop_count, (_, _) => Minutes(rng.below(9)))
 }
 
 // Each stop is a set of parts, as bits, and the model starts bare.
 fn part_costs(stops: [u8]) -> Costs {
-  Costs(stops.size, (from, to) => {
+  costs_by(stops.size, (from, to) => {
     before = stops.get(from) else 0
     Minutes(all_stops(8)
       .sum(bit => if (((before ^ stops[to]) >> bit) & 1) == 1 { 10 + 7 * bit } else { 0 }))
@@ -72,7 +79,7 @@ test "a route starts with a stop that's near enough, if there is one" (seed: u64
 
 test "ties keep the stops in their order" {
   count = Size(each(5, 20))
-  expect Costs(count, (_, _) => 1).route() == all_stops(count)
+  expect costs_by(count, (_, _) => 1).route() == all_stops(count)
 }
 
 test "over many campaigns, the quick search is within 5% of the best" {
