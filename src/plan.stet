@@ -1,16 +1,14 @@
-// Plans a shift. It finishes the configuration that's on the model, and then takes the others in
-// the order that needs the least rebuilding, of those that there's time for.
+// Plans a shift: the zeros, speeds and points of each configuration that there's time for.
+import ./itinerary { Itinerary }
 import ./plan_rules {
   are_charged, builds_none_twice, fresh_point_time, has_right_speeds, has_short_runs,
   has_work_as_built, has_zeros_in_time, is_built, is_needed, is_out_of_reach, is_sweep_of,
-  measures_all, measures_only, model_after, points_of, rebuild_time, repeats_none, time_since_zero,
-  total_time, wind_after, work_time,
+  measures_all, measures_only, model_after, points_of, repeats_none, time_since_zero, total_time,
+  wind_after, work_time,
 }
 import ./quantity { Label, Minutes, Span, Value }
 import ./request { Request }
-import ./route { Costs }
-import ./rules { parts_in }
-import ./setup { Setup, Timing, has_same_parts }
+import ./setup { Setup, Timing }
 
 // A changeover, and all the work that's done before the next one.
 pub data Visit { configuration: Label, changeover: Minutes, steps: List<Step> }
@@ -85,14 +83,14 @@ pub fn next_shift(
   }
 
   var visits = List<Visit>(), minutes_left: Minutes = available
-  var waiting = needed_configurations(remaining, fitted, setup), is_routed = false
+  var itinerary = Itinerary(remaining, fitted, setup)
   loop {
     invariant 0 <= minutes_left.units == available.units - total_time(visits, setup.minutes)
-    invariant every name in waiting { is_needed(name, remaining) }
-    invariant every visit in visits { not waiting.has(visit.configuration) }
+    invariant every name in itinerary.waiting { is_needed(name, remaining) }
+    invariant every visit in visits { not itinerary.waiting.has(visit.configuration) }
     invariant every request in remaining {
       not setup.configurations.has(request.configuration)
-        or waiting.has(request.configuration)
+        or itinerary.waiting.has(request.configuration)
         or any visit in visits { visit.configuration == request.configuration }
     }
 
@@ -101,7 +99,7 @@ pub fn next_shift(
       if visits.size > 0 {
         is_built(visits[0].configuration, fitted, setup)
       } else {
-        waiting.size > 0 and is_built(waiting[0], fitted, setup)
+        itinerary.starts_as_built(fitted, setup)
       }
     }
 
@@ -112,21 +110,9 @@ pub fn next_shift(
 
     // A changeover is only worth making if there's time for a point after it.
     longest_change = minutes_left - setup.minutes.shortest_run()
+    configuration = itinerary.choose_next(on_model, longest_change, setup) else break
+    itinerary.cross_off(configuration)
 
-    // A route is slow to find, so only a shift that changes the model has one.
-    if needs_change(waiting, on_model, longest_change, setup) {
-      waiting = route_onward(waiting, is_routed, on_model, longest_change, setup)
-      is_routed = true
-    }
-
-    configuration =
-      copy waiting[first_in_reach(waiting, on_model, longest_change, setup) else break]
-
-    prove if visits.size == 0 and has_work_as_built(remaining, fitted, setup) {
-      configuration == waiting[0]
-    }
-
-    waiting.retain(name => name != configuration)
     changeover = setup.changeover(on_model, setup.parts_of(configuration))
     (visit, is_finished) =
       plan_visit(configuration, changeover, remaining, minutes_left, setup.minutes)
@@ -136,29 +122,6 @@ pub fn next_shift(
   }
 
   visits
-}
-
-// Says whether the next work is after a changeover, and there's time for one.
-fn needs_change(names: [Label], on_model: [Label], longest_change: Minutes, setup: Setup) -> Bool {
-  claim if result { names.size > 0 and not is_built(names[0], on_model, setup) }
-
-  first_in_reach(names, on_model, longest_change, setup) is not none
-    and not has_same_parts(setup.parts_of(names[0]), on_model)
-}
-
-fn first_in_reach(
-  names: [Label],
-  on_model: [Label],
-  longest_change: Minutes,
-  setup: Setup,
-) -> Size? {
-  claim if result is none {
-    every name in names {
-      longest_change.units < rebuild_time(on_model, parts_in(name, setup), setup)
-    }
-  }
-
-  names.find_where(name => setup.changeover(on_model, setup.parts_of(name)) <= longest_change)
 }
 
 // Returns as much of a configuration's work as there's time for, and whether that's all of it.
@@ -187,63 +150,6 @@ fn plan_visit(
   points = in_sweep_order(remaining.filter(request => request.configuration == configuration))
   steps = sweep(points, available - changeover, timing)
   (Visit { configuration, changeover, steps }, point_count(steps) == points.size)
-}
-
-// Returns the configurations that have points. One that's on the model comes first.
-fn needed_configurations(remaining: [Request], fitted: [Label], setup: Setup) -> List<Label> {
-  claim every name in result { is_needed(name, remaining) }
-  claim every request in remaining {
-    if setup.configurations.has(request.configuration) { result.has(request.configuration) }
-  }
-
-  claim if has_work_as_built(remaining, fitted, setup) {
-    result.size > 0 and is_built(result[0], fitted, setup)
-  }
-
-  var needed = Set<Label>()
-  for request in remaining { needed.add(request.configuration) }
-  names = setup.configurations.keys().filter(name => needed.has(name))
-  names.filter(name => has_same_parts(setup.parts_of(name), fitted))
-    + names.filter(name => not has_same_parts(setup.parts_of(name), fitted))
-}
-
-// Returns the configurations in the order of the route, which `names` has already if `is_routed`.
-fn route_onward(
-  names: [Label],
-  is_routed: Bool,
-  on_model: [Label],
-  longest_change: Minutes,
-  setup: Setup,
-) -> List<Label> {
-  claim every name in result { names.has(name) }
-  claim every name in names {
-    if setup.configurations.has(name) { result.has(name) }
-  }
-
-  order = if is_routed { copy names } else { in_route_order(names, on_model, none, setup) }
-  if first_in_reach(order, on_model, longest_change, setup) == 0 { return order }
-
-  // The route has to be left, and its order isn't the best from anywhere else.
-  in_route_order(names, on_model, longest_change, setup)
-}
-
-// Ties go by the setup's order, whichever order the names come in.
-fn in_route_order(
-  names: [Label],
-  fitted: [Label],
-  longest_first_change: Minutes?,
-  setup: Setup,
-) -> List<Label> {
-  claim every name in result { names.has(name) }
-  claim every name in names {
-    if setup.configurations.has(name) { result.has(name) }
-  }
-
-  stops = setup.configurations.keys().filter(name => names.has(name))
-  builds = stops.map(name => copy setup.parts_of(name))
-  first_changes = builds.map(parts => setup.changeover(fitted, parts))
-  costs = Costs(first_changes, setup.changeovers(builds), longest_first_change)
-  costs.route().map(stop => stops[stop])
 }
 
 // Each speed is set only once, and alpha is swept upward at each beta.

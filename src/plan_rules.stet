@@ -108,6 +108,10 @@ pub spec fn rebuild_time(from: [Label], to: [Label], setup: Setup) -> Int {
   jobs_time(from.filter(part => not to.has(part)), to.filter(part => not from.has(part)), setup)
 }
 
+pub spec fn time_to_build(on_model: [Label], configuration: Label, setup: Setup) -> Int {
+  rebuild_time(on_model, parts_in(configuration, setup), setup)
+}
+
 pub spec fn jobs_time(to_remove: [Label], to_fit: [Label], setup: Setup) -> Int {
   to_remove.sum(name => if setup.parts.get(name) is some(part) { part.remove.units } else { 0 })
     + to_fit.sum(name => if setup.parts.get(name) is some(part) { part.fit.units } else { 0 })
