@@ -132,6 +132,7 @@ proof fn verdicts_agree(
       }
     }
   } by {
+    // This is the same reasoning as above, in the other direction.
     runs_agree(campaign, without, gone, moved(opening, gone), moved(closing, gone))
   }
 }
