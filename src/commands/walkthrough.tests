@@ -1,6 +1,25 @@
 // Commands of several kinds in turn, as a user would run them.
 import server/scenarios { write_file }
-import ../main { expect_refusal, output_of, with_campaign }
+import ../main { expect_refusal, output_of, with_campaign, with_files }
+
+const readme: [u8] = embed "../../README.md"
+const example_files = embed "../../example/"
+
+// An example is an indented command, and then all that it prints, unless none of that is shown.
+test "the examples in README.md run as shown" with scenarios {
+  text = readme.utf8() else panic("the README is text")
+  examples = text.split_text("\n    $ tunnel ").list()[1..]
+  expect not examples.is_empty()
+  with_files(() => {
+    for (name, contents) in example_files { write_file("example/{name}", contents) }
+    for example in examples {
+      lines = example.cut_text("\n\n").0.lines()
+      printed = output_of(lines[0])
+      shown = lines[1..].map(line => line.trim_prefix("    "))
+      expect shown.is_empty() or printed.lines() == shown
+    }
+  })
+}
 
 const points = """
   id,configuration,speed,alpha,beta
